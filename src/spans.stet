@@ -1,0 +1,99 @@
+// Stretches of time, and sets of minutes in which each minute counts once.
+
+// A minute on the wall clock, counted from the start of 1970. Every Moment falls in this range.
+pub type Minute = Int where -10_000_000_000 <= it <= 10_000_000_000
+
+pub fn minute_of(moment: Moment) -> Minute { moment.micros().floor_div(60_000_000) }
+
+pub fn moment_of(minute: Minute) -> Moment { Moment.from_seconds(minute * 60) }
+
+// The minutes from `start` up to, but not including, `end`.
+pub data Span { start: Minute, end: Minute } where start <= end
+
+pub spec fn Span.has(self, minute: Int) -> Bool { @start <= minute < @end }
+
+pub spec fn covers(spans: [Span], minute: Int) -> Bool {
+  any span in spans { span.has(minute) }
+}
+
+// Counts the covered minutes from `start` up to `end`, one by one.
+pub spec fn covered_minutes(spans: [Span], start: Int, end: Int) -> Int {
+  range_list(start, end).count(minute => covers(spans, minute))
+}
+
+spec fn are_apart(spans: [Span]) -> Bool {
+  every j in 0..spans.size {
+    every i in 0..j { spans[i].end < spans[j].start }
+  }
+}
+
+pub type MinuteSet { pub readonly spans: List<Span> }
+  claim are_apart(@spans)
+
+// The spans may overlap, and be in any order.
+pub fn MinuteSet.of(spans: [Span]) -> MinuteSet {
+  claim every minute: Int { covers(result.spans, minute) == covers(spans, minute) }
+
+  ordered = spans.sorted_by(span => span.start)
+  var joined = List<Span>()
+  for at, span in ordered {
+    invariant are_apart(joined)
+    invariant every done in joined {
+      every i in at..ordered.size { done.start <= ordered[i].start }
+    }
+
+    invariant every minute: Int { covers(joined, minute) == covers(ordered[..at], minute) }
+
+    if joined.last() is some(last) and span.start <= last.end {
+      joined[joined.size - 1] = Span { start: last.start, end: max(last.end, span.end) }
+    } else {
+      joined.push(span)
+    }
+  }
+
+  MinuteSet { spans: joined }
+}
+
+pub fn MinuteSet.count_within(self, window: Span) -> Int {
+  claim result == covered_minutes(@spans, window.start, window.end)
+
+  first = @spans.partition_point(span => span.end <= window.start)
+  var total = 0
+  spec var reached = window.start
+  for at in first..@spans.size {
+    invariant reached
+      == if at == first { window.start } else { min(@spans[at - 1].end, window.end) }
+    invariant total == covered_minutes(@spans, window.start, reached)
+
+    span = @spans[at]
+    if span.start >= window.end { break }
+    start = max(span.start, window.start)
+    end = min(span.end, window.end)
+    total += end - start
+
+    proof gap_adds_nothing(@spans, window.start, reached, start)
+    proof run_adds_its_length(@spans, window.start, start, end)
+    spec reached = end
+  }
+
+  proof gap_adds_nothing(@spans, window.start, reached, window.end)
+  total
+}
+
+proof fn gap_adds_nothing(spans: [Span], origin: Int, start: Int, end: Int) {
+  require origin <= start <= end
+  require every span in spans { start == end or span.end <= start or end <= span.start }
+  claim covered_minutes(spans, origin, end) == covered_minutes(spans, origin, start)
+  decreases end - start
+
+  if start < end { gap_adds_nothing(spans, origin, start, end - 1) }
+}
+
+proof fn run_adds_its_length(spans: [Span], origin: Int, start: Int, end: Int) {
+  require origin <= start <= end
+  require any span in spans { span.start <= start and end <= span.end }
+  claim covered_minutes(spans, origin, end) == covered_minutes(spans, origin, start) + end - start
+  decreases end - start
+
+  if start < end { run_adds_its_length(spans, origin, start, end - 1) }
+}
