@@ -1,0 +1,121 @@
+// Tickets as they were first recorded, and the timelines that their events add up to.
+import json { Json }
+import ./spans { Minute, Span, covers, minute_of }
+
+pub type Cause = vendor | customer | third_party
+
+pub data Ticket is Json {
+  id: Text,
+  contract: Text,
+  severity: Text,
+  cause: Cause = :vendor,
+  reported_at: Moment,
+  events: List<Event> = [],
+}
+
+pub data Event { at: Moment, type: EventType }
+pub type EventType = responded | waiting_on_customer | resumed | resolved | reopened
+
+pub data Timeline {
+  ticket: Text,
+  reported: Minute,
+  answered: Minute?,        // The first response, or the resolution if that came first.
+  with_vendor: List<Span>,  // When the ticket was open, and wasn't waiting on the customer.
+  is_open: Bool,
+}
+
+pub type TicketError =
+  | after_review(ticket: Text, at: Moment)
+  | before_report(ticket: Text, event: Event)
+  | out_of_sequence(ticket: Text, event: Event, status: Status)
+
+pub TicketError is Shown {
+  fn text(self) -> Text {
+    match self {
+      :after_review(ticket, at) => "ticket {ticket}: {at} is after as_of"
+      :before_report(ticket, event) =>
+        "ticket {ticket}: {event.type.name} at {event.at} is before the report"
+      :out_of_sequence(ticket, event, status) =>
+        "ticket {ticket}: {event.type.name} at {event.at} can't happen while it's {status.name}"
+    }
+  }
+}
+
+pub type Status = active | waiting | resolved
+
+table status_after(status: Status, event: EventType) -> Status? {
+  _                   | :responded           => status
+  :active or :waiting | :waiting_on_customer => :waiting
+  :waiting            | :resumed             => :active
+  _                   | :resolved            => :resolved
+  :resolved           | :reopened            => :active
+  _                   | _                    => none
+}
+
+// Whether the last word by this minute was that the ticket is waiting on the customer, or resolved.
+spec fn is_stopped(events: [Event], minute: Int) -> Bool {
+  last = events.last() else return false
+  if minute_of(last.at) <= minute and last.type is not :responded {
+    last.type is :waiting_on_customer | :resolved
+  } else {
+    is_stopped(events[..events.size - 1], minute)
+  }
+}
+
+// Events with the same time stay in the order in which they're listed.
+fn Ticket.history(self) -> List<Event> { @events.sorted_by(event => event.at) }
+
+// A ticket that's still with the vendor runs until `as_of`.
+pub fn Ticket.timeline(self, as_of: Moment) -> Timeline {
+  claim if succeeds {
+    result.ticket == @id and result.reported == minute_of(@reported_at)
+  }
+
+  // The vendor answers for every minute since the report, except while it waited or was done.
+  claim if succeeds {
+    every minute: Int {
+      covers(result.with_vendor, minute)
+        == (result.reported <= minute < minute_of(as_of) and not is_stopped(@history(), minute))
+    }
+  }
+
+  if @reported_at > as_of { fail TicketError.after_review(@id, @reported_at) }
+  reported = minute_of(@reported_at)
+  history = @history()
+  var status = Status.active, since = reported, with_vendor = List<Span>()
+  for at, event in history {
+    invariant since == if at == 0 { reported } else { minute_of(history[at - 1].at) }
+    invariant reported <= since <= minute_of(as_of)
+    invariant every minute: Int {
+      if minute >= since { is_stopped(history[..at], minute) == (status is not :active) }
+    }
+
+    invariant every minute: Int {
+      covers(with_vendor, minute)
+        == (reported <= minute < since and not is_stopped(history[..at], minute))
+    }
+
+    if event.at < @reported_at { fail TicketError.before_report(@id, event) }
+    if event.at > as_of { fail TicketError.after_review(@id, event.at) }
+    if status is :active {
+      with_vendor.push(Span { start: since, end: minute_of(event.at) })
+    }
+
+    since = minute_of(event.at)
+    status =
+      status_after(status, event.type) else fail TicketError.out_of_sequence(@id, event, status)
+  }
+
+  if status is :active {
+    with_vendor.push(Span { start: since, end: minute_of(as_of) })
+  }
+
+  answer = history.first_where(event => event.type is :responded | :resolved)
+  Timeline {
+    ticket: @id,
+    reported,
+    answered: answer.map(event => minute_of(event.at)),
+    with_vendor,
+    is_open: status is not :resolved,
+  }
+}
