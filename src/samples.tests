@@ -1,7 +1,8 @@
 // Builders that the tests share.
 import time
+import ./incidents { Finding, Merge, Reattribute, Regrade }
 import ./spans { Span, minute_of }
-import ./tickets { Event, EventType, Ticket }
+import ./tickets { Cause, Event, EventType, Ticket }
 
 // Reads a time in 2026 and in UTC, such as "03-02 09:00". March 2 is a Monday.
 pub fn at(when: Str) -> Moment {
@@ -20,4 +21,16 @@ pub fn ticket(id: Str, reported: Str, events: [(Str, EventType)] = []) -> Ticket
     reported_at: at(reported),
     events: events.map(event => Event { at: at(event.0), type: event.1 }),
   }
+}
+
+pub fn regrade(id: Str, severity: Str) -> Finding { :regrade(Regrade { ticket: id, severity }) }
+
+pub fn merge(ids: [Text], severity: Str, cause: Cause? = none) -> Finding {
+  :merge(Merge { tickets: ids, severity, cause })
+}
+
+pub fn blame(id: Str, cause: Cause) -> Finding { :reattribute(Reattribute { ticket: id, cause }) }
+
+pub fn transfer(id: Str, to: Str) -> Finding {
+  :reattribute(Reattribute { ticket: id, contract: to })
 }

@@ -1,0 +1,167 @@
+// Applies a review's findings to tickets, and gives the incidents that they really were.
+import graph { UnionFind }
+import json { Json }
+import ./spans { Minute, MinuteSet, covers }
+import ./tickets { Cause, Ticket, Timeline }
+
+pub type Finding = regrade(Regrade) | merge(Merge) | reattribute(Reattribute)
+pub Finding is Json { tag = :member("type") }
+
+pub data Regrade { ticket: Text, severity: Text }
+
+// The cause may be left out if the tickets agree on it.
+pub data Merge { tickets: List<Text>, severity: Text, cause: Cause? = none }
+  where tickets.size >= 2, "needs at least two tickets"
+
+pub data Reattribute { ticket: Text, cause: Cause? = none, contract: Text? = none }
+  where cause is not none or contract is not none, "needs a cause or a contract"
+
+pub type FindingError =
+  | duplicate_ticket(Text)
+  | unknown_ticket(Text)
+  | different_contracts(Text, Text)
+  | different_causes(Text, Text)
+
+pub FindingError is Shown {
+  fn text(self) -> Text {
+    match self {
+      :duplicate_ticket(id) => "ticket {id} is listed twice"
+      :unknown_ticket(id) => "a finding names ticket {id}, which isn't listed"
+      :different_contracts(a, b) => "can't merge {a} and {b}, which are under different contracts"
+      :different_causes(a, b) => "the merge of {a} and {b} needs a cause, since theirs differ"
+    }
+  }
+}
+
+// All that a finding can revise about an incident, apart from which tickets are in it.
+pub data Classification { contract: Text, severity: Text, cause: Cause }
+
+pub data Incident { classification: Classification, timelines: List<Timeline> }
+  where timelines.size > 0
+
+pub fn Incident.start(self) -> Minute {
+  claim any timeline in @timelines { result == timeline.reported }
+  claim every timeline in @timelines { result <= timeline.reported }
+
+  @timelines.map(timeline => timeline.reported).min() else panic("an incident has a ticket")
+}
+
+// An answer on any of the tickets answers the whole incident.
+pub fn Incident.answered(self) -> Minute? {
+  @timelines.filter_map(timeline => timeline.answered).min()
+}
+
+// The incident is with the vendor whenever any of its tickets is.
+pub fn Incident.with_vendor(self) -> MinuteSet {
+  claim every minute: Int {
+    covers(result.spans, minute)
+      == any timeline in @timelines { covers(timeline.with_vendor, minute) }
+  }
+
+  MinuteSet.of(@timelines.flat_map(timeline => timeline.with_vendor))
+}
+
+spec fn times_listed(timelines: [Timeline], id: Text) -> Int {
+  timelines.count(timeline => timeline.ticket == id)
+}
+
+// Findings apply in order, and one that names a merged ticket applies to its whole incident.
+pub fn rebuild(tickets: [Ticket], findings: [Finding], as_of: Moment) -> List<Incident> {
+  // No ticket is lost, and none is in two incidents.
+  claim if succeeds {
+    every id: Text {
+      result.sum(incident => times_listed(incident.timelines, id))
+        == tickets.count(ticket => ticket.id == id)
+    }
+  }
+
+  var groups = Groups.of(tickets)
+  for finding in findings { groups.apply(finding) }
+
+  var led_by = List.filled(tickets.size, List<Timeline>())
+  for at, ticket in tickets {
+    invariant every id: Text {
+      led_by.sum(timelines => times_listed(timelines, id))
+        == tickets[..at].count(done => done.id == id)
+    }
+
+    timeline = ticket.timeline(as_of)
+    led_by[groups.merged.find(at)].push(timeline)
+  }
+
+  var incidents = List<Incident>()
+  for leader, timelines in led_by {
+    invariant every id: Text {
+      incidents.sum(incident => times_listed(incident.timelines, id))
+        == led_by[..leader].sum(done => times_listed(done, id))
+    }
+
+    if timelines.is_empty() { continue }
+    incidents.push(Incident { classification: groups.classifications[leader], timelines })
+  }
+
+  incidents
+}
+
+// Tickets are known here by their positions. The first ticket of a group is its leader, and the
+// leader's classification is the group's.
+type Groups { positions: Map<Text, Size>, merged: UnionFind, classifications: List<Classification> }
+
+fn Groups.of(tickets: [Ticket]) -> Groups {
+  var positions = Map<Text, Size>()
+  for at, ticket in tickets {
+    if positions.has(ticket.id) { fail FindingError.duplicate_ticket(ticket.id) }
+    positions[ticket.id] = at
+  }
+
+  classifications = tickets.map(ticket => Classification {
+    contract: ticket.contract,
+    severity: ticket.severity,
+    cause: ticket.cause,
+  })
+
+  Groups { positions, merged: UnionFind.new(), classifications }
+}
+
+fn Groups.leader(edit self, ticket: Str) -> Size {
+  position = @positions.get(ticket) else fail FindingError.unknown_ticket(ticket)
+  @merged.find(position)
+}
+
+fn Groups.apply(edit self, finding: Finding) {
+  match finding {
+    :regrade(regrade) => {
+      leader = @leader(regrade.ticket)
+      @classifications[leader].severity = regrade.severity
+    }
+    :reattribute(reattribute) => {
+      leader = @leader(reattribute.ticket)
+      if reattribute.cause is some(cause) { @classifications[leader].cause = cause }
+      if reattribute.contract is some(contract) { @classifications[leader].contract = contract }
+    }
+    :merge(merge) => @merge(merge)
+  }
+}
+
+fn Groups.merge(edit self, merge: Merge) {
+  first = merge.tickets[0]
+  first_leader = @leader(first)
+  Classification { contract, cause, .. } = copy @classifications[first_leader]
+  for other in merge.tickets[1..] {
+    other_leader = @leader(other)
+    theirs = @classifications[other_leader]
+    if theirs.contract != contract { fail FindingError.different_contracts(first, other) }
+    if theirs.cause != cause and merge.cause is none {
+      fail FindingError.different_causes(first, other)
+    }
+
+    _ = @merged.union(first_leader, other_leader)
+  }
+
+  leader = @leader(first)
+  @classifications[leader] = Classification {
+    contract,
+    severity: merge.severity,
+    cause: merge.cause else cause,
+  }
+}
