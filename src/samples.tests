@@ -1,5 +1,6 @@
 // Builders that the tests share.
 import time
+import ./calendar { BusinessHours, Month, Weekday }
 import ./incidents { Finding, Merge, Reattribute, Regrade }
 import ./spans { Span, minute_of }
 import ./tickets { Cause, Event, EventType, Ticket }
@@ -34,3 +35,15 @@ pub fn blame(id: Str, cause: Cause) -> Finding { :reattribute(Reattribute { tick
 pub fn transfer(id: Str, to: Str) -> Finding {
   :reattribute(Reattribute { ticket: id, contract: to })
 }
+
+pub fn hours(days: [Weekday], opens: Str, closes: Str) -> BusinessHours {
+  BusinessHours {
+    days,
+    opens: time.TimeOfDay.parse(opens) else panic("a test's time is valid"),
+    closes: time.TimeOfDay.parse(closes) else panic("a test's time is valid"),
+  }
+}
+
+pub fn office_hours() -> BusinessHours { hours([:mon, :tue, :wed, :thu, :fri], "09:00", "17:00") }
+
+pub fn month(number: time.Month) -> Month { time.YearMonth { year: 2026, month: number } }
