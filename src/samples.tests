@@ -1,6 +1,7 @@
 // Builders that the tests share.
 import time
 import ./calendar { BusinessHours, Month, Weekday }
+import ./contracts { Contract, ServiceLevel, Target }
 import ./incidents { Finding, Merge, Reattribute, Regrade }
 import ./spans { Span, minute_of }
 import ./tickets { Cause, Event, EventType, Ticket }
@@ -47,3 +48,23 @@ pub fn hours(days: [Weekday], opens: Str, closes: Str) -> BusinessHours {
 pub fn office_hours() -> BusinessHours { hours([:mon, :tue, :wed, :thu, :fri], "09:00", "17:00") }
 
 pub fn month(number: time.Month) -> Month { time.YearMonth { year: 2026, month: number } }
+
+pub fn acme() -> Contract {
+  minor = ServiceLevel {
+    clock: :business_hours,
+    response: Target { minutes: 240, credit_cents: 10 },
+    repair: Target { minutes: 960, credit_cents: 20 },
+  }
+
+  severe = ServiceLevel {
+    response: Target { minutes: 15, credit_cents: 100 },
+    repair: Target { minutes: 240, credit_cents: 200 },
+    is_outage: true,
+  }
+
+  Contract {
+    id: "acme",
+    business_hours: office_hours(),
+    severities: Map.of_pairs([("minor", minor), ("severe", severe)]),
+  }
+}

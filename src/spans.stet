@@ -54,6 +54,27 @@ pub fn MinuteSet.of(spans: [Span]) -> MinuteSet {
   MinuteSet { spans: joined }
 }
 
+pub fn MinuteSet.intersection(self, other: MinuteSet) -> MinuteSet {
+  claim every minute: Int {
+    covers(result.spans, minute) == (covers(@spans, minute) and covers(other.spans, minute))
+  }
+
+  MinuteSet.of(@spans.flat_map(span => other.parts_within(span)))
+}
+
+fn MinuteSet.parts_within(self, window: Span) -> List<Span> {
+  claim every minute: Int {
+    covers(result, minute) == (window.has(minute) and covers(@spans, minute))
+  }
+
+  first = @spans.partition_point(span => span.end < window.start)
+  end = @spans.partition_point(span => span.start <= window.end)
+  @spans[first..end].map(span => Span {
+    start: max(span.start, window.start),
+    end: min(span.end, window.end),
+  })
+}
+
 pub fn MinuteSet.count_within(self, window: Span) -> Int {
   claim result == covered_minutes(@spans, window.start, window.end)
 

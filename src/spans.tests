@@ -27,3 +27,9 @@ test "seconds are dropped, before 1970 too" {
   expect minute_of(Moment.from_seconds(119)) == 1
   expect minute_of(Moment.from_seconds(-1)) == -1
 }
+
+test "an intersection has the minutes that both sets have" {
+  shifts = MinuteSet.of([between(0, 4), between(6, 10), between(12, 16), between(18, 20)])
+  expect MinuteSet.of([between(7, 13)]).intersection(shifts).spans
+    == [between(7, 10), between(12, 13)]
+}

@@ -1,0 +1,94 @@
+// Runs an incident's response and repair clocks under its contract.
+import ./contracts { Cents, Contract, Coverage, Minutes, Target }
+import ./incidents { Incident }
+import ./spans { Minute, MinuteSet, Span, covers, moment_of }
+import ./tickets { Cause }
+
+pub data TimedIncident {
+  tickets: List<Text>,
+  severity: Text,
+  cause: Cause,
+  started_at: Moment,
+  is_open: Bool,
+  is_excused: Bool,
+  is_outage: Bool,  // Whether it counts against availability.
+  response: Reading,
+  repair: Reading,
+}
+
+pub data Reading {
+  minutes: Minutes,
+  target_minutes: Minutes?,
+  is_missed: Bool,
+  credit_cents: Cents,
+}
+
+// Counts the minutes before `stop` in which a ticket was with the vendor, and the clock was
+// running.
+spec fn minutes_run(incident: Incident, coverage: Coverage, shifts: MinuteSet, stop: Int) -> Int {
+  range_list(incident.start(), stop).count(
+    minute => incident.timelines.any(timeline => covers(timeline.with_vendor, minute))
+      and (coverage is :around_the_clock or covers(shifts.spans, minute))
+  )
+}
+
+// `shifts` has the contract's business hours, from the incident's start until `now`.
+pub fn time_incident(
+  incident: Incident,
+  contract: Contract,
+  shifts: MinuteSet,
+  now: Minute,
+) -> TimedIncident {
+  claim if succeeds {
+    contract.severities.get(incident.classification.severity) is some(terms)
+      and result.repair.minutes == minutes_run(incident, terms.clock, shifts, now)
+      and result.response.minutes
+        == minutes_run(incident, terms.clock, shifts, incident.answered() else now)
+  }
+
+  claim if succeeds { result.started_at == moment_of(incident.start()) }
+
+  // The vendor never pays for an incident that the contract excuses.
+  claim if succeeds and contract.excused_causes.has(incident.classification.cause) {
+    result.response.credit_cents == 0 and result.repair.credit_cents == 0 and not result.is_outage
+  }
+
+  severity = incident.classification.severity
+  cause = incident.classification.cause
+  level = contract.severities.get(severity)
+    else fail contract.error(:unknown_severity(incident.timelines[0].ticket, severity))
+  is_excused = contract.excused_causes.has(cause)
+  response = run_clock(incident, level.clock, shifts, incident.answered() else now)
+  repair = run_clock(incident, level.clock, shifts, now)
+  TimedIncident {
+    tickets: incident.timelines.map(timeline => timeline.ticket),
+    severity,
+    cause,
+    started_at: moment_of(incident.start()),
+    is_open: incident.timelines.any(timeline => timeline.is_open),
+    is_excused,
+    is_outage: level.is_outage and not is_excused,
+    response: judge(response, level.response, is_excused),
+    repair: judge(repair, level.repair, is_excused),
+  }
+}
+
+fn run_clock(incident: Incident, coverage: Coverage, shifts: MinuteSet, stop: Minute) -> Minutes {
+  claim result == minutes_run(incident, coverage, shifts, stop)
+
+  running = match coverage {
+    :around_the_clock => incident.with_vendor()
+    :business_hours => incident.with_vendor().intersection(shifts)
+  }
+
+  running.count_within(Span { start: incident.start(), end: stop })
+}
+
+fn judge(minutes: Minutes, target: Target?, is_excused: Bool) -> Reading {
+  target_minutes = target?.minutes
+  if target is some(promised) and minutes > promised.minutes and not is_excused {
+    Reading { minutes, target_minutes, is_missed: true, credit_cents: promised.credit_cents }
+  } else {
+    Reading { minutes, target_minutes, is_missed: false, credit_cents: 0 }
+  }
+}

@@ -1,0 +1,46 @@
+// The terms of a support contract.
+import json { Json }
+import ./calendar { BusinessHours }
+import ./tickets { Cause }
+
+pub type Cents = Int where it >= 0
+pub type Minutes = Int where it >= 0
+
+pub data Contract is Json {
+  id: Text,
+  time_zone: Text = "UTC",
+  business_hours: BusinessHours? = none,
+  severities: Map<Text, ServiceLevel>,
+  excused_causes: List<Cause> = [:customer],
+}
+
+// What the vendor promises for incidents of one severity.
+pub data ServiceLevel {
+  clock: Coverage = :around_the_clock,
+  response: Target? = none,
+  repair: Target? = none,
+  is_outage: Bool = false,
+}
+
+pub type Coverage = around_the_clock | business_hours
+
+// An incident whose clock runs for longer than `minutes` earns the credit.
+pub data Target { minutes: Minutes, credit_cents: Cents }
+
+pub data ContractError { contract: Text, problem: Problem }
+
+pub type Problem = unknown_severity(ticket: Text, severity: Text)
+
+pub ContractError is Shown {
+  fn text(self) -> Text {
+    reason = match @problem {
+      :unknown_severity(ticket, severity) => "it has no severity {severity}, for ticket {ticket}"
+    }
+
+    "contract {@contract}: {reason}"
+  }
+}
+
+pub fn Contract.error(self, problem: Problem) -> ContractError {
+  ContractError { contract: @id, problem }
+}
