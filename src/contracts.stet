@@ -29,12 +29,13 @@ pub data Target { minutes: Minutes, credit_cents: Cents }
 
 pub data ContractError { contract: Text, problem: Problem }
 
-pub type Problem = unknown_severity(ticket: Text, severity: Text)
+pub type Problem = unknown_severity(ticket: Text, severity: Text) | amounts_too_large
 
 pub ContractError is Shown {
   fn text(self) -> Text {
     reason = match @problem {
       :unknown_severity(ticket, severity) => "it has no severity {severity}, for ticket {ticket}"
+      :amounts_too_large => "its amounts are too large to add up"
     }
 
     "contract {@contract}: {reason}"
@@ -43,4 +44,16 @@ pub ContractError is Shown {
 
 pub fn Contract.error(self, problem: Problem) -> ContractError {
   ContractError { contract: @id, problem }
+}
+
+pub fn Contract.add_up(self, amounts: [Cents]) -> Cents {
+  claim fails == (amounts.sum() > Int.max_value())
+  claim if succeeds { result == amounts.sum() }
+
+  var total: Cents = 0
+  for amount in amounts {
+    total = total.checked_add(amount) else fail @error(:amounts_too_large)
+  }
+
+  total
 }

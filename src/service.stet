@@ -1,0 +1,99 @@
+// Measures the service that a contract got in each month.
+import zone { Zone }
+import ./calendar { Month, month_of, month_span }
+import ./clocks { TimedIncident, time_incident }
+import ./contracts { Cents, Contract, Minutes }
+import ./incidents { Incident }
+import ./spans { Minute, MinuteSet, Span, covers, minute_of }
+
+// The months that a review covers for one contract, and the business hours in them.
+pub data Period { time_zone: Zone, months: List<Month>, shifts: MinuteSet, now: Minute }
+
+pub fn Period.new(
+  contract: Contract,
+  time_zone: Zone,
+  first: Month,
+  last: Month,
+  now: Minute,
+) -> Period {
+  shifts = match contract.business_hours {
+    some(hours) => hours.shifts(time_zone, first, last)
+    none => MinuteSet.of([])
+  }
+
+  Period { time_zone, months: first.through(last).map(month => Month(month)), shifts, now }
+}
+
+pub data Service { incidents: List<TimedIncident>, months: List<MonthlyService> }
+
+pub data MonthlyService {
+  total_minutes: Minutes,
+  outage_minutes: Minutes,
+  missed_targets: Size,
+  target_credit_cents: Cents,
+}
+
+// A missed target counts in the month in which its incident started, and an outage minute counts in
+// the month that it falls in.
+pub fn measure(contract: Contract, incidents: [Incident], period: Period) -> Service {
+  claim if succeeds { result.months.size == period.months.size }
+
+  var timed = List<TimedIncident>(), outages = List<Incident>()
+  for incident in incidents {
+    clocked = time_incident(incident, contract, period.shifts, period.now)
+    if clocked.is_outage { outages.push(incident) }
+    timed.push(clocked)
+  }
+
+  timed.sort_by(incident => incident.started_at)
+  started_in =
+    timed.group_by(incident => month_of(period.time_zone, minute_of(incident.started_at)))
+  windows = period.months.map(month => month_span(period.time_zone, month))
+  minutes_down = outage_minutes(outages, windows)
+  var months = List<MonthlyService>()
+  for at, month in period.months {
+    credits = if started_in.get(month) is some(started) {
+      credits_for_misses(started)
+    } else {
+      List<Cents>()
+    }
+
+    months.push(MonthlyService {
+      total_minutes: windows[at].end - windows[at].start,
+      outage_minutes: minutes_down[at],
+      missed_targets: credits.size,
+      target_credit_cents: contract.add_up(credits),
+    })
+  }
+
+  Service { incidents: timed, months }
+}
+
+// Returns one amount for each missed target, even if it's 0.
+fn credits_for_misses(incidents: [TimedIncident]) -> List<Cents> {
+  incidents
+    .flat_map(incident => [incident.response, incident.repair])
+    .filter(reading => reading.is_missed)
+    .map(reading => reading.credit_cents)
+}
+
+spec fn minutes_down_in(outages: [Incident], window: Span) -> Int {
+  range_list(window.start, window.end).count(
+    minute => outages.any(
+      outage => outage.timelines.any(timeline => covers(timeline.with_vendor, minute))
+    )
+  )
+}
+
+fn outage_minutes(outages: [Incident], windows: [Span]) -> List<Int> {
+  // A minute counts once, however many tickets and incidents cover it.
+  claim result.size == windows.size
+  claim every at, window in windows { result[at] == minutes_down_in(outages, window) }
+
+  // No month is down for longer than it lasts.
+  claim every at, window in windows { 0 <= result[at] <= window.end - window.start }
+
+  timelines = outages.flat_map(outage => outage.timelines)
+  down = MinuteSet.of(timelines.flat_map(timeline => timeline.with_vendor))
+  windows.map(window => down.count_within(window))
+}
