@@ -5,6 +5,8 @@ import ./tickets { Cause }
 
 pub type Cents = Int where it >= 0
 pub type Minutes = Int where it >= 0
+pub type Count = Int where it >= 1
+pub type Percent = Decimal(4) where 0 <= it <= 100
 
 pub data Contract is Json {
   id: Text,
@@ -12,6 +14,10 @@ pub data Contract is Json {
   business_hours: BusinessHours? = none,
   severities: Map<Text, ServiceLevel>,
   excused_causes: List<Cause> = [:customer],
+  availability: List<AvailabilityTier> = [],
+  misses_for_bad_month: Count? = 1,  // If it's none, only availability makes a month bad.
+  repeat_penalties: List<PenaltyTier> = [],
+  monthly_cap_cents: Cents,
 }
 
 // What the vendor promises for incidents of one severity.
@@ -26,6 +32,9 @@ pub type Coverage = around_the_clock | business_hours
 
 // An incident whose clock runs for longer than `minutes` earns the credit.
 pub data Target { minutes: Minutes, credit_cents: Cents }
+
+pub data AvailabilityTier { below_percent: Percent, credit_cents: Cents }
+pub data PenaltyTier { bad_months_in_a_row: Count, penalty_cents: Cents }
 
 pub data ContractError { contract: Text, problem: Problem }
 

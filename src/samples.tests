@@ -1,7 +1,7 @@
 // Builders that the tests share.
 import time
 import ./calendar { BusinessHours, Month, Weekday }
-import ./contracts { Contract, ServiceLevel, Target }
+import ./contracts { AvailabilityTier, Contract, PenaltyTier, ServiceLevel, Target }
 import ./incidents { Finding, Merge, Reattribute, Regrade }
 import ./spans { Span, minute_of }
 import ./tickets { Cause, Event, EventType, Ticket }
@@ -66,5 +66,14 @@ pub fn acme() -> Contract {
     id: "acme",
     business_hours: office_hours(),
     severities: Map.of_pairs([("minor", minor), ("severe", severe)]),
+    availability: [
+      AvailabilityTier { below_percent: 99, credit_cents: 2000 },
+      AvailabilityTier { below_percent: 99.9, credit_cents: 1000 },
+    ],
+    repeat_penalties: [
+      PenaltyTier { bad_months_in_a_row: 2, penalty_cents: 500 },
+      PenaltyTier { bad_months_in_a_row: 3, penalty_cents: 900 },
+    ],
+    monthly_cap_cents: 3000,
   }
 }

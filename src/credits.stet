@@ -1,0 +1,103 @@
+// Turns each month's service into the credit that's due for it.
+import ./contracts { AvailabilityTier, Cents, Contract, Minutes, PenaltyTier }
+import ./service { MonthlyService }
+
+pub data Assessment {
+  outage_minutes: Minutes,
+  missed_targets: Size,
+  bad_months_in_a_row: Size,    // This month is included, so it's 0 for a good month.
+  service_credit_cents: Cents,  // For missed targets and availability, before the cap.
+  penalty_cents: Cents,         // Before the cap.
+  due_cents: Cents,
+}
+
+pub fn Assessment.is_bad(self) -> Bool { @bad_months_in_a_row > 0 }
+
+// The service credit is paid first, so the cap comes out of the penalty.
+pub fn Assessment.payable_penalty_cents(self) -> Cents {
+  max(@due_cents - @service_credit_cents, 0)
+}
+
+spec fn bad_run(contract: Contract, months: [MonthlyService], end: Int) -> Int {
+  if 0 < end <= months.size and is_bad_month(contract, months[end - 1]) {
+    bad_run(contract, months, end - 1) + 1
+  } else {
+    0
+  }
+}
+
+// The months are consecutive, and the one before them is taken to be good.
+pub fn assess(contract: Contract, months: [MonthlyService]) -> List<Assessment> {
+  claim if succeeds { result.size == months.size }
+  claim if succeeds {
+    every at, month in result {
+      month.bad_months_in_a_row == bad_run(contract, months, at + 1)
+    }
+  }
+
+  claim if succeeds {
+    every month in result { is_capped(contract, month) }
+  }
+
+  var assessments = List<Assessment>(), run: Size = 0
+  for at, month in months {
+    invariant run == bad_run(contract, months, at)
+
+    run = if is_bad_month(contract, month) { run + 1 } else { 0 }
+    service_credit_cents = contract.add_up([
+      month.target_credit_cents,
+      availability_credit(contract.availability, month),
+    ])
+    penalty_cents = penalty(contract.repeat_penalties, run)
+    assessments.push(Assessment {
+      outage_minutes: month.outage_minutes,
+      missed_targets: month.missed_targets,
+      bad_months_in_a_row: run,
+      service_credit_cents,
+      penalty_cents,
+      due_cents: min(
+        contract.add_up([service_credit_cents, penalty_cents]),
+        contract.monthly_cap_cents,
+      ),
+    })
+  }
+
+  assessments
+}
+
+// A month is due all that it earned, up to the cap.
+pub spec fn is_capped(contract: Contract, month: Assessment) -> Bool {
+  month.due_cents
+    == min(month.service_credit_cents + month.penalty_cents, contract.monthly_cap_cents)
+}
+
+fn is_bad_month(contract: Contract, month: MonthlyService) -> Bool {
+  contract.availability.any(tier => is_below(month, tier))
+    or (contract.misses_for_bad_month is some(limit) and month.missed_targets >= limit)
+}
+
+// A Percent's units are millionths of the whole, so nothing is rounded.
+fn is_below(month: MonthlyService, tier: AvailabilityTier) -> Bool {
+  (month.total_minutes - month.outage_minutes) * 1_000_000
+    < tier.below_percent.units * month.total_minutes
+}
+
+// Tiers don't add up. The month gets the largest of those that it reaches.
+fn availability_credit(tiers: [AvailabilityTier], month: MonthlyService) -> Cents {
+  tiers.filter(tier => is_below(month, tier)).map(tier => tier.credit_cents).max() else 0
+}
+
+fn penalty(tiers: [PenaltyTier], run: Size) -> Cents {
+  claim every tier in tiers {
+    if tier.bad_months_in_a_row <= run { result >= tier.penalty_cents }
+  }
+
+  claim result == 0 or any tier in tiers {
+    tier.bad_months_in_a_row <= run and result == tier.penalty_cents
+  }
+
+  // A good month is never penalized.
+  claim if run == 0 { result == 0 }
+
+  tiers.filter(tier => tier.bad_months_in_a_row <= run).map(tier => tier.penalty_cents).max() else 0
+}
