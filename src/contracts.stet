@@ -18,6 +18,7 @@ pub data Contract is Json {
   misses_for_bad_month: Count? = 1,  // If it's none, only availability makes a month bad.
   repeat_penalties: List<PenaltyTier> = [],
   monthly_cap_cents: Cents,
+  allows_clawback: Bool = false,
 }
 
 // What the vendor promises for incidents of one severity.
