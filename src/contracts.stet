@@ -19,6 +19,7 @@ pub data Contract is Json {
   repeat_penalties: List<PenaltyTier> = [],
   monthly_cap_cents: Cents,
   allows_clawback: Bool = false,
+  termination: List<Condition> = [],
 }
 
 // What the vendor promises for incidents of one severity.
@@ -36,6 +37,18 @@ pub data Target { minutes: Minutes, credit_cents: Cents }
 
 pub data AvailabilityTier { below_percent: Percent, credit_cents: Cents }
 pub data PenaltyTier { bad_months_in_a_row: Count, penalty_cents: Cents }
+
+// Meeting any one of its contract's conditions lets the customer leave.
+pub type Condition =
+  | bad_months_in_a_row(Run)
+  | bad_months_within(Window)
+  | monthly_outage(OutageLimit)
+
+pub Condition is Json { tag = :member("type") }
+
+pub data Run { count: Count }
+pub data Window { count: Count, months: Count } where count <= months, "count is above months"
+pub data OutageLimit { over_minutes: Minutes }
 
 pub data ContractError { contract: Text, problem: Problem }
 
