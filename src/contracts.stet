@@ -1,6 +1,6 @@
 // The terms of a support contract.
 import json { Json }
-import ./calendar { BusinessHours }
+import ./calendar { BusinessHours, Month }
 import ./tickets { Cause }
 
 pub type Cents = Int where it >= 0
@@ -52,12 +52,26 @@ pub data OutageLimit { over_minutes: Minutes }
 
 pub data ContractError { contract: Text, problem: Problem }
 
-pub type Problem = unknown_severity(ticket: Text, severity: Text) | amounts_too_large
+pub type Problem =
+  | not_listed
+  | listed_twice
+  | unknown_time_zone(Text)
+  | no_business_hours
+  | unknown_severity(ticket: Text, severity: Text)
+  | credit_after_review(Month)
+  | year_out_of_range
+  | amounts_too_large
 
 pub ContractError is Shown {
   fn text(self) -> Text {
     reason = match @problem {
+      :not_listed => "a ticket, a finding or a credit names it, but it isn't listed"
+      :listed_twice => "it's listed twice"
+      :unknown_time_zone(name) => "there's no time zone named {name}"
+      :no_business_hours => "a severity runs on business hours, but none are given"
       :unknown_severity(ticket, severity) => "it has no severity {severity}, for ticket {ticket}"
+      :credit_after_review(month) => "a credit was issued for {month}, which is after as_of"
+      :year_out_of_range => "its tickets and as_of must be in the years 1 to 9998"
       :amounts_too_large => "its amounts are too large to add up"
     }
 

@@ -18,6 +18,8 @@ pub fn Period.new(
 ) -> Period {
   shifts = match contract.business_hours {
     some(hours) => hours.shifts(time_zone, first, last)
+    none if contract.severities.any((_, level) => level.clock is :business_hours) =>
+      fail contract.error(:no_business_hours)
     none => MinuteSet.of([])
   }
 

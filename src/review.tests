@@ -1,0 +1,118 @@
+import ./contracts { Run }
+import ./samples { acme, at, blame, merge, regrade, ticket, transfer }
+
+fn credit(month: Int, cents: Cents, contract: Str = "acme") -> IssuedCredit {
+  IssuedCredit { contract, month: samples.month(month), cents }
+}
+
+// January and March each had an hour's outage, which was paid for. February had three minor
+// tickets.
+fn first_quarter(findings: [Finding]) -> Case {
+  Case {
+    as_of: at("03-31 00:00"),
+    contracts: [Contract { ..acme(), termination: [:bad_months_in_a_row(Run { count: 3 })] }],
+    tickets: [
+      ticket("Jan", "01-05 09:00", [("01-05 10:00", :resolved)]),
+      ticket("A", "02-02 09:00", [("02-02 11:00", :resolved)]),
+      ticket("B", "02-02 10:00", [("02-02 13:00", :resolved)]),
+      ticket("C", "02-02 12:00", [("02-02 14:00", :resolved)]),
+      ticket("Mar", "03-02 09:00", [("03-02 10:00", :resolved)]),
+    ],
+    issued_credits: [credit(3, 1000), credit(1, 1100), credit(3, 100)],
+    earlier_findings: [regrade("Jan", "severe"), regrade("Mar", "severe")],
+    findings,
+  }
+}
+
+test "a review that finds nothing changes nothing" {
+  statement = recalculate(first_quarter([]))[0]
+  expect statement.additional_cents == 0 and statement.termination_rights.is_empty()
+  expect statement.months.all(month => month.before == month.after)
+}
+
+test "three minor tickets were really one severe outage" {
+  statement = recalculate(first_quarter([merge(["A", "B", "C"], "severe")]))[0]
+  expect statement.months.map(month => month.after.outage_minutes) == [60, 300, 60]
+  expect statement.months.map(month => month.penalty_change_cents) == [0, 500, 900]
+  expect statement.months.map(month => month.settlement.additional_cents) == [0, 1800, 900]
+  expect statement.additional_cents == 2700
+  expect statement.termination_rights.map(right => "{right.month} {right.status.name}")
+    == ["2026-03 arisen"]
+}
+
+test "an overpaid month isn't set against another's shortfall" {
+  var case = first_quarter([merge(["A", "B", "C"], "severe"), blame("Jan", :customer)])
+  protected = recalculate(case)[0]
+  expect (protected.additional_cents, protected.clawback_cents) == (1800, 0)
+  expect protected.months[0].settlement.kept_cents == 1100
+
+  case.contracts[0].allows_clawback = true
+  exposed = recalculate(case)[0]
+  expect (exposed.additional_cents, exposed.clawback_cents) == (1800, 1100)
+}
+
+test "breaking a run of bad months lowers the later penalties" {
+  var case = first_quarter([blame("B", :customer)])
+  case.earlier_findings.push(merge(["A", "B", "C"], "severe"))
+  expect recalculate(case)[0].months.map(month => month.penalty_change_cents) == [0, -500, -900]
+}
+
+test "an incident that moves to another contract is judged by that one" {
+  var case = first_quarter([transfer("Mar", "globex")])
+  case.contracts.push(Contract { ..acme(), id: "globex", monthly_cap_cents: 700 })
+  statements = recalculate(case)
+  expect statements[0].months[2].settlement.kept_cents == 1100
+  expect statements[1].additional_cents == 700 and statements[1].months.size == 1
+}
+
+fn changed(change: fn(edit Case)) -> List<Statement> {
+  var case = first_quarter([])
+  change(edit case)
+  recalculate(case)
+}
+
+test "records that don't fit their contracts are refused" {
+  expect changed(case => case.contracts.clear()) fails ContractError { problem: :not_listed, .. }
+  expect changed(case => case.findings.push(transfer("A", "globex"))) fails ContractError {
+    contract: "globex",
+    problem: :not_listed,
+  }
+
+  expect changed(case => case.issued_credits.push(credit(1, 5, "globex"))) fails ContractError {
+    contract: "globex",
+    problem: :not_listed,
+  }
+
+  expect changed(case => case.contracts.push(acme())) fails ContractError {
+    problem: :listed_twice,
+    ..,
+  }
+
+  expect changed(case => case.contracts[0].time_zone = "Mars") fails ContractError {
+    problem: :unknown_time_zone("Mars"),
+    ..,
+  }
+
+  expect changed(case => case.contracts[0].business_hours = none) fails ContractError {
+    problem: :no_business_hours,
+    ..,
+  }
+
+  expect changed(case => case.issued_credits.push(credit(4, 5))) fails ContractError {
+    problem: :credit_after_review(_),
+    ..,
+  }
+
+  expect changed(case => case.as_of = Moment.from_seconds(300_000_000_000)) fails ContractError {
+    problem: :year_out_of_range,
+    ..,
+  }
+
+  expect changed(
+    case => case.tickets[0].reported_at = Moment.from_seconds(-300_000_000_000)
+  ) fails ContractError { problem: :year_out_of_range, .. }
+  expect changed(case => case.issued_credits.push(credit(1, Int.max_value()))) fails ContractError {
+    problem: :amounts_too_large,
+    ..,
+  }
+}
