@@ -5,7 +5,7 @@ pub type Minute = Int where -10_000_000_000 <= it <= 10_000_000_000
 
 pub fn minute_of(moment: Moment) -> Minute { moment.micros().floor_div(60_000_000) }
 
-pub fn moment_of(minute: Minute) -> Moment { Moment.from_seconds(minute * 60) }
+pub fn moment_of(minute: Minute) -> Moment { Moment.epoch() + 1m * minute }
 
 // The minutes from `start` up to, but not including, `end`.
 pub data Span { start: Minute, end: Minute } where start <= end
