@@ -13,6 +13,10 @@ pub data Assessment {
 
 pub fn Assessment.is_bad(self) -> Bool { @bad_months_in_a_row > 0 }
 
+pub fn Assessment.is_cut_by_cap(self) -> Bool {
+  @due_cents - @service_credit_cents < @penalty_cents
+}
+
 // The service credit is paid first, so the cap comes out of the penalty.
 pub fn Assessment.payable_penalty_cents(self) -> Cents {
   max(@due_cents - @service_credit_cents, 0)

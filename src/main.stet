@@ -4,13 +4,15 @@ import io
 import json
 import system
 import ./review { Case, recalculate }
+import ./summary { summarize }
 
 // Recalculates service credits after tickets are regraded, merged or reattributed.
 data Options {
   file: cli.FileOrDash?,  // the case, in JSON (standard input if it's left out)
+  as_json: Bool,          // print the full statements as JSON
 }
 
-Options is cli.Cli { file as "FILE" }
+Options is cli.Cli { file as "FILE", as_json as "--json" }
 
 fn report_error(exit_code: u8, message: Str) -> u8 {
   io.report(exit_code, "recredit: {system.unquoted_line(message)}")
@@ -26,7 +28,12 @@ fn main() -> u8 {
     return report_error(1, "{e}")
   }
 
-  output = json.pretty(json.encode(statements)) + "\n"
+  output = if options.as_json {
+    json.pretty(json.encode(statements)) + "\n"
+  } else {
+    statements.map(summarize).join("\n")
+  }
+
   io.with_stdout(add => add(output)) catch e {
     return report_error(3, "the output is incomplete: {e}")
   }

@@ -2,6 +2,7 @@
 import server/scenarios { CommandResult, run_command, start_command }
 
 const example_bytes: [u8] = embed "../examples/database-outage.json"
+const example_summary: [u8] = embed "../examples/database-outage.txt"
 
 fn example() -> Text { example_bytes.utf8_lossy() }
 
@@ -9,10 +10,16 @@ fn with_tool(scene: fn()) {
   scenarios.run(main, autostart: false, files: [("case.json", example())], scene)
 }
 
+test "the example's summary" with scenarios {
+  with_tool(() => {
+    expect run_command("case.json") == CommandResult { stdout: example_summary.utf8_lossy() }
+  })
+}
+
 test "the example's statement, in JSON" with scenarios {
   with_tool(() => {
-    run = run_command("case.json")
-    expect run.exit_code == 0 and run == run_command(each("", "-"), input: example())
+    run = run_command("case.json --json")
+    expect run.exit_code == 0 and run == run_command(each("--json", "--json -"), input: example())
     document = json.parse(run.stdout)
     statement = document.root().item(0)
     expect statement.at("additional_cents").int() == 400_000

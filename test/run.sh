@@ -20,6 +20,9 @@ expect_text() {
 
 examples=$(dirname "$0")/../examples
 expect_exit 0 "$PROGRAM" "$examples/database-outage.json"
+diff "$examples/database-outage.txt" out
+
+expect_exit 0 "$PROGRAM" --json < "$examples/database-outage.json"
 expect_text out '"additional_cents": 400000'
 
 echo '{}' > empty.json

@@ -1,0 +1,112 @@
+// Writes statements for a person to read.
+import printf { replace_control_chars }
+import unicode
+import zone
+import ./clocks { Reading, TimedIncident }
+import ./contracts { Condition }
+import ./review { MonthlyChange, Statement }
+import ./termination { Right }
+
+type Money = Decimal(2)
+
+pub fn summarize(statement: Statement) -> Text {
+  var text = "Contract {replace_control_chars(statement.contract)}\n"
+  text += "Additional credit: {money(statement.additional_cents)}\n"
+  text += "Taken back: {money(statement.clawback_cents)}\n"
+  if statement.termination_rights.is_empty() { text += "No right to terminate\n" }
+  for right in statement.termination_rights { text += "{describe_right(right)}\n" }
+
+  text += "\n{month_table(statement.months)}"
+  was = missing_from(statement.incidents_after, statement.incidents_before)
+  now = missing_from(statement.incidents_before, statement.incidents_after)
+  if was.size + now.size > 0 { text += "\n{incident_table(was, now)}" }
+  text
+}
+
+fn money(cents: Int) -> Text { Money.units(cents).text().with_commas() }
+
+fn describe_right(right: Right) -> Text {
+  heading = match right.status {
+    :arisen => "New right to terminate"
+    :already_held => "Right to terminate already held"
+    :withdrawn => "Right to terminate withdrawn"
+  }
+
+  "{heading}: {describe_condition(right.condition)}, as of {right.month}"
+}
+
+fn describe_condition(condition: Condition) -> Text {
+  match condition {
+    :bad_months_in_a_row(run) => "{run.count.with_noun("bad month")} in a row"
+    :bad_months_within(window) => "{window.count.with_noun("bad month")} in {window.months}"
+    :monthly_outage(limit) => "over {limit.over_minutes.with_noun("minute")} of outage in a month"
+  }
+}
+
+fn change(before: Str, after: Str) -> Text {
+  if before == after { after } else { "{before} -> {after}" }
+}
+
+fn month_table(months: [MonthlyChange]) -> Text {
+  var rows: List<List<Text>> = [
+    ["Month", "Outage min", "Bad run", "Penalty", "Due", "Issued", "Add", "Take back", "Kept"],
+  ]
+  for row in months {
+    MonthlyChange { month, before, after, settlement, .. } = row
+    rows.push([
+      "{month}",
+      change("{before.outage_minutes}", "{after.outage_minutes}"),
+      change("{before.bad_months_in_a_row}", "{after.bad_months_in_a_row}"),
+      change(money(before.payable_penalty_cents()), money(after.payable_penalty_cents())),
+      money(after.due_cents),
+      money(settlement.issued_cents),
+      money(settlement.additional_cents),
+      money(settlement.clawback_cents),
+      money(settlement.kept_cents),
+      if after.is_cut_by_cap() { "capped" } else { "" },
+    ])
+  }
+
+  unicode.format_table(rows, [
+    :left,
+    :right,
+    :right,
+    :right,
+    :right,
+    :right,
+    :right,
+    :right,
+    :right,
+  ])
+}
+
+fn missing_from(others: [TimedIncident], incidents: [TimedIncident]) -> List<TimedIncident> {
+  known = Set.of(others)
+  incidents.filter(incident => not known.has(incident))
+}
+
+fn incident_table(was: [TimedIncident], now: [TimedIncident]) -> Text {
+  var rows: List<List<Text>> = [
+    ["", "Start (UTC)", "Severity", "Cause", "Response min", "Repair min", "Tickets"],
+  ]
+  for incident in was { rows.push(incident_row("Was", incident)) }
+  for incident in now { rows.push(incident_row("Now", incident)) }
+  unicode.format_table(rows, [])
+}
+
+fn incident_row(label: Str, incident: TimedIncident) -> List<Text> {
+  [
+    label,
+    zone.format("%F %H:%M", incident.started_at),
+    incident.severity,
+    incident.cause.name + if incident.is_excused { ", excused" } else { "" },
+    describe_reading(incident.response),
+    describe_reading(incident.repair) + if incident.is_open { ", open" } else { "" },
+    incident.tickets.join(", "),
+  ]
+}
+
+fn describe_reading(reading: Reading) -> Text {
+  target = reading.target_minutes else return "{reading.minutes}"
+  "{reading.minutes} of {target}" + if reading.is_missed { ", missed" } else { "" }
+}
