@@ -36,6 +36,7 @@ pub fn assess(contract: Contract, months: [MonthlyService]) -> List<Assessment> 
   claim if succeeds {
     every at, month in result {
       month.bad_months_in_a_row == bad_run(contract, months, at + 1)
+        and month.penalty_cents == penalty(contract.repeat_penalties, month.bad_months_in_a_row)
     }
   }
 

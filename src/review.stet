@@ -61,7 +61,16 @@ spec fn is_sound(contract: Contract, statement: Statement) -> Bool {
     and statement.additional_cents
       == statement.months.sum(month => month.settlement.additional_cents)
     and statement.clawback_cents == statement.months.sum(month => month.settlement.clawback_cents)
-    and every month in statement.months { does_no_harm(contract, month) }
+    and every month in statement.months {
+      is_capped(contract, month.after) and does_no_harm(contract, month)
+    }
+}
+
+spec fn counts_issued(months: [MonthlyChange], issued: [IssuedCredit]) -> Bool {
+  every change in months {
+    change.settlement.issued_cents
+      == issued.filter(credit => credit.month == change.month).sum(credit => credit.cents)
+  }
 }
 
 // Returns a statement for each contract, in the order given.
@@ -69,6 +78,16 @@ pub fn recalculate(case: Case) -> List<Statement> {
   claim if succeeds {
     result.size == case.contracts.size
       and every at, contract in case.contracts { is_sound(contract, result[at]) }
+  }
+
+  // Each month is settled against all that the case says was issued for it.
+  claim if succeeds {
+    every statement in result {
+      counts_issued(
+        statement.months,
+        case.issued_credits.filter(credit => credit.contract == statement.contract),
+      )
+    }
   }
 
   before = incidents_by_contract(case, case.earlier_findings)
@@ -107,7 +126,9 @@ fn check_listed(listed: [Contract], named: [Text]) {
 data Records { before: List<Incident>, after: List<Incident>, issued: List<IssuedCredit> }
 
 fn statement_for(contract: Contract, records: Records, as_of: Moment) -> Statement {
-  claim if succeeds { is_sound(contract, result) }
+  claim if succeeds {
+    is_sound(contract, result) and counts_issued(result.months, records.issued)
+  }
 
   period = period_of(contract, records, as_of)
   service_before = measure(contract, records.before, period)
