@@ -27,3 +27,31 @@ Each has the answer that the program gives today.
 5. A credit that was granted is taken back only where the contract expressly allows it.
 6. The customer gets all that a month is due, and is never paid for that month twice.
 7. The customer is told of a right to leave exactly when the contract's conditions for it are met.
+
+## Other rules
+- Seconds are dropped from each time, so a clock counts whole minutes.
+- Events may be listed in any order. Those with the same time happen in the order listed.
+- A case is refused if an event is before its report or after `as_of`, or if a ticket resumes when it
+  isn't waiting, waits when it's resolved, or reopens when it isn't resolved.
+- A response clock stops at the first response or resolution on any of the incident's tickets.
+  Starting a wait isn't a response, and a response doesn't end a wait.
+- A reopened ticket's repair clock carries on from where it stopped.
+- A merged incident waits on the customer only while all its open tickets do.
+- Merging tickets that are already one incident only sets its severity and cause.
+- A target is missed when its clock is over the limit, and a tier is reached when availability is
+  strictly below it.
+- A missed target counts once, in the month in which its incident started. An outage minute counts in
+  the month that it falls in.
+- Outage minutes count around the clock, even if the severity's clocks keep business hours. Outages
+  that overlap count once even if they aren't merged.
+- Availability is measured against the whole month, even one that's still in progress.
+- Tiers don't add up. A month gets the largest availability credit and the largest penalty that it
+  reaches, on top of its credits for missed targets.
+- A month is bad or good by its service, whatever was paid for it.
+- A shift that doesn't close after it opens ends on the next day, and a holiday cancels the shift that
+  opens on it. A local time that's skipped or repeated counts when the clocks first reach it.
+- A statement runs from the contract's first month with a ticket or a credit, through the month of
+  `as_of`. Each of those months is settled, so a past mistake is put right even if no finding touches it.
+- Each month that meets a termination condition gives its own right, and only a bad month can complete
+  a count of bad months. Notice periods aren't modeled, so a right that was already held may have lapsed.
+- Months have to be in the years 1 to 9998, and sums of cents have to fit in a signed 64-bit number.
