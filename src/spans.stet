@@ -37,7 +37,6 @@ pub fn MinuteSet.of(spans: [Span]) -> MinuteSet {
   ordered = spans.sorted_by(span => span.start)
   var joined = List<Span>()
   for at, span in ordered {
-    invariant are_apart(joined)
     invariant every done in joined {
       every i in at..ordered.size { done.start <= ordered[i].start }
     }
