@@ -65,6 +65,71 @@ test "an incident that moves to another contract is judged by that one" {
   expect statements[1].additional_cents == 700 and statements[1].months.size == 1
 }
 
+// Its tickets are all severe, and nothing was issued or found.
+fn outages_in(time_zone: Str, as_of: Str, listed: [Ticket]) -> Case {
+  Case {
+    as_of: at(as_of),
+    contracts: [Contract { ..acme(), time_zone }],
+    tickets: listed.map(reported => Ticket { ..reported, severity: "severe" }),
+    issued_credits: [],
+    findings: [],
+  }
+}
+
+// Gives each month's outage minutes and missed targets, after the review.
+fn service_in(statement: Statement) -> List<Text> {
+  statement.months.map(row => "{row.month} {row.after.outage_minutes} {row.after.missed_targets}")
+}
+
+test "a contract's months go by its own time zone" {
+  listed = [ticket("A", "03-01 03:00", [("03-01 06:00", :resolved)])]
+  expect service_in(recalculate(outages_in("America/New_York", "04-01 03:59", listed))[0])
+    == ["2026-02 120 1", "2026-03 60 0"]
+  expect service_in(recalculate(outages_in("UTC", "04-01 03:59", listed))[0])
+    == ["2026-03 180 1", "2026-04 0 0"]
+
+  evening = [ticket("A", "02-28 15:00", [("02-28 16:00", :resolved)])]
+  expect service_in(recalculate(outages_in("Asia/Tokyo", "03-31 15:00", evening))[0])
+    == ["2026-03 60 1", "2026-04 0 0"]
+}
+
+test "an incident that moves keeps its month on both statements" {
+  var case =
+    outages_in("UTC", "03-31 00:00", [ticket("A", "01-05 09:00", [("01-05 10:00", :resolved)])])
+  case.contracts[0].termination = [:bad_months_in_a_row(Run { count: 1 })]
+  case.contracts.push(Contract { ..case.contracts[0], id: "globex" })
+  case.findings = [transfer("A", "globex")]
+
+  statements = recalculate(case)
+  expect service_in(statements[0]) == ["2026-01 0 0", "2026-02 0 0", "2026-03 0 0"]
+  expect statements[0].months[0].before.due_cents == 1100
+  expect statements[0].termination_rights.map(right => right.status) == [:withdrawn]
+  expect service_in(statements[1]) == ["2026-01 60 1", "2026-02 0 0", "2026-03 0 0"]
+  expect statements[1].additional_cents == 1100
+  expect statements[1].termination_rights.map(right => right.status) == [:arisen]
+}
+
+test "with no tickets, a statement starts at the first credit, or else at the review" {
+  var case = outages_in("UTC", "03-31 00:00", [])
+  expect service_in(recalculate(case)[0]) == ["2026-03 0 0"]
+
+  case.issued_credits = [credit(3, 5), credit(1, 7)]
+  expect recalculate(case)[0].months.map(month => month.settlement.kept_cents) == [7, 0, 5]
+}
+
+test "a merged incident is open while any of its tickets is" {
+  var case = outages_in("UTC", "03-02 12:00", [
+    ticket("Fixed", "03-02 09:00", [("03-02 10:00", :resolved)]),
+    ticket("Active", "03-02 09:00"),
+    ticket("Waiting", "03-02 09:00", [("03-02 10:00", :waiting_on_customer)]),
+    ticket("Also fixed", "03-02 09:00", [("03-02 11:00", :resolved)]),
+  ])
+  (other, is_open) = each(("Active", true), ("Waiting", true), ("Also fixed", false))
+  case.findings = [merge(["Fixed", other], "severe")]
+  merged = recalculate(case)[0].incidents_after[0]
+  expect merged.tickets == ["Fixed", other] and merged.is_open == is_open
+}
+
 fn changed(change: fn(edit Case)) -> List<Statement> {
   var case = first_quarter([])
   change(edit case)
