@@ -49,7 +49,9 @@ Each has the answer that the program gives today.
   reaches, on top of its credits for missed targets.
 - A month is bad or good by its service, whatever was paid for it.
 - A shift that doesn't close after it opens ends on the next day, and a holiday cancels the shift that
-  opens on it. A local time that's skipped or repeated counts when the clocks first reach it.
+  opens on it.
+- A local time that's skipped or repeated counts when the clocks first reach it. So a month that has
+  begun carries on, even if the clocks then go back to the day before.
 - A statement runs from the contract's first month with a ticket or a credit, through the month of
   `as_of`. Each of those months is settled, so a past mistake is put right even if no finding touches it.
 - Each month that meets a termination condition gives its own right, and only a bad month can complete

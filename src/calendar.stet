@@ -16,8 +16,19 @@ pub data BusinessHours {
   holidays: List<Date> = [],
 } where days.size > 0, "needs at least one day"
 
-pub fn month_of(time_zone: Zone, minute: Minute) -> YearMonth {
-  time_zone.to_local(moment_of(minute)).date.year_month()
+// Returns none outside the years that a Month may have.
+pub fn month_of(time_zone: Zone, minute: Minute) -> Month? {
+  claim if result is some(month) { month_span(time_zone, month).has(minute) }
+
+  // Clocks that go back just after midnight can show a month that has already ended.
+  var month = try Month.of(time_zone.to_local(moment_of(minute)).date.year_month())
+  while month_span(time_zone, month).end <= minute {
+    invariant month_span(time_zone, month).start <= minute
+
+    month = try Month.of(days_after(month.last_day(), 1).year_month())
+  }
+
+  month
 }
 
 pub fn month_span(time_zone: Zone, month: Month) -> Span {

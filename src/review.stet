@@ -167,8 +167,8 @@ fn period_of(contract: Contract, records: Records, as_of: Moment) -> Period {
     tzdata.load(contract.time_zone) else fail contract.error(:unknown_time_zone(contract.time_zone))
   now = minute_of(as_of)
   earliest = (records.before + records.after).map(incident => incident.start()).min() else now
-  last = Month.of(month_of(time_zone, now)) else fail contract.error(:year_out_of_range)
-  var first = Month.of(month_of(time_zone, earliest)) else fail contract.error(:year_out_of_range)
+  last = month_of(time_zone, now) else fail contract.error(:year_out_of_range)
+  var first = month_of(time_zone, earliest) else fail contract.error(:year_out_of_range)
   for credit in records.issued {
     if credit.month > last { fail contract.error(:credit_after_review(credit.month)) }
     if credit.month < first { first = credit.month }

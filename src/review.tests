@@ -1,3 +1,4 @@
+import time
 import ./contracts { Run }
 import ./samples { acme, at, blame, merge, regrade, ticket, transfer }
 
@@ -91,6 +92,17 @@ test "a contract's months go by its own time zone" {
   evening = [ticket("A", "02-28 15:00", [("02-28 16:00", :resolved)])]
   expect service_in(recalculate(outages_in("Asia/Tokyo", "03-31 15:00", evening))[0])
     == ["2026-03 60 1", "2026-04 0 0"]
+}
+
+// One minute into November 2009, the clocks in St. John's went back to 23:01 on October 31.
+test "a month that has begun stays on the statement when the clocks go back" {
+  midnight = time.parse("2009-11-01T00:00:00-02:30") else panic("a test's time is valid")
+  var case = outages_in("America/St_Johns", "01-01 00:00", [ticket("A", "01-01 00:00")])
+  case.as_of = midnight + 50m
+  (minutes_in, expected) =
+    each((-30, "2009-10 30 1, 2009-11 50 0"), (0, "2009-11 50 1"), (10, "2009-11 40 1"))
+  case.tickets[0].reported_at = midnight + 1m * minutes_in
+  expect service_in(recalculate(case)[0]).join(", ") == expected
 }
 
 test "an incident that moves keeps its month on both statements" {
