@@ -1,9 +1,12 @@
 // Compares the library with a model that walks through January to April an hour at a time. The
 // model calls none of the library, and has the terms of `samples.acme` written into it.
-import ./contracts { Contract, Run }
+import ./clocks { TimedIncident }
+import ./contracts { Condition, Contract, OutageLimit, Run, Window }
+import ./credits { Assessment }
 import ./incidents { Finding }
-import ./review { Case, IssuedCredit, recalculate }
-import ./samples { acme, at, blame, merge, regrade }
+import ./review { Case, IssuedCredit, Statement, recalculate }
+import ./samples { acme, at, blame, merge, regrade, transfer }
+import ./termination { Right }
 import ./tickets { Cause, Event, EventType, Ticket }
 
 // Hours are counted from the start of 2026, which was a Thursday.
@@ -18,25 +21,52 @@ type Steps = List<(Gap, EventType)> where it.size <= 8
 type Severity = minor | severe
 type Issued = Int where 0 <= it <= 4000
 
+type Party = acme | globex
+type Place = utc | tokyo | new_york
+
+// What differs between the two contracts. A month may have had no credit at all.
+data Terms { place: Place, allows_clawback: Bool, issued: [Issued?; 4] }
+
 // Tickets are reported shortly before a month ends, so that they overlap and cross into the next.
-data Draft { boundary: Boundary, lead: Lead, severity: Severity, steps: Steps }
-type Revision = regrade(Slot, Severity) | blame(Slot, Cause) | merge(Slot, Slot, Severity, Cause)
+data Draft { party: Party, boundary: Boundary, lead: Lead, severity: Severity, steps: Steps }
+
+type Revision =
+  | regrade(Slot, Severity)
+  | blame(Slot, Cause)
+  | transfer(Slot, Party)
+  | merge(Slot, Slot, Severity, Cause)
 
 data ModelTicket {
+  id: Text,
   reported: Int,
   events: List<(Int, EventType)>,
   incident: Int,
+  party: Party,
   severity: Severity,
   cause: Cause = :vendor,
 }
 
+data ModelIncident {
+  tickets: List<Text>,
+  severity: Text,
+  cause: Cause,
+  started_at: Moment,
+  is_open: Bool,
+  response: Int,
+  repair: Int,
+}
+
 data ModelMonth {
-  outage_hours: Int = 0,
+  outage_minutes: Int = 0,
   misses: Int = 0,
   credit: Int = 0,
   run: Int = 0,
+  penalty: Int = 0,
   due: Int = 0,
 }
+
+// What one contract got, before or after the review. It has all four months.
+data ModelService { incidents: List<ModelIncident>, months: List<ModelMonth>, first_month: Int }
 
 // Steps that can't happen are left out. Refusing those is tested in tickets.tests.
 fn model_ticket(draft: Draft, slot: Int) -> ModelTicket {
@@ -58,7 +88,14 @@ fn model_ticket(draft: Draft, slot: Int) -> ModelTicket {
 
   // Most tickets are resolved in the end, or nearly every month would be one long outage.
   if draft.lead % 5 != 4 { events.push((hour + 1, :resolved)) }
-  ModelTicket { reported, events, incident: slot, severity: draft.severity }
+  ModelTicket {
+    id: "{slot}",
+    reported,
+    events,
+    incident: slot,
+    party: draft.party,
+    severity: draft.severity,
+  }
 }
 
 fn ModelTicket.is_with_vendor(self, hour: Int) -> Bool {
@@ -67,41 +104,101 @@ fn ModelTicket.is_with_vendor(self, hour: Int) -> Bool {
   latest.1 is :resumed | :reopened
 }
 
+fn ModelTicket.is_resolved(self) -> Bool {
+  @events.last_where(event => event.1 is not :responded) is some((_, :resolved))
+}
+
 fn ModelTicket.is_answered(self, hour: Int) -> Bool {
   @events.any(event => event.0 <= hour and event.1 is :responded | :resolved)
 }
 
-fn revise(edit listed: List<ModelTicket>, revision: Revision) {
-  was_in = listed.map(ticket => ticket.incident)
+// Applies the revision to the model, and returns the findings that say the same.
+fn revise(edit listed: List<ModelTicket>, revision: Revision) -> List<Finding> {
+  was = copy listed
   for edit ticket in listed {
+    is_with = was.map(other => other.incident == ticket.incident)
     match revision {
-      :regrade(slot, severity) => if ticket.incident == was_in[slot] { ticket.severity = severity }
-      :blame(slot, cause) => if ticket.incident == was_in[slot] { ticket.cause = cause }
-      :merge(a, b, severity, cause) => if [was_in[a], was_in[b]].has(ticket.incident) {
-        ticket = ModelTicket { ..ticket, incident: was_in[a], severity, cause }
+      :regrade(slot, severity) => if is_with[slot] { ticket.severity = severity }
+      :blame(slot, cause) => if is_with[slot] { ticket.cause = cause }
+      :transfer(slot, party) => if is_with[slot] { ticket.party = party }
+      :merge(a, b, severity, cause) => if is_with[a] or is_with[b] {
+        ticket = ModelTicket {
+          ..ticket,
+          incident: was[a].incident,
+          party: was[a].party,
+          severity,
+          cause,
+        }
+      }
+    }
+  }
+
+  match revision {
+    :regrade(slot, severity) => [regrade("{slot}", severity.name)]
+    :blame(slot, cause) => [blame("{slot}", cause)]
+    :transfer(slot, party) => [transfer("{slot}", party.name)]
+    :merge(a, b, severity, cause) => {
+      // Refusing a merge across contracts is tested in incidents.tests.
+      merged = merge(["{a}", "{b}"], severity.name, cause)
+      if was[a].party == was[b].party {
+        [merged]
+      } else {
+        [transfer("{b}", was[a].party.name), merged]
       }
     }
   }
 }
 
-fn month_at(hour: Int) -> Int { month_starts.count(start => start <= hour) - 1 }
+fn zone_name(place: Place) -> Text {
+  match place {
+    :utc => "UTC"
+    :tokyo => "Asia/Tokyo"
+    :new_york => "America/New_York"
+  }
+}
+
+// New York's clocks go forward at 07:00 UTC on March 8.
+fn local_hour(place: Place, hour: Int) -> Int {
+  match place {
+    :utc => hour
+    :tokyo => hour + 9
+    :new_york => if hour < month_starts[2] + 7 * 24 + 7 { hour - 5 } else { hour - 4 }
+  }
+}
+
+fn month_at(place: Place, hour: Int) -> Int {
+  month_starts.count(start => start <= local_hour(place, hour)) - 1
+}
 
 fn is_office_hour(hour: Int) -> Bool { (hour / 24 + 3) % 7 < 5 and 9 <= hour % 24 < 17 }
 
-fn model_months(listed: [ModelTicket]) -> List<ModelMonth> {
+fn model_service(listed: [ModelTicket], party: Party, place: Place) -> ModelService {
   var months = List.filled(4, ModelMonth {}), hours_down = Set<Int>()
+  var incidents = List<ModelIncident>(), first_month = month_at(place, review_hour)
   for _, members in listed.group_by(ticket => ticket.incident) {
-    if members[0].cause is :customer { continue }
+    if members[0].party != party { continue }
+    is_excused = members[0].cause is :customer
     is_severe = members[0].severity is :severe
     start = members.map(ticket => ticket.reported).sorted()[0]
     var response = 0, repair = 0
     for hour in start..review_hour {
-      if not is_severe and not is_office_hour(hour) { continue }
+      if not is_severe and not is_office_hour(local_hour(place, hour)) { continue }
       if not members.any(ticket => ticket.is_with_vendor(hour)) { continue }
       repair += 60
       if not members.any(ticket => ticket.is_answered(hour)) { response += 60 }
-      if is_severe { hours_down.add(hour) }
+      if is_severe and not is_excused { hours_down.add(hour) }
     }
+
+    first_month = min(first_month, month_at(place, start))
+    incidents.push(ModelIncident {
+      tickets: members.map(ticket => ticket.id),
+      severity: members[0].severity.name,
+      cause: members[0].cause,
+      started_at: moment(start),
+      is_open: not members.all(ticket => ticket.is_resolved()),
+      response,
+      repair,
+    })
 
     targets = if is_severe {
       [(response > 15, 100), (repair > 240, 200)]
@@ -110,92 +207,176 @@ fn model_months(listed: [ModelTicket]) -> List<ModelMonth> {
     }
 
     for (is_missed, cents) in targets {
-      if not is_missed { continue }
-      months[month_at(start)].misses += 1
-      months[month_at(start)].credit += cents
+      if not is_missed or is_excused { continue }
+      months[month_at(place, start)].misses += 1
+      months[month_at(place, start)].credit += cents
     }
   }
 
-  for hour in hours_down { months[month_at(hour)].outage_hours += 1 }
+  for hour in hours_down { months[month_at(place, hour)].outage_minutes += 60 }
 
   var run = 0
   for index, edit month in months {
-    length = month_starts[index + 1] - month_starts[index]
-    if month.outage_hours * 1000 > length { month.credit += 1000 }
-    if month.outage_hours * 100 > length { month.credit += 1000 }
+    var length = (month_starts[index + 1] - month_starts[index]) * 60
+    if place is :new_york and index == 2 { length -= 60 }
+    if month.outage_minutes * 1000 > length { month.credit += 1000 }
+    if month.outage_minutes * 100 > length { month.credit += 1000 }
     run = if month.credit > 0 { run + 1 } else { 0 }
     month.run = run
-    month.due = min(month.credit + [0, 0, 500, 900, 900][run], 3000)
+    month.penalty = [0, 0, 500, 900, 900][run]
+    month.due = min(month.credit + month.penalty, 3000)
   }
 
-  months
+  ModelService {
+    incidents: incidents.sorted_by(incident => incident.started_at),
+    months,
+    first_month,
+  }
+}
+
+const conditions: List<Condition> = [
+  :bad_months_in_a_row(Run { count: 2 }),
+  :bad_months_within(Window { count: 2, months: 3 }),
+  :monthly_outage(OutageLimit { over_minutes: 300 }),
+]
+
+// Whether this month meets each of `conditions`.
+fn conditions_met(months: [ModelMonth], index: Int) -> [Bool; 3] {
+  is_bad = [0, 1, 2].map(ago => ago <= index and months[index - ago].credit > 0)
+  [
+    is_bad[0] and is_bad[1],
+    is_bad[0] and (is_bad[1] or is_bad[2]),
+    months[index].outage_minutes > 300,
+  ]
 }
 
 fn moment(hour: Int) -> Moment { at("01-01 00:00") + 1h * hour }
 
 fn real_ticket(ticket: ModelTicket) -> Ticket {
   Ticket {
-    id: "{ticket.incident}",
-    contract: "acme",
+    id: ticket.id,
+    contract: ticket.party.name,
     severity: ticket.severity.name,
     reported_at: moment(ticket.reported),
     events: ticket.events.map(event => Event { at: moment(event.0), type: event.1 }),
   }
 }
 
-fn real_finding(revision: Revision) -> Finding {
-  match revision {
-    :regrade(slot, severity) => regrade("{slot}", severity.name)
-    :blame(slot, cause) => blame("{slot}", cause)
-    :merge(a, b, severity, cause) => merge(["{a}", "{b}"], severity.name, cause)
+fn add_party(edit case: Case, party: Party, terms: Terms) {
+  case.contracts.push(Contract {
+    ..acme(),
+    id: party.name,
+    time_zone: zone_name(terms.place),
+    allows_clawback: terms.allows_clawback,
+    termination: conditions,
+  })
+
+  for index, issued in terms.issued {
+    cents = issued else continue
+    case.issued_credits.push(IssuedCredit {
+      contract: party.name,
+      month: samples.month(index + 1),
+      cents,
+    })
   }
 }
 
-test "the library agrees with the model" (
-  drafts: [Draft; 5],
-  revisions: List<Revision>,
-  issued: [Issued; 4],
-  allows_clawback: Bool,
-) {
-  var listed = List.filled_by(5, slot => model_ticket(drafts[slot], slot))
-  termination: List<contracts.Condition> = [:bad_months_in_a_row(Run { count: 2 })]
-  case = Case {
-    as_of: moment(review_hour),
-    contracts: [Contract { ..acme(), allows_clawback, termination }],
-    tickets: listed.map(real_ticket),
-    issued_credits: List.filled_by(4, index => IssuedCredit {
-      contract: "acme",
-      month: samples.month(index + 1),
-      cents: issued[index],
-    }),
-    findings: revisions.map(real_finding),
+fn seen_incident(incident: TimedIncident) -> ModelIncident {
+  ModelIncident {
+    tickets: incident.tickets,
+    severity: incident.severity,
+    cause: incident.cause,
+    started_at: incident.started_at,
+    is_open: incident.is_open,
+    response: incident.response.minutes,
+    repair: incident.repair.minutes,
   }
+}
 
-  statement = recalculate(case)[0]
+fn seen_month(month: Assessment) -> ModelMonth {
+  ModelMonth {
+    outage_minutes: month.outage_minutes,
+    misses: month.missed_targets,
+    credit: month.service_credit_cents,
+    run: month.bad_months_in_a_row,
+    penalty: month.penalty_cents,
+    due: month.due_cents,
+  }
+}
 
-  before = model_months(listed)
-  for revision in revisions { revise(edit listed, revision) }
-  after = model_months(listed)
+fn expect_agreement(statement: Statement, terms: Terms, before: ModelService, after: ModelService) {
+  expect statement.incidents_before.map(seen_incident) == before.incidents
+  expect statement.incidents_after.map(seen_incident) == after.incidents
 
-  expect statement.months.size == 4
-  for index, month in statement.months {
-    (was, now) = (before[index], after[index])
-    expect (month.before.due_cents, month.after.due_cents) == (was.due, now.due)
-    expect month.after.outage_minutes == now.outage_hours * 60
-    expect month.after.missed_targets == now.misses
+  first_credit = terms.issued.find_where(cents => cents is not none) else 3
+  first = min(first_credit, min(before.first_month, after.first_month))
+  expect statement.months.size == 4 - first
+
+  var rights = List<Right>()
+  for index in first..4 {
+    month = statement.months[index - first]
+    (was, now) = (before.months[index], after.months[index])
+    issued = terms.issued[index] else 0
+    expect month.month == samples.month(index + 1)
+    expect (seen_month(month.before), seen_month(month.after)) == (was, now)
     expect month.penalty_change_cents == max(now.due - now.credit, 0) - max(was.due - was.credit, 0)
-    expect month.settlement.additional_cents == max(now.due - issued[index], 0)
+    expect month.settlement.additional_cents == max(now.due - issued, 0)
     expect month.settlement.clawback_cents
-      == if allows_clawback { max(issued[index] - now.due, 0) } else { 0 }
+      == if terms.allows_clawback { max(issued - now.due, 0) } else { 0 }
 
-    statuses = statement.termination_rights
-      .filter(right => right.month == month.month)
-      .map(right => right.status.name)
-    expect statuses.join(" ") == match (was.run >= 2, now.run >= 2) {
-      (false, false) => ""
-      (false, true) => "arisen"
-      (true, false) => "withdrawn"
-      (true, true) => "already_held"
+    (was_met, is_met) = (conditions_met(before.months, index), conditions_met(after.months, index))
+    for which, condition in conditions {
+      status: termination.Status = match (was_met[which], is_met[which]) {
+        (false, false) => continue
+        (false, true) => :arisen
+        (true, false) => :withdrawn
+        (true, true) => :already_held
+      }
+
+      rights.push(Right { month: month.month, condition, status })
     }
   }
+
+  expect statement.termination_rights == rights
+}
+
+fn compare(drafts: [Draft], earlier: [Revision], revisions: [Revision], terms: [Terms; 2]) {
+  var listed = List.filled_by(drafts.size, slot => model_ticket(drafts[slot], slot))
+  var case = Case {
+    as_of: moment(review_hour),
+    contracts: [],
+    tickets: listed.map(real_ticket),
+    issued_credits: [],
+    findings: [],
+  }
+
+  for index, party in Party.all { add_party(edit case, party, terms[index]) }
+  for revision in earlier { case.earlier_findings += revise(edit listed, revision) }
+  unreviewed = copy listed
+  for revision in revisions { case.findings += revise(edit listed, revision) }
+
+  statements = recalculate(case)
+  for index, party in Party.all {
+    before = model_service(unreviewed, party, terms[index].place)
+    after = model_service(listed, party, terms[index].place)
+    expect_agreement(statements[index], terms[index], before, after)
+  }
+}
+
+// With all the tickets under one contract, more of them overlap, and runs of bad months are longer.
+test "the library agrees with the model on a first review of one contract's tickets" (
+  drafts: [Draft; 5],
+  revisions: List<Revision>,
+  terms: [Terms; 2],
+) {
+  compare(drafts.map(draft => Draft { ..draft, party: :acme }), [], revisions, terms)
+}
+
+test "the library agrees with the model on a later review of two contracts' tickets" (
+  drafts: [Draft; 5],
+  earlier: List<Revision>,
+  revisions: List<Revision>,
+  terms: [Terms; 2],
+) {
+  compare(drafts, earlier, revisions, terms)
 }
