@@ -61,6 +61,17 @@ pub fn Incident.with_vendor(self) -> MinuteSet {
   MinuteSet.of(@timelines.flat_map(timeline => timeline.with_vendor))
 }
 
+// Each of its timelines says what the one ticket with that id does.
+pub spec fn Incident.is_true_to(self, tickets: [Ticket], as_of: Moment) -> Bool {
+  every timeline in @timelines { is_from(timeline, tickets, as_of) }
+}
+
+spec fn is_from(timeline: Timeline, tickets: [Ticket], as_of: Moment) -> Bool {
+  tickets.any(ticket => ticket.id == timeline.ticket) and every ticket in tickets {
+    if ticket.id == timeline.ticket { timeline.is_true_to(ticket, as_of) }
+  }
+}
+
 spec fn times_listed(timelines: [Timeline], id: Text) -> Int {
   timelines.count(timeline => timeline.ticket == id)
 }
@@ -75,6 +86,10 @@ pub fn rebuild(tickets: [Ticket], findings: [Finding], as_of: Moment) -> List<In
     }
   }
 
+  claim if succeeds {
+    every incident in result { incident.is_true_to(tickets, as_of) }
+  }
+
   var groups = Groups.of(tickets)
   for finding in findings { groups.apply(finding) }
 
@@ -85,7 +100,13 @@ pub fn rebuild(tickets: [Ticket], findings: [Finding], as_of: Moment) -> List<In
         == tickets[..at].count(done => done.id == id)
     }
 
+    invariant every timelines in led_by {
+      every done in timelines { is_from(done, tickets, as_of) }
+    }
+
     timeline = ticket.timeline(as_of)
+    prove timeline.ticket == ticket.id
+    prove is_from(timeline, tickets, as_of)
     led_by[groups.merged.find(at)].push(timeline)
   }
 
@@ -95,6 +116,8 @@ pub fn rebuild(tickets: [Ticket], findings: [Finding], as_of: Moment) -> List<In
       incidents.sum(incident => times_listed(incident.timelines, id))
         == led_by[..leader].sum(done => times_listed(done, id))
     }
+
+    invariant every incident in incidents { incident.is_true_to(tickets, as_of) }
 
     if timelines.is_empty() { continue }
     incidents.push(Incident { classification: groups.classifications[leader], timelines })
@@ -108,6 +131,10 @@ pub fn rebuild(tickets: [Ticket], findings: [Finding], as_of: Moment) -> List<In
 type Groups { positions: Map<Text, Size>, merged: UnionFind, classifications: List<Classification> }
 
 fn Groups.of(tickets: [Ticket]) -> Groups {
+  claim if succeeds {
+    every at, ticket in tickets { result.positions.get(ticket.id) == at }
+  }
+
   var positions = Map<Text, Size>()
   for at, ticket in tickets {
     if positions.has(ticket.id) { fail FindingError.duplicate_ticket(ticket.id) }

@@ -65,19 +65,46 @@ spec fn is_stopped(events: [Event], minute: Int) -> Bool {
 // Events with the same time stay in the order in which they're listed.
 fn Ticket.history(self) -> List<Event> { @events.sorted_by(event => event.at) }
 
+// The vendor answers for every minute since the report, except while it waited or was done.
+pub spec fn Ticket.is_with_vendor(self, minute: Int, as_of: Moment) -> Bool {
+  minute_of(@reported_at) <= minute < minute_of(as_of) and not is_stopped(@history(), minute)
+}
+
+pub spec fn Ticket.is_answered(self, minute: Int) -> Bool {
+  any event in @events {
+    event.type is :responded | :resolved and minute_of(event.at) <= minute
+  }
+}
+
+pub spec fn Ticket.is_open(self) -> Bool { not ends_resolved(@history()) }
+
+spec fn ends_resolved(events: [Event]) -> Bool {
+  last = events.last() else return false
+  if last.type is :responded {
+    ends_resolved(events[..events.size - 1])
+  } else {
+    last.type is :resolved
+  }
+}
+
+pub spec fn Timeline.is_true_to(self, ticket: Ticket, as_of: Moment) -> Bool {
+  opaque
+
+  @ticket == ticket.id
+    and @reported == minute_of(ticket.reported_at)
+    and @reported <= (@answered else minute_of(as_of)) <= minute_of(as_of)
+    and @is_open == ticket.is_open()
+    and (every minute: Int {
+      covers(@with_vendor, minute) == ticket.is_with_vendor(minute, as_of)
+    })
+    and every minute: Int {
+      (@answered is some(answer) and answer <= minute) == ticket.is_answered(minute)
+    }
+}
+
 // A ticket that's still with the vendor runs until `as_of`.
 pub fn Ticket.timeline(self, as_of: Moment) -> Timeline {
-  claim if succeeds {
-    result.ticket == @id and result.reported == minute_of(@reported_at)
-  }
-
-  // The vendor answers for every minute since the report, except while it waited or was done.
-  claim if succeeds {
-    every minute: Int {
-      covers(result.with_vendor, minute)
-        == (result.reported <= minute < minute_of(as_of) and not is_stopped(@history(), minute))
-    }
-  }
+  claim if succeeds { result.is_true_to(self, as_of) }
 
   if @reported_at > as_of { fail TicketError.after_review(@id, @reported_at) }
   reported = minute_of(@reported_at)
@@ -86,6 +113,8 @@ pub fn Ticket.timeline(self, as_of: Moment) -> Timeline {
   for at, event in history {
     invariant since == if at == 0 { reported } else { minute_of(history[at - 1].at) }
     invariant reported <= since <= minute_of(as_of)
+    invariant every done in history[..at] { @reported_at <= done.at <= as_of }
+    invariant (status is :resolved) == ends_resolved(history[..at])
     invariant every minute: Int {
       if minute >= since { is_stopped(history[..at], minute) == (status is not :active) }
     }
