@@ -2,7 +2,7 @@
 import ./contracts { Cents, Contract, Coverage, Minutes, Target }
 import ./incidents { Incident }
 import ./spans { Minute, MinuteSet, Span, covers, moment_of }
-import ./tickets { Cause }
+import ./tickets { Cause, Ticket }
 
 pub data TimedIncident {
   tickets: List<Text>,
@@ -15,6 +15,8 @@ pub data TimedIncident {
   response: Reading,
   repair: Reading,
 }
+
+pub spec fn TimedIncident.has(self, ticket: Ticket) -> Bool { @tickets.has(ticket.id) }
 
 pub data Reading {
   minutes: Minutes,
@@ -32,6 +34,26 @@ spec fn minutes_run(incident: Incident, coverage: Coverage, shifts: MinuteSet, s
   )
 }
 
+pub spec fn TimedIncident.is_timing_of(
+  self,
+  incident: Incident,
+  contract: Contract,
+  shifts: MinuteSet,
+  now: Minute,
+) -> Bool {
+  opaque
+
+  @tickets == incident.timelines.map(timeline => timeline.ticket)
+    and @severity == incident.classification.severity
+    and @cause == incident.classification.cause
+    and @started_at == moment_of(incident.start())
+    and @is_open == (any timeline in incident.timelines { timeline.is_open })
+    and contract.severities.get(@severity) is some(terms)
+    and @repair.minutes == minutes_run(incident, terms.clock, shifts, now)
+    and @response.minutes
+      == minutes_run(incident, terms.clock, shifts, incident.answered() else now)
+}
+
 // `shifts` has the contract's business hours, from the incident's start until `now`.
 pub fn time_incident(
   incident: Incident,
@@ -39,14 +61,7 @@ pub fn time_incident(
   shifts: MinuteSet,
   now: Minute,
 ) -> TimedIncident {
-  claim if succeeds {
-    contract.severities.get(incident.classification.severity) is some(terms)
-      and result.repair.minutes == minutes_run(incident, terms.clock, shifts, now)
-      and result.response.minutes
-        == minutes_run(incident, terms.clock, shifts, incident.answered() else now)
-  }
-
-  claim if succeeds { result.started_at == moment_of(incident.start()) }
+  claim if succeeds { result.is_timing_of(incident, contract, shifts, now) }
 
   // The vendor never pays for an incident that the contract excuses.
   claim if succeeds and contract.excused_causes.has(incident.classification.cause) {

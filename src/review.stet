@@ -1,5 +1,7 @@
 // The library's entry point. It works a case out twice, without the review's findings and with
 // them, and settles the second result against the credits that were issued.
+part promises, proofs/review
+
 import json { Json }
 import tzdata
 import ./calendar { Month, month_of }
@@ -7,9 +9,9 @@ import ./clocks { TimedIncident }
 import ./contracts { Cents, Contract, ContractError }
 import ./credits { Assessment, assess, is_capped }
 import ./incidents { Finding, Incident, rebuild }
-import ./service { Period, measure }
+import ./service { Period, Service, are_timings_of, measure }
 import ./settlement { Settlement, settle }
-import ./spans { minute_of }
+import ./spans { minute_of, moment_of }
 import ./termination { Right, rights }
 import ./tickets { Ticket }
 
@@ -90,6 +92,15 @@ pub fn recalculate(case: Case) -> List<Statement> {
     }
   }
 
+  // An incident starts at its earliest report, and is open while any of its tickets is.
+  claim if succeeds {
+    every statement in result {
+      every incident in statement.all_incidents() {
+        starts_at_earliest_report(case, incident) and is_open_with_its_tickets(case, incident)
+      }
+    }
+  }
+
   before = incidents_by_contract(case, case.earlier_findings)
   after = incidents_by_contract(case, case.earlier_findings + case.findings)
   issued = case.issued_credits.group_by(credit => credit.contract)
@@ -102,11 +113,15 @@ pub fn recalculate(case: Case) -> List<Statement> {
       issued: issued.get(contract.id) else [],
     }
 
-    statement_for(contract, records, case.as_of)
+    statement_for(case, contract, records)
   })
 }
 
 fn incidents_by_contract(case: Case, findings: [Finding]) -> Map<Text, List<Incident>> {
+  claim if succeeds {
+    every _, incidents in result { are_true_to(incidents, case) }
+  }
+
   rebuild(case.tickets, findings, case.as_of).group_by(incident => incident.classification.contract)
 }
 
@@ -125,31 +140,28 @@ fn check_listed(listed: [Contract], named: [Text]) {
 // One contract's part of a case.
 data Records { before: List<Incident>, after: List<Incident>, issued: List<IssuedCredit> }
 
-fn statement_for(contract: Contract, records: Records, as_of: Moment) -> Statement {
+fn statement_for(case: Case, contract: Contract, records: Records) -> Statement {
+  proved require are_true_to(records.before, case), are_true_to(records.after, case)
+  claim if succeeds {
+    every incident in result.all_incidents() {
+      starts_at_earliest_report(case, incident) and is_open_with_its_tickets(case, incident)
+    }
+  }
+
   claim if succeeds {
     is_sound(contract, result) and counts_issued(result.months, records.issued)
   }
 
-  period = period_of(contract, records, as_of)
+  period = period_of(contract, records, case.as_of)
   service_before = measure(contract, records.before, period)
   service_after = measure(contract, records.after, period)
   before = assess(contract, service_before.months)
   after = assess(contract, service_after.months)
 
-  issued_for = records.issued.group_by(credit => credit.month)
-  var months = List<MonthlyChange>()
-  for at, month in period.months {
-    issued = issued_for.get(month) else []
-    issued_cents = contract.add_up(issued.map(credit => credit.cents))
-    months.push(MonthlyChange {
-      month,
-      before: before[at],
-      after: after[at],
-      penalty_change_cents: after[at].payable_penalty_cents() - before[at].payable_penalty_cents(),
-      settlement: settle(contract, issued_cents, after[at].due_cents),
-    })
-  }
+  proof incidents_follow_tickets(case, contract, period, records.before, service_before)
+  proof incidents_follow_tickets(case, contract, period, records.after, service_after)
 
+  months = settle_months(contract, period.months, before, after, records.issued)
   Statement {
     contract: contract.id,
     additional_cents: contract.add_up(months.map(month => month.settlement.additional_cents)),
@@ -159,6 +171,46 @@ fn statement_for(contract: Contract, records: Records, as_of: Moment) -> Stateme
     incidents_before: service_before.incidents,
     incidents_after: service_after.incidents,
   }
+}
+
+fn settle_months(
+  contract: Contract,
+  months: [Month],
+  before: [Assessment],
+  after: [Assessment],
+  issued: [IssuedCredit],
+) -> List<MonthlyChange> {
+  require before.size == months.size, after.size == months.size
+  proved require every month in after { is_capped(contract, month) }
+  claim if succeeds {
+    result.size == months.size and every at, change in result {
+      change.month == months[at] and change.before == before[at] and change.after == after[at]
+    }
+  }
+
+  claim if succeeds {
+    every change in result {
+      is_capped(contract, change.after) and does_no_harm(contract, change)
+    }
+  }
+
+  claim if succeeds { counts_issued(result, issued) }
+
+  issued_for = issued.group_by(credit => credit.month)
+  var changes = List<MonthlyChange>()
+  for at, month in months {
+    granted = issued_for.get(month) else []
+    issued_cents = contract.add_up(granted.map(credit => credit.cents))
+    changes.push(MonthlyChange {
+      month,
+      before: before[at],
+      after: after[at],
+      penalty_change_cents: after[at].payable_penalty_cents() - before[at].payable_penalty_cents(),
+      settlement: settle(contract, issued_cents, after[at].due_cents),
+    })
+  }
+
+  changes
 }
 
 // The period runs from the first month that has an incident or a credit, through that of `as_of`.

@@ -35,13 +35,31 @@ pub data MonthlyService {
   target_credit_cents: Cents,
 }
 
+pub spec fn are_timings_of(
+  timed: [TimedIncident],
+  incidents: [Incident],
+  contract: Contract,
+  period: Period,
+) -> Bool {
+  every clocked in timed {
+    any incident in incidents {
+      clocked.is_timing_of(incident, contract, period.shifts, period.now)
+    }
+  }
+}
+
 // A missed target counts in the month in which its incident started, and an outage minute counts in
 // the month that it falls in.
 pub fn measure(contract: Contract, incidents: [Incident], period: Period) -> Service {
   claim if succeeds { result.months.size == period.months.size }
+  claim if succeeds {
+    are_timings_of(result.incidents, incidents, contract, period)
+  }
 
   var timed = List<TimedIncident>(), outages = List<Incident>()
   for incident in incidents {
+    invariant are_timings_of(timed, incidents, contract, period)
+
     clocked = time_incident(incident, contract, period.shifts, period.now)
     if clocked.is_outage { outages.push(incident) }
     timed.push(clocked)

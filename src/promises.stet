@@ -1,0 +1,23 @@
+// What `recalculate` promises of a statement. Each promise is put in terms of the case and the
+// statement alone, so that it covers every step between them.
+part of review
+
+spec fn Statement.all_incidents(self) -> [TimedIncident] { @incidents_before + @incidents_after }
+
+spec fn starts_at_earliest_report(case: Case, incident: TimedIncident) -> Bool {
+  opaque
+
+  any first in case.tickets {
+    incident.has(first)
+      and incident.started_at == moment_of(minute_of(first.reported_at))
+      and every other in case.tickets {
+        if incident.has(other) { minute_of(first.reported_at) <= minute_of(other.reported_at) }
+      }
+  }
+}
+
+spec fn is_open_with_its_tickets(case: Case, incident: TimedIncident) -> Bool {
+  opaque
+
+  incident.is_open == case.tickets.any(ticket => incident.has(ticket) and ticket.is_open())
+}

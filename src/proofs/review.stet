@@ -1,0 +1,75 @@
+// Lemmas that carry what's proved of each step over to the promises.
+part of review
+
+spec fn are_true_to(incidents: [Incident], case: Case) -> Bool {
+  every incident in incidents { incident.is_true_to(case.tickets, case.as_of) }
+}
+
+proof fn incident_follows_tickets(
+  case: Case,
+  contract: Contract,
+  period: Period,
+  incident: Incident,
+  timed: TimedIncident,
+) {
+  require incident.is_true_to(case.tickets, case.as_of)
+  require timed.is_timing_of(incident, contract, period.shifts, period.now)
+  claim starts_at_earliest_report(case, timed)
+  claim is_open_with_its_tickets(case, timed)
+
+  tickets_pair_up(case, incident, timed)
+  start_follows_tickets(case, incident, timed)
+}
+
+// Each ticket that `timed` lists has a timeline in `incident`, and the other way round.
+spec fn pair_up(case: Case, incident: Incident, timed: TimedIncident) -> Bool {
+  (every ticket in case.tickets {
+    if timed.has(ticket) {
+      any timeline in incident.timelines { timeline.is_true_to(ticket, case.as_of) }
+    }
+  })
+    and every timeline in incident.timelines {
+      any ticket in case.tickets {
+        timed.has(ticket) and timeline.is_true_to(ticket, case.as_of)
+      }
+    }
+}
+
+proof fn tickets_pair_up(case: Case, incident: Incident, timed: TimedIncident) {
+  require incident.is_true_to(case.tickets, case.as_of)
+  require timed.tickets == incident.timelines.map(timeline => timeline.ticket)
+  claim pair_up(case, incident, timed)
+}
+
+proof fn start_follows_tickets(case: Case, incident: Incident, timed: TimedIncident) {
+  require pair_up(case, incident, timed), timed.started_at == moment_of(incident.start())
+  claim starts_at_earliest_report(case, timed)
+
+  prove every ticket in case.tickets {
+    if timed.has(ticket) { incident.start() <= minute_of(ticket.reported_at) }
+  }
+
+  prove any ticket in case.tickets {
+    timed.has(ticket) and incident.start() == minute_of(ticket.reported_at)
+  }
+}
+
+proof fn incidents_follow_tickets(
+  case: Case,
+  contract: Contract,
+  period: Period,
+  incidents: [Incident],
+  service: Service,
+) {
+  require are_true_to(incidents, case),
+    are_timings_of(service.incidents, incidents, contract, period)
+  claim every timed in service.incidents {
+    starts_at_earliest_report(case, timed) and is_open_with_its_tickets(case, timed)
+  } by {
+    if incidents.first_where(
+      incident => timed.is_timing_of(incident, contract, period.shifts, period.now)
+    ) is some(incident) {
+      incident_follows_tickets(case, contract, period, incident, timed)
+    }
+  }
+}
