@@ -38,6 +38,46 @@ pub fn month_span(time_zone: Zone, month: Month) -> Span {
   }
 }
 
+pub spec fn are_consecutive(months: [Month]) -> Bool {
+  every at, month in months { months[0].months_until(month) == at }
+}
+
+pub fn months_through(first: Month, last: Month) -> List<Month> {
+  require first <= last
+  claim result.first() == first and result.last() == last and are_consecutive(result)
+  claim every month: Month {
+    if first <= month <= last { result.get(first.months_until(month)) == month }
+  }
+
+  List.filled_by(
+    first.months_until(last) + 1,
+    at => Month(first.plus_months(at) else panic("it isn't after the last")),
+  )
+}
+
+// No minute is in two months, or between one month and the next.
+pub proof fn months_fit_together(time_zone: Zone, earlier: Month, later: Month) {
+  claim if earlier < later {
+    month_span(time_zone, earlier).end <= month_span(time_zone, later).start
+  }
+
+  claim if earlier.months_until(later) == 1 {
+    month_span(time_zone, earlier).end == month_span(time_zone, later).start
+  }
+}
+
+pub proof fn months_leave_no_gap(time_zone: Zone, months: [Month], last: Int, minute: Int) {
+  require are_consecutive(months), 0 <= last < months.size
+  require month_span(time_zone, months[0]).start <= minute < month_span(time_zone, months[last]).end
+  claim any month in months { month_span(time_zone, month).has(minute) }
+  decreases last
+
+  if minute < month_span(time_zone, months[last]).start {
+    months_fit_together(time_zone, months[last - 1], months[last])
+    months_leave_no_gap(time_zone, months, last - 1, minute)
+  }
+}
+
 // Returns every shift that may fall in these months, including one that began the night before.
 pub fn BusinessHours.shifts(self, time_zone: Zone, first: Month, last: Month) -> MinuteSet {
   holidays = Set.of(@holidays)

@@ -21,3 +21,27 @@ spec fn is_open_with_its_tickets(case: Case, incident: TimedIncident) -> Bool {
 
   incident.is_open == case.tickets.any(ticket => incident.has(ticket) and ticket.is_open())
 }
+
+spec fn Statement.month_list(self) -> [Month] { @months.map(change => change.month) }
+
+spec fn leaves_no_month_out(case: Case, contract: Contract, statement: Statement) -> Bool {
+  opaque
+
+  time_zone = tzdata.load(contract.time_zone) else return false
+  months = statement.month_list()
+  last = months.last() else return false
+  has_incidents = every incident in statement.all_incidents() {
+    any month in months {
+      month_span(time_zone, month).has(minute_of(incident.started_at))
+    }
+  }
+
+  has_credits = every credit in case.issued_credits {
+    if credit.contract == contract.id { months.has(credit.month) }
+  }
+
+  are_consecutive(months)
+    and month_span(time_zone, last).has(minute_of(case.as_of))
+    and has_incidents
+    and has_credits
+}

@@ -4,7 +4,7 @@ part promises, proofs/review
 
 import json { Json }
 import tzdata
-import ./calendar { Month, month_of }
+import ./calendar { Month, are_consecutive, month_of, month_span }
 import ./clocks { TimedIncident }
 import ./contracts { Cents, Contract, ContractError }
 import ./credits { Assessment, assess, is_capped }
@@ -101,6 +101,11 @@ pub fn recalculate(case: Case) -> List<Statement> {
     }
   }
 
+  // A statement has each month from its incidents and credits to the review, in its own time zone.
+  claim if succeeds {
+    every at, contract in case.contracts { leaves_no_month_out(case, contract, result[at]) }
+  }
+
   before = incidents_by_contract(case, case.earlier_findings)
   after = incidents_by_contract(case, case.earlier_findings + case.findings)
   issued = case.issued_credits.group_by(credit => credit.contract)
@@ -142,6 +147,8 @@ data Records { before: List<Incident>, after: List<Incident>, issued: List<Issue
 
 fn statement_for(case: Case, contract: Contract, records: Records) -> Statement {
   proved require are_true_to(records.before, case), are_true_to(records.after, case)
+  proved require records.issued
+    == case.issued_credits.filter(credit => credit.contract == contract.id)
   claim if succeeds {
     every incident in result.all_incidents() {
       starts_at_earliest_report(case, incident) and is_open_with_its_tickets(case, incident)
@@ -152,6 +159,10 @@ fn statement_for(case: Case, contract: Contract, records: Records) -> Statement 
     is_sound(contract, result) and counts_issued(result.months, records.issued)
   }
 
+  claim if succeeds { leaves_no_month_out(case, contract, result) }
+
+  proof start_before_review(case, records.before)
+  proof start_before_review(case, records.after)
   period = period_of(contract, records, case.as_of)
   service_before = measure(contract, records.before, period)
   service_after = measure(contract, records.after, period)
@@ -160,8 +171,11 @@ fn statement_for(case: Case, contract: Contract, records: Records) -> Statement 
 
   proof incidents_follow_tickets(case, contract, period, records.before, service_before)
   proof incidents_follow_tickets(case, contract, period, records.after, service_after)
+  proof incidents_have_months(case, contract, period, records.before, service_before.incidents)
+  proof incidents_have_months(case, contract, period, records.after, service_after.incidents)
 
   months = settle_months(contract, period.months, before, after, records.issued)
+  prove months.map(change => change.month) == period.months
   Statement {
     contract: contract.id,
     additional_cents: contract.add_up(months.map(month => month.settlement.additional_cents)),
@@ -215,16 +229,29 @@ fn settle_months(
 
 // The period runs from the first month that has an incident or a credit, through that of `as_of`.
 fn period_of(contract: Contract, records: Records, as_of: Moment) -> Period {
+  proved require every incident in records.before + records.after {
+    incident.start() <= minute_of(as_of)
+  }
+
+  claim if succeeds { result.is_under(contract) and result.now == minute_of(as_of) }
+  claim if succeeds { takes_in(result, records) }
+
   time_zone =
     tzdata.load(contract.time_zone) else fail contract.error(:unknown_time_zone(contract.time_zone))
   now = minute_of(as_of)
   earliest = (records.before + records.after).map(incident => incident.start()).min() else now
   last = month_of(time_zone, now) else fail contract.error(:year_out_of_range)
   var first = month_of(time_zone, earliest) else fail contract.error(:year_out_of_range)
-  for credit in records.issued {
+  proof calendar.months_fit_together(time_zone, last, first)
+  spec first_with_incident = first
+  for at, credit in records.issued {
+    invariant first <= first_with_incident
+    invariant every done in records.issued[..at] { first <= done.month <= last }
+
     if credit.month > last { fail contract.error(:credit_after_review(credit.month)) }
     if credit.month < first { first = credit.month }
   }
 
+  proof calendar.months_fit_together(time_zone, first, first_with_incident)
   Period.new(contract, time_zone, first, last, now)
 }

@@ -1,6 +1,7 @@
 // Measures the service that a contract got in each month.
+import tzdata
 import zone { Zone }
-import ./calendar { Month, month_of, month_span }
+import ./calendar { Month, are_consecutive, month_of, month_span, months_through }
 import ./clocks { TimedIncident, time_incident }
 import ./contracts { Cents, Contract, Minutes }
 import ./incidents { Incident }
@@ -9,6 +10,12 @@ import ./spans { Minute, MinuteSet, Span, covers, minute_of }
 // The months that a review covers for one contract, and the business hours in them.
 pub data Period { time_zone: Zone, months: List<Month>, shifts: MinuteSet, now: Minute }
 
+pub spec fn Period.is_under(self, contract: Contract) -> Bool {
+  identical(tzdata.load(contract.time_zone), some(@time_zone))
+    and @months.size > 0
+    and are_consecutive(@months)
+}
+
 pub fn Period.new(
   contract: Contract,
   time_zone: Zone,
@@ -16,6 +23,20 @@ pub fn Period.new(
   last: Month,
   now: Minute,
 ) -> Period {
+  proved require first <= last
+  claim if succeeds { identical(result.time_zone, time_zone) and result.now == now }
+  claim if succeeds {
+    result.months.first() == first
+      and result.months.last() == last
+      and are_consecutive(result.months)
+  }
+
+  claim if succeeds {
+    every month: Month {
+      if first <= month <= last { result.months.has(month) }
+    }
+  }
+
   shifts = match contract.business_hours {
     some(hours) => hours.shifts(time_zone, first, last)
     none if contract.severities.any((_, level) => level.clock is :business_hours) =>
@@ -23,7 +44,7 @@ pub fn Period.new(
     none => MinuteSet.of([])
   }
 
-  Period { time_zone, months: first.through(last).map(month => Month(month)), shifts, now }
+  Period { time_zone, months: months_through(first, last), shifts, now }
 }
 
 pub data Service { incidents: List<TimedIncident>, months: List<MonthlyService> }

@@ -73,3 +73,54 @@ proof fn incidents_follow_tickets(
     }
   }
 }
+
+proof fn start_before_review(case: Case, incidents: [Incident]) {
+  require are_true_to(incidents, case)
+  claim every incident in incidents {
+    incident.start() <= minute_of(case.as_of)
+      and minute_of(moment_of(incident.start())) == incident.start()
+  } by {
+    prove any ticket in case.tickets {
+      incident.start() == minute_of(ticket.reported_at) <= minute_of(case.as_of)
+    }
+  }
+}
+
+spec fn takes_in(period: Period, records: Records) -> Bool {
+  last = period.months.last() else return false
+  start = month_span(period.time_zone, period.months[0]).start
+  month_span(period.time_zone, last).has(period.now)
+    and (every incident in records.before + records.after { start <= incident.start() })
+    and every credit in records.issued { period.months.has(credit.month) }
+}
+
+proof fn incidents_have_months(
+  case: Case,
+  contract: Contract,
+  period: Period,
+  incidents: [Incident],
+  timed: [TimedIncident],
+) {
+  require are_true_to(incidents, case), are_timings_of(timed, incidents, contract, period)
+  require period.is_under(contract)
+  require minute_of(case.as_of)
+    < month_span(period.time_zone, period.months[period.months.size - 1]).end
+  require every incident in incidents {
+    month_span(period.time_zone, period.months[0]).start <= incident.start()
+  }
+
+  claim every clocked in timed {
+    any month in period.months {
+      month_span(period.time_zone, month).has(minute_of(clocked.started_at))
+    }
+  } by {
+    start_before_review(case, incidents)
+    prove any incident in incidents { clocked.started_at == moment_of(incident.start()) }
+    calendar.months_leave_no_gap(
+      period.time_zone,
+      period.months,
+      period.months.size - 1,
+      minute_of(clocked.started_at),
+    )
+  }
+}
