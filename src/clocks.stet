@@ -27,7 +27,12 @@ pub data Reading {
 
 // Counts the minutes before `stop` in which a ticket was with the vendor, and the clock was
 // running.
-spec fn minutes_run(incident: Incident, coverage: Coverage, shifts: MinuteSet, stop: Int) -> Int {
+pub spec fn minutes_run(
+  incident: Incident,
+  coverage: Coverage,
+  shifts: MinuteSet,
+  stop: Int,
+) -> Int {
   range_list(incident.start(), stop).count(
     minute => incident.timelines.any(timeline => covers(timeline.with_vendor, minute))
       and (coverage is :around_the_clock or covers(shifts.spans, minute))

@@ -48,6 +48,14 @@ pub fn Incident.start(self) -> Minute {
 
 // An answer on any of the tickets answers the whole incident.
 pub fn Incident.answered(self) -> Minute? {
+  claim if result is not none {
+    any timeline in @timelines { timeline.answered == result }
+  }
+
+  claim every timeline in @timelines {
+    if timeline.answered is some(answer) { result is some(first) and first <= answer }
+  }
+
   @timelines.filter_map(timeline => timeline.answered).min()
 }
 

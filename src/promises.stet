@@ -45,3 +45,31 @@ spec fn leaves_no_month_out(case: Case, contract: Contract, statement: Statement
     and has_incidents
     and has_credits
 }
+
+spec fn is_with_vendor(case: Case, incident: TimedIncident, minute: Int) -> Bool {
+  any ticket in case.tickets {
+    incident.has(ticket) and ticket.is_with_vendor(minute, case.as_of)
+  }
+}
+
+spec fn is_answered(case: Case, incident: TimedIncident, minute: Int) -> Bool {
+  any ticket in case.tickets { incident.has(ticket) and ticket.is_answered(minute) }
+}
+
+spec fn clocks_leave_out_waits(
+  case: Case,
+  contract: Contract,
+  months: [Month],
+  incident: TimedIncident,
+) -> Bool {
+  opaque
+
+  terms = contract.severities.get(incident.severity) else return false
+  running = range_list(minute_of(incident.started_at), minute_of(case.as_of)).filter(
+    minute => is_with_vendor(case, incident, minute)
+      and (terms.clock is :around_the_clock or is_business_minute(contract, months, minute))
+  )
+  incident.repair.minutes == running.size
+    and incident.response.minutes
+      == running.count(minute => not is_answered(case, incident, minute))
+}

@@ -5,13 +5,13 @@ part promises, proofs/review
 import json { Json }
 import tzdata
 import ./calendar { Month, are_consecutive, month_of, month_span }
-import ./clocks { TimedIncident }
-import ./contracts { Cents, Contract, ContractError }
+import ./clocks { TimedIncident, minutes_run }
+import ./contracts { Cents, Contract, ContractError, Coverage }
 import ./credits { Assessment, assess, is_capped }
 import ./incidents { Finding, Incident, rebuild }
-import ./service { Period, Service, are_timings_of, measure }
+import ./service { Period, Service, are_timings_of, is_business_minute, measure }
 import ./settlement { Settlement, settle }
-import ./spans { minute_of, moment_of }
+import ./spans { covers, minute_of, moment_of }
 import ./termination { Right, rights }
 import ./tickets { Ticket }
 
@@ -106,6 +106,15 @@ pub fn recalculate(case: Case) -> List<Statement> {
     every at, contract in case.contracts { leaves_no_month_out(case, contract, result[at]) }
   }
 
+  // A clock counts just the minutes in which one of its incident's tickets is with the vendor.
+  claim if succeeds {
+    every at, contract in case.contracts {
+      every incident in result[at].all_incidents() {
+        clocks_leave_out_waits(case, contract, result[at].month_list(), incident)
+      }
+    }
+  }
+
   before = incidents_by_contract(case, case.earlier_findings)
   after = incidents_by_contract(case, case.earlier_findings + case.findings)
   issued = case.issued_credits.group_by(credit => credit.contract)
@@ -160,6 +169,11 @@ fn statement_for(case: Case, contract: Contract, records: Records) -> Statement 
   }
 
   claim if succeeds { leaves_no_month_out(case, contract, result) }
+  claim if succeeds {
+    every incident in result.all_incidents() {
+      clocks_leave_out_waits(case, contract, result.month_list(), incident)
+    }
+  }
 
   proof start_before_review(case, records.before)
   proof start_before_review(case, records.after)

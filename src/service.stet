@@ -10,10 +10,27 @@ import ./spans { Minute, MinuteSet, Span, covers, minute_of }
 // The months that a review covers for one contract, and the business hours in them.
 pub data Period { time_zone: Zone, months: List<Month>, shifts: MinuteSet, now: Minute }
 
+// Returns none if the contract has no business hours.
+fn shifts_under(contract: Contract, time_zone: Zone, first: Month, last: Month) -> MinuteSet? {
+  contract.business_hours?.shifts(time_zone, first, last)
+}
+
+pub spec fn is_business_minute(contract: Contract, months: [Month], minute: Int) -> Bool {
+  opaque
+
+  tzdata.load(contract.time_zone) is some(time_zone)
+    and months.size > 0
+    and shifts_under(contract, time_zone, months[0], months[months.size - 1]) is some(shifts)
+    and covers(shifts.spans, minute)
+}
+
 pub spec fn Period.is_under(self, contract: Contract) -> Bool {
   identical(tzdata.load(contract.time_zone), some(@time_zone))
     and @months.size > 0
     and are_consecutive(@months)
+    and every minute: Int {
+      covers(@shifts.spans, minute) == is_business_minute(contract, @months, minute)
+    }
 }
 
 pub fn Period.new(
@@ -23,22 +40,12 @@ pub fn Period.new(
   last: Month,
   now: Minute,
 ) -> Period {
-  proved require first <= last
-  claim if succeeds { identical(result.time_zone, time_zone) and result.now == now }
-  claim if succeeds {
-    result.months.first() == first
-      and result.months.last() == last
-      and are_consecutive(result.months)
-  }
+  proved require first <= last, identical(tzdata.load(contract.time_zone), some(time_zone))
+  claim if succeeds { result.is_under(contract) and result.now == now }
+  claim if succeeds { result.months == months_through(first, last) }
 
-  claim if succeeds {
-    every month: Month {
-      if first <= month <= last { result.months.has(month) }
-    }
-  }
-
-  shifts = match contract.business_hours {
-    some(hours) => hours.shifts(time_zone, first, last)
+  shifts = match shifts_under(contract, time_zone, first, last) {
+    some(open) => open
     none if contract.severities.any((_, level) => level.clock is :business_hours) =>
       fail contract.error(:no_business_hours)
     none => MinuteSet.of([])

@@ -54,6 +54,88 @@ proof fn start_follows_tickets(case: Case, incident: Incident, timed: TimedIncid
   }
 }
 
+proof fn minutes_follow_tickets(case: Case, incident: Incident, timed: TimedIncident) {
+  require pair_up(case, incident, timed)
+  claim every minute: Int {
+    is_with_vendor(case, timed, minute)
+      == incident.timelines.any(timeline => covers(timeline.with_vendor, minute))
+  }
+}
+
+proof fn answer_follows_tickets(case: Case, incident: Incident, timed: TimedIncident) {
+  require pair_up(case, incident, timed)
+  claim every minute: Int {
+    is_answered(case, timed, minute) == (incident.answered() is some(answer) and answer <= minute)
+  }
+
+  claim incident.start()
+    <= (incident.answered() else minute_of(case.as_of))
+    <= minute_of(case.as_of)
+}
+
+proof fn clocks_follow_tickets(
+  case: Case,
+  contract: Contract,
+  period: Period,
+  incident: Incident,
+  timed: TimedIncident,
+) {
+  require incident.is_true_to(case.tickets, case.as_of),
+    period.is_under(contract),
+    period.now == minute_of(case.as_of)
+  require timed.is_timing_of(incident, contract, period.shifts, period.now)
+  claim clocks_leave_out_waits(case, contract, period.months, timed)
+
+  tickets_pair_up(case, incident, timed)
+  minutes_follow_tickets(case, incident, timed)
+  answer_follows_tickets(case, incident, timed)
+  start_before_review(case, [incident])
+  prove minute_of(timed.started_at) == incident.start()
+  if contract.severities.get(timed.severity) is some(terms) {
+    stop = incident.answered() else period.now
+    counts_agree(case, contract, period, incident, timed, terms.clock, stop, period.now)
+  }
+}
+
+proof fn counts_agree(
+  case: Case,
+  contract: Contract,
+  period: Period,
+  incident: Incident,
+  timed: TimedIncident,
+  coverage: Coverage,
+  stop: Int,
+  end: Int,
+) {
+  require incident.start() <= end <= period.now, incident.start() <= stop
+  require every minute: Int {
+    covers(period.shifts.spans, minute) == is_business_minute(contract, period.months, minute)
+  }
+
+  require every minute: Int {
+    is_with_vendor(case, timed, minute)
+      == incident.timelines.any(timeline => covers(timeline.with_vendor, minute))
+  }
+
+  require every minute: Int {
+    if minute < period.now { is_answered(case, timed, minute) == (stop <= minute) }
+  }
+
+  spec running = range_list(incident.start(), end).filter(
+    minute => is_with_vendor(case, timed, minute)
+      and (coverage is :around_the_clock or is_business_minute(contract, period.months, minute))
+  )
+  claim running.size == minutes_run(incident, coverage, period.shifts, end)
+  claim running.count(minute => not is_answered(case, timed, minute))
+    == minutes_run(incident, coverage, period.shifts, min(stop, end))
+
+  decreases end - incident.start()
+
+  if incident.start() < end {
+    counts_agree(case, contract, period, incident, timed, coverage, stop, end - 1)
+  }
+}
+
 proof fn incidents_follow_tickets(
   case: Case,
   contract: Contract,
@@ -63,13 +145,17 @@ proof fn incidents_follow_tickets(
 ) {
   require are_true_to(incidents, case),
     are_timings_of(service.incidents, incidents, contract, period)
+  require period.is_under(contract), period.now == minute_of(case.as_of)
   claim every timed in service.incidents {
-    starts_at_earliest_report(case, timed) and is_open_with_its_tickets(case, timed)
+    starts_at_earliest_report(case, timed)
+      and is_open_with_its_tickets(case, timed)
+      and clocks_leave_out_waits(case, contract, period.months, timed)
   } by {
     if incidents.first_where(
       incident => timed.is_timing_of(incident, contract, period.shifts, period.now)
     ) is some(incident) {
       incident_follows_tickets(case, contract, period, incident, timed)
+      clocks_follow_tickets(case, contract, period, incident, timed)
     }
   }
 }
