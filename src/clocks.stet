@@ -39,6 +39,12 @@ pub spec fn minutes_run(
   )
 }
 
+pub spec fn counts_as_outage(contract: Contract, severity: Text, cause: Cause) -> Bool {
+  contract.severities.get(severity) is some(terms)
+    and terms.is_outage
+    and not contract.excused_causes.has(cause)
+}
+
 pub spec fn TimedIncident.is_timing_of(
   self,
   incident: Incident,
@@ -53,6 +59,7 @@ pub spec fn TimedIncident.is_timing_of(
     and @cause == incident.classification.cause
     and @started_at == moment_of(incident.start())
     and @is_open == (any timeline in incident.timelines { timeline.is_open })
+    and @is_outage == counts_as_outage(contract, @severity, @cause)
     and contract.severities.get(@severity) is some(terms)
     and @repair.minutes == minutes_run(incident, terms.clock, shifts, now)
     and @response.minutes

@@ -44,6 +44,10 @@ pub fn assess(contract: Contract, months: [MonthlyService]) -> List<Assessment> 
     every month in result { is_capped(contract, month) }
   }
 
+  claim if succeeds {
+    every at, month in result { month.outage_minutes == months[at].outage_minutes }
+  }
+
   var assessments = List<Assessment>(), run: Size = 0
   for at, month in months {
     invariant run == bad_run(contract, months, at)

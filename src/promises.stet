@@ -73,3 +73,33 @@ spec fn clocks_leave_out_waits(
     and incident.response.minutes
       == running.count(minute => not is_answered(case, incident, minute))
 }
+
+spec fn is_down(case: Case, contract: Contract, incidents: [TimedIncident], minute: Int) -> Bool {
+  any incident in incidents {
+    counts_as_outage(contract, incident.severity, incident.cause)
+      and is_with_vendor(case, incident, minute)
+  }
+}
+
+spec fn minutes_down(
+  case: Case,
+  contract: Contract,
+  incidents: [TimedIncident],
+  window: Span,
+) -> Int {
+  opaque
+
+  range_list(window.start, window.end).count(minute => is_down(case, contract, incidents, minute))
+}
+
+spec fn counts_outage_once(case: Case, contract: Contract, statement: Statement) -> Bool {
+  opaque
+
+  time_zone = tzdata.load(contract.time_zone) else return false
+  every change in statement.months {
+    window = month_span(time_zone, change.month)
+    change.before.outage_minutes == minutes_down(case, contract, statement.incidents_before, window)
+      and change.after.outage_minutes
+        == minutes_down(case, contract, statement.incidents_after, window)
+  }
+}

@@ -5,13 +5,16 @@ part promises, proofs/review
 import json { Json }
 import tzdata
 import ./calendar { Month, are_consecutive, month_of, month_span }
-import ./clocks { TimedIncident, minutes_run }
+import ./clocks { TimedIncident, counts_as_outage, minutes_run }
 import ./contracts { Cents, Contract, ContractError, Coverage }
 import ./credits { Assessment, assess, is_capped }
 import ./incidents { Finding, Incident, rebuild }
-import ./service { Period, Service, are_timings_of, is_business_minute, measure }
+import ./service {
+  Period, Service, are_all_timed, are_timings_of, is_business_minute, measure, minutes_down_in,
+  outages_among,
+}
 import ./settlement { Settlement, settle }
-import ./spans { covers, minute_of, moment_of }
+import ./spans { Span, covers, minute_of, moment_of }
 import ./termination { Right, rights }
 import ./tickets { Ticket }
 
@@ -115,6 +118,11 @@ pub fn recalculate(case: Case) -> List<Statement> {
     }
   }
 
+  // A minute of outage counts once, however many tickets cover it, and a wait doesn't count.
+  claim if succeeds {
+    every at, contract in case.contracts { counts_outage_once(case, contract, result[at]) }
+  }
+
   before = incidents_by_contract(case, case.earlier_findings)
   after = incidents_by_contract(case, case.earlier_findings + case.findings)
   issued = case.issued_credits.group_by(credit => credit.contract)
@@ -169,6 +177,7 @@ fn statement_for(case: Case, contract: Contract, records: Records) -> Statement 
   }
 
   claim if succeeds { leaves_no_month_out(case, contract, result) }
+  claim if succeeds { counts_outage_once(case, contract, result) }
   claim if succeeds {
     every incident in result.all_incidents() {
       clocks_leave_out_waits(case, contract, result.month_list(), incident)
@@ -187,6 +196,8 @@ fn statement_for(case: Case, contract: Contract, records: Records) -> Statement 
   proof incidents_follow_tickets(case, contract, period, records.after, service_after)
   proof incidents_have_months(case, contract, period, records.before, service_before.incidents)
   proof incidents_have_months(case, contract, period, records.after, service_after.incidents)
+  proof outage_follows_tickets(case, contract, period, records.before, service_before.incidents)
+  proof outage_follows_tickets(case, contract, period, records.after, service_after.incidents)
 
   months = settle_months(contract, period.months, before, after, records.issued)
   prove months.map(change => change.month) == period.months

@@ -2,7 +2,7 @@
 import tzdata
 import zone { Zone }
 import ./calendar { Month, are_consecutive, month_of, month_span, months_through }
-import ./clocks { TimedIncident, time_incident }
+import ./clocks { TimedIncident, counts_as_outage, time_incident }
 import ./contracts { Cents, Contract, Minutes }
 import ./incidents { Incident }
 import ./spans { Minute, MinuteSet, Span, covers, minute_of }
@@ -76,6 +76,27 @@ pub spec fn are_timings_of(
   }
 }
 
+pub spec fn are_all_timed(
+  incidents: [Incident],
+  timed: [TimedIncident],
+  contract: Contract,
+  period: Period,
+) -> Bool {
+  every incident in incidents {
+    any clocked in timed {
+      clocked.is_timing_of(incident, contract, period.shifts, period.now)
+    }
+  }
+}
+
+pub spec fn outages_among(contract: Contract, incidents: [Incident]) -> [Incident] {
+  incidents.filter(
+    incident => counts_as_outage(
+      contract, incident.classification.severity, incident.classification.cause,
+    )
+  )
+}
+
 // A missed target counts in the month in which its incident started, and an outage minute counts in
 // the month that it falls in.
 pub fn measure(contract: Contract, incidents: [Incident], period: Period) -> Service {
@@ -84,8 +105,18 @@ pub fn measure(contract: Contract, incidents: [Incident], period: Period) -> Ser
     are_timings_of(result.incidents, incidents, contract, period)
   }
 
+  claim if succeeds { are_all_timed(incidents, result.incidents, contract, period) }
+  claim if succeeds {
+    every at, month in period.months {
+      result.months[at].outage_minutes
+        == minutes_down_in(outages_among(contract, incidents), month_span(period.time_zone, month))
+    }
+  }
+
   var timed = List<TimedIncident>(), outages = List<Incident>()
-  for incident in incidents {
+  for at, incident in incidents {
+    invariant are_all_timed(incidents[..at], timed, contract, period)
+    invariant outages == outages_among(contract, incidents[..at])
     invariant are_timings_of(timed, incidents, contract, period)
 
     clocked = time_incident(incident, contract, period.shifts, period.now)
@@ -125,7 +156,9 @@ fn credits_for_misses(incidents: [TimedIncident]) -> List<Cents> {
     .map(reading => reading.credit_cents)
 }
 
-spec fn minutes_down_in(outages: [Incident], window: Span) -> Int {
+pub spec fn minutes_down_in(outages: [Incident], window: Span) -> Int {
+  opaque
+
   range_list(window.start, window.end).count(
     minute => outages.any(
       outage => outage.timelines.any(timeline => covers(timeline.with_vendor, minute))

@@ -210,3 +210,58 @@ proof fn incidents_have_months(
     )
   }
 }
+
+proof fn outage_follows_tickets(
+  case: Case,
+  contract: Contract,
+  period: Period,
+  incidents: [Incident],
+  timed: [TimedIncident],
+) {
+  require are_true_to(incidents, case)
+  require are_timings_of(timed, incidents, contract, period),
+    are_all_timed(incidents, timed, contract, period)
+
+  spec outages = outages_among(contract, incidents)
+  claim every window: Span {
+    minutes_down(case, contract, timed, window) == minutes_down_in(outages, window)
+  }
+
+  prove every minute: Int {
+    is_down(case, contract, timed, minute) == outages.any(
+      outage => outage.timelines.any(timeline => covers(timeline.with_vendor, minute))
+    )
+  } by {
+    minute_is_down(case, contract, period, incidents, timed, minute)
+  }
+}
+
+proof fn minute_is_down(
+  case: Case,
+  contract: Contract,
+  period: Period,
+  incidents: [Incident],
+  timed: [TimedIncident],
+  minute: Int,
+) {
+  require Int.min_value() <= minute <= Int.max_value()
+  require are_true_to(incidents, case)
+  require are_timings_of(timed, incidents, contract, period),
+    are_all_timed(incidents, timed, contract, period)
+  claim is_down(case, contract, timed, minute) == outages_among(contract, incidents)
+    .any(outage => outage.timelines.any(timeline => covers(timeline.with_vendor, minute)))
+
+  prove every incident in incidents {
+    every clocked in timed {
+      if clocked.is_timing_of(incident, contract, period.shifts, period.now) {
+        is_with_vendor(case, clocked, minute)
+            == incident.timelines.any(timeline => covers(timeline.with_vendor, minute))
+          and clocked.severity == incident.classification.severity
+          and clocked.cause == incident.classification.cause
+      }
+    }
+  } by {
+    tickets_pair_up(case, incident, clocked)
+    minutes_follow_tickets(case, incident, clocked)
+  }
+}
