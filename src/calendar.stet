@@ -66,6 +66,16 @@ pub proof fn months_fit_together(time_zone: Zone, earlier: Month, later: Month) 
   }
 }
 
+pub proof fn has_one_month(time_zone: Zone, minute: Minute, month: Month) {
+  require month_of(time_zone, minute) is not none
+  claim (month_of(time_zone, minute) == month) == month_span(time_zone, month).has(minute)
+
+  if month_of(time_zone, minute) is some(found) {
+    months_fit_together(time_zone, found, month)
+    months_fit_together(time_zone, month, found)
+  }
+}
+
 pub proof fn months_leave_no_gap(time_zone: Zone, months: [Month], last: Int, minute: Int) {
   require are_consecutive(months), 0 <= last < months.size
   require month_span(time_zone, months[0]).start <= minute < month_span(time_zone, months[last]).end

@@ -45,6 +45,22 @@ pub spec fn counts_as_outage(contract: Contract, severity: Text, cause: Cause) -
     and not contract.excused_causes.has(cause)
 }
 
+spec fn Reading.is_judged_by(self, target: Target?, is_excused: Bool) -> Bool {
+  @target_minutes == target?.minutes
+    and @is_missed == (not is_excused and @target_minutes is some(limit) and @minutes > limit)
+    and if @is_missed { target?.credit_cents == @credit_cents } else { @credit_cents == 0 }
+}
+
+pub spec fn TimedIncident.is_judged_by(self, contract: Contract) -> Bool {
+  opaque
+
+  terms = contract.severities.get(@severity) else return false
+  @is_excused == contract.excused_causes.has(@cause)
+    and @is_outage == counts_as_outage(contract, @severity, @cause)
+    and @response.is_judged_by(terms.response, @is_excused)
+    and @repair.is_judged_by(terms.repair, @is_excused)
+}
+
 pub spec fn TimedIncident.is_timing_of(
   self,
   incident: Incident,
@@ -59,7 +75,7 @@ pub spec fn TimedIncident.is_timing_of(
     and @cause == incident.classification.cause
     and @started_at == moment_of(incident.start())
     and @is_open == (any timeline in incident.timelines { timeline.is_open })
-    and @is_outage == counts_as_outage(contract, @severity, @cause)
+    and @is_judged_by(contract)
     and contract.severities.get(@severity) is some(terms)
     and @repair.minutes == minutes_run(incident, terms.clock, shifts, now)
     and @response.minutes

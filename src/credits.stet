@@ -22,35 +22,58 @@ pub fn Assessment.payable_penalty_cents(self) -> Cents {
   max(@due_cents - @service_credit_cents, 0)
 }
 
-spec fn bad_run(contract: Contract, months: [MonthlyService], end: Int) -> Int {
-  if 0 < end <= months.size and is_bad_month(contract, months[end - 1]) {
-    bad_run(contract, months, end - 1) + 1
-  } else {
-    0
+// Availability is the part of the month that wasn't an outage.
+spec fn tiers_reached(contract: Contract, length: Int, outage_minutes: Int) -> [AvailabilityTier] {
+  contract.availability.filter(
+    tier => outage_minutes * 1_000_000 > (1_000_000 - tier.below_percent.units) * length
+  )
+}
+
+// Says whether a month of this many minutes is bad, and what its service earns.
+pub spec fn Assessment.follows_service(
+  self,
+  contract: Contract,
+  length: Int,
+  miss_cents: Int,
+) -> Bool {
+  opaque
+
+  reached = tiers_reached(contract, length, @outage_minutes)
+  has_many_misses = contract.misses_for_bad_month is some(limit) and @missed_targets >= limit
+  (@bad_months_in_a_row > 0) == (reached.size > 0 or has_many_misses)
+    and @service_credit_cents == miss_cents + (reached.map(tier => tier.credit_cents).max() else 0)
+}
+
+pub spec fn counts_runs(months: [Assessment]) -> Bool {
+  every at, month in months {
+    earlier = if at == 0 { 0 } else { months[at - 1].bad_months_in_a_row }
+    month.bad_months_in_a_row == 0 or month.bad_months_in_a_row == earlier + 1
   }
 }
 
 // The months are consecutive, and the one before them is taken to be good.
 pub fn assess(contract: Contract, months: [MonthlyService]) -> List<Assessment> {
-  claim if succeeds { result.size == months.size }
+  claim if succeeds { result.size == months.size and counts_runs(result) }
   claim if succeeds {
     every at, month in result {
-      month.bad_months_in_a_row == bad_run(contract, months, at + 1)
-        and month.penalty_cents == penalty(contract.repeat_penalties, month.bad_months_in_a_row)
+      month.outage_minutes == months[at].outage_minutes
+        and month.missed_targets == months[at].missed_targets
+        and month.follows_service(
+          contract,
+          months[at].total_minutes,
+          months[at].target_credit_cents,
+        )
     }
   }
 
   claim if succeeds {
-    every month in result { is_capped(contract, month) }
-  }
-
-  claim if succeeds {
-    every at, month in result { month.outage_minutes == months[at].outage_minutes }
+    every month in result { is_penalized(contract, month) and is_capped(contract, month) }
   }
 
   var assessments = List<Assessment>(), run: Size = 0
   for at, month in months {
-    invariant run == bad_run(contract, months, at)
+    invariant assessments.size == at
+      and run == if at == 0 { 0 } else { assessments[at - 1].bad_months_in_a_row }
 
     run = if is_bad_month(contract, month) { run + 1 } else { 0 }
     service_credit_cents = contract.add_up([
@@ -72,6 +95,22 @@ pub fn assess(contract: Contract, months: [MonthlyService]) -> List<Assessment> 
   }
 
   assessments
+}
+
+pub spec fn is_penalized(contract: Contract, month: Assessment) -> Bool {
+  is_largest_tier(contract.repeat_penalties, month.bad_months_in_a_row, month.penalty_cents)
+}
+
+spec fn is_largest_tier(tiers: [PenaltyTier], run: Int, cents: Int) -> Bool {
+  opaque
+
+  is_a_tier = any tier in tiers {
+    tier.bad_months_in_a_row <= run and cents == tier.penalty_cents
+  }
+
+  (cents == 0 or is_a_tier) and every tier in tiers {
+    if tier.bad_months_in_a_row <= run { cents >= tier.penalty_cents }
+  }
 }
 
 // A month is due all that it earned, up to the cap.
@@ -97,13 +136,7 @@ fn availability_credit(tiers: [AvailabilityTier], month: MonthlyService) -> Cent
 }
 
 fn penalty(tiers: [PenaltyTier], run: Size) -> Cents {
-  claim every tier in tiers {
-    if tier.bad_months_in_a_row <= run { result >= tier.penalty_cents }
-  }
-
-  claim result == 0 or any tier in tiers {
-    tier.bad_months_in_a_row <= run and result == tier.penalty_cents
-  }
+  claim is_largest_tier(tiers, run, result)
 
   // A good month is never penalized.
   claim if run == 0 { result == 0 }

@@ -103,3 +103,37 @@ spec fn counts_outage_once(case: Case, contract: Contract, statement: Statement)
         == minutes_down(case, contract, statement.incidents_after, window)
   }
 }
+
+spec fn is_assessed(
+  contract: Contract,
+  incidents: [TimedIncident],
+  window: Span,
+  month: Assessment,
+) -> Bool {
+  opaque
+
+  started = service.started_within(incidents, window)
+  month.missed_targets == service.misses_of(started)
+    and month.follows_service(contract, window.end - window.start, service.miss_cents_of(started))
+    and credits.is_penalized(contract, month)
+}
+
+spec fn Statement.months_before(self) -> [Assessment] { @months.map(change => change.before) }
+
+spec fn Statement.months_after(self) -> [Assessment] { @months.map(change => change.after) }
+
+spec fn follows_contract(contract: Contract, statement: Statement) -> Bool {
+  opaque
+
+  time_zone = tzdata.load(contract.time_zone) else return false
+  are_months_assessed = every change in statement.months {
+    window = month_span(time_zone, change.month)
+    is_assessed(contract, statement.incidents_before, window, change.before)
+      and is_assessed(contract, statement.incidents_after, window, change.after)
+  }
+
+  are_months_assessed
+    and counts_runs(statement.months_before())
+    and counts_runs(statement.months_after())
+    and every incident in statement.all_incidents() { incident.is_judged_by(contract) }
+}

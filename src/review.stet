@@ -7,7 +7,7 @@ import tzdata
 import ./calendar { Month, are_consecutive, month_of, month_span }
 import ./clocks { TimedIncident, counts_as_outage, minutes_run }
 import ./contracts { Cents, Contract, ContractError, Coverage }
-import ./credits { Assessment, assess, is_capped }
+import ./credits { Assessment, assess, counts_runs, is_capped }
 import ./incidents { Finding, Incident, rebuild }
 import ./service {
   Period, Service, are_all_timed, are_timings_of, is_business_minute, measure, minutes_down_in,
@@ -123,6 +123,12 @@ pub fn recalculate(case: Case) -> List<Statement> {
     every at, contract in case.contracts { counts_outage_once(case, contract, result[at]) }
   }
 
+  // Missed targets, bad months, credits and penalties follow from those minutes as the contract
+  // says.
+  claim if succeeds {
+    every at, contract in case.contracts { follows_contract(contract, result[at]) }
+  }
+
   before = incidents_by_contract(case, case.earlier_findings)
   after = incidents_by_contract(case, case.earlier_findings + case.findings)
   issued = case.issued_credits.group_by(credit => credit.contract)
@@ -177,6 +183,7 @@ fn statement_for(case: Case, contract: Contract, records: Records) -> Statement 
   }
 
   claim if succeeds { leaves_no_month_out(case, contract, result) }
+  claim if succeeds { follows_contract(contract, result) }
   claim if succeeds { counts_outage_once(case, contract, result) }
   claim if succeeds {
     every incident in result.all_incidents() {
@@ -201,6 +208,7 @@ fn statement_for(case: Case, contract: Contract, records: Records) -> Statement 
 
   months = settle_months(contract, period.months, before, after, records.issued)
   prove months.map(change => change.month) == period.months
+  prove months.map(change => change.before) == before, months.map(change => change.after) == after
   Statement {
     contract: contract.id,
     additional_cents: contract.add_up(months.map(month => month.settlement.additional_cents)),

@@ -2,7 +2,7 @@
 import tzdata
 import zone { Zone }
 import ./calendar { Month, are_consecutive, month_of, month_span, months_through }
-import ./clocks { TimedIncident, counts_as_outage, time_incident }
+import ./clocks { Reading, TimedIncident, counts_as_outage, time_incident }
 import ./contracts { Cents, Contract, Minutes }
 import ./incidents { Incident }
 import ./spans { Minute, MinuteSet, Span, covers, minute_of }
@@ -97,6 +97,30 @@ pub spec fn outages_among(contract: Contract, incidents: [Incident]) -> [Inciden
   )
 }
 
+pub spec fn started_within(incidents: [TimedIncident], window: Span) -> [TimedIncident] {
+  incidents.filter(incident => window.has(minute_of(incident.started_at)))
+}
+
+pub spec fn misses_of(incidents: [TimedIncident]) -> Int {
+  incidents.sum(incident => Int(incident.response.is_missed) + Int(incident.repair.is_missed))
+}
+
+pub spec fn miss_cents_of(incidents: [TimedIncident]) -> Int {
+  incidents.sum(incident => miss_cents(incident.response) + miss_cents(incident.repair))
+}
+
+spec fn miss_cents(reading: Reading) -> Int {
+  if reading.is_missed { reading.credit_cents } else { 0 }
+}
+
+pub spec fn MonthlyService.counts_misses(self, incidents: [TimedIncident], window: Span) -> Bool {
+  opaque
+
+  @total_minutes == window.end - window.start
+    and @missed_targets == misses_of(started_within(incidents, window))
+    and @target_credit_cents == miss_cents_of(started_within(incidents, window))
+}
+
 // A missed target counts in the month in which its incident started, and an outage minute counts in
 // the month that it falls in.
 pub fn measure(contract: Contract, incidents: [Incident], period: Period) -> Service {
@@ -113,6 +137,12 @@ pub fn measure(contract: Contract, incidents: [Incident], period: Period) -> Ser
     }
   }
 
+  claim if succeeds {
+    every at, month in period.months {
+      result.months[at].counts_misses(result.incidents, month_span(period.time_zone, month))
+    }
+  }
+
   var timed = List<TimedIncident>(), outages = List<Incident>()
   for at, incident in incidents {
     invariant are_all_timed(incidents[..at], timed, contract, period)
@@ -125,12 +155,15 @@ pub fn measure(contract: Contract, incidents: [Incident], period: Period) -> Ser
   }
 
   timed.sort_by(incident => incident.started_at)
-  started_in =
-    timed.group_by(incident => month_of(period.time_zone, minute_of(incident.started_at)))
+  started_in = group_by_month(contract, period.time_zone, timed)
   windows = period.months.map(month => month_span(period.time_zone, month))
   minutes_down = outage_minutes(outages, windows)
   var months = List<MonthlyService>()
   for at, month in period.months {
+    invariant every i, done in months { done.outage_minutes == minutes_down[i] }
+    invariant every i, done in months { done.counts_misses(timed, windows[i]) }
+
+    prove (started_in.get(month) else []) == started_within(timed, windows[at])
     credits = if started_in.get(month) is some(started) {
       credits_for_misses(started)
     } else {
@@ -148,12 +181,57 @@ pub fn measure(contract: Contract, incidents: [Incident], period: Period) -> Ser
   Service { incidents: timed, months }
 }
 
+fn group_by_month(
+  contract: Contract,
+  time_zone: Zone,
+  incidents: [TimedIncident],
+) -> Map<Month?, List<TimedIncident>> {
+  claim if succeeds {
+    every month: Month {
+      (result.get(month) else []) == started_within(incidents, month_span(time_zone, month))
+    }
+  }
+
+  groups = incidents.group_by(incident => month_of(time_zone, minute_of(incident.started_at)))
+  if groups.has(none) { fail contract.error(:year_out_of_range) }
+  prove every incident in incidents {
+    month_of(time_zone, minute_of(incident.started_at)) is not none
+  }
+
+  prove every month: Month {
+    (groups.get(month) else []) == started_within(incidents, month_span(time_zone, month))
+  } by {
+    prove every incident in incidents {
+      start = minute_of(incident.started_at)
+      (month_of(time_zone, start) == month) == month_span(time_zone, month).has(start)
+    } by {
+      calendar.has_one_month(time_zone, minute_of(incident.started_at), month)
+    }
+  }
+
+  groups
+}
+
 // Returns one amount for each missed target, even if it's 0.
 fn credits_for_misses(incidents: [TimedIncident]) -> List<Cents> {
+  claim result.size == misses_of(incidents) and result.sum() == miss_cents_of(incidents)
+
+  proof misses_add_up(incidents)
   incidents
     .flat_map(incident => [incident.response, incident.repair])
     .filter(reading => reading.is_missed)
     .map(reading => reading.credit_cents)
+}
+
+proof fn misses_add_up(incidents: [TimedIncident]) {
+  spec credits = incidents
+    .flat_map(incident => [incident.response, incident.repair])
+    .filter(reading => reading.is_missed)
+    .map(reading => reading.credit_cents)
+  claim credits.size == misses_of(incidents)
+  claim credits.sum() == miss_cents_of(incidents)
+
+  if incidents.size > 0 { misses_add_up(incidents[..incidents.size - 1]) }
 }
 
 pub spec fn minutes_down_in(outages: [Incident], window: Span) -> Int {
