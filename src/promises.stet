@@ -137,3 +137,15 @@ spec fn follows_contract(contract: Contract, statement: Statement) -> Bool {
     and counts_runs(statement.months_after())
     and every incident in statement.all_incidents() { incident.is_judged_by(contract) }
 }
+
+spec fn reports_rights(contract: Contract, statement: Statement) -> Bool {
+  opaque
+
+  termination.are_the_rights(
+    statement.termination_rights,
+    contract.termination,
+    statement.month_list(),
+    statement.months_before(),
+    statement.months_after(),
+  )
+}

@@ -129,6 +129,11 @@ pub fn recalculate(case: Case) -> List<Statement> {
     every at, contract in case.contracts { follows_contract(contract, result[at]) }
   }
 
+  // The customer is told of a right to leave exactly when a condition for it is met.
+  claim if succeeds {
+    every at, contract in case.contracts { reports_rights(contract, result[at]) }
+  }
+
   before = incidents_by_contract(case, case.earlier_findings)
   after = incidents_by_contract(case, case.earlier_findings + case.findings)
   issued = case.issued_credits.group_by(credit => credit.contract)
@@ -183,6 +188,7 @@ fn statement_for(case: Case, contract: Contract, records: Records) -> Statement 
   }
 
   claim if succeeds { leaves_no_month_out(case, contract, result) }
+  claim if succeeds { reports_rights(contract, result) }
   claim if succeeds { follows_contract(contract, result) }
   claim if succeeds { counts_outage_once(case, contract, result) }
   claim if succeeds {
