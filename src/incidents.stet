@@ -1,4 +1,6 @@
 // Applies a review's findings to tickets, and gives the incidents that they really were.
+part proofs/incidents
+
 import graph { UnionFind }
 import json { Json }
 import ./spans { Minute, MinuteSet, covers }
@@ -35,6 +37,75 @@ pub FindingError is Shown {
 
 // All that a finding can revise about an incident, apart from which tickets are in it.
 pub data Classification { contract: Text, severity: Text, cause: Cause }
+
+// Whether the findings make these two tickets one incident.
+pub spec fn are_merged(findings: [Finding], a: Text, b: Text) -> Bool {
+  last = findings.last() else return a == b
+  earlier = findings[..findings.size - 1]
+  are_merged(earlier, a, b)
+    or (last is :merge(merge)
+      and merge.tickets.any(named => are_merged(earlier, named, a))
+      and merge.tickets.any(named => are_merged(earlier, named, b)))
+}
+
+// What the findings make of this ticket.
+pub spec fn classified(findings: [Finding], ticket: Ticket) -> Classification {
+  last = findings.last() else return Classification {
+    contract: ticket.contract,
+    severity: ticket.severity,
+    cause: ticket.cause,
+  }
+
+  earlier = findings[..findings.size - 1]
+  was = classified(earlier, ticket)
+  if last.named().any(named => are_merged(earlier, named, ticket.id)) {
+    last.revised(was)
+  } else {
+    was
+  }
+}
+
+// These are just the tickets of one incident, and this is what the findings make of each.
+pub spec fn is_as_found(
+  ids: [Text],
+  classification: Classification,
+  tickets: [Ticket],
+  findings: [Finding],
+) -> Bool {
+  opaque
+
+  every ticket in tickets {
+    if ids.has(ticket.id) {
+      classification == classified(findings, ticket) and every other in tickets {
+        ids.has(other.id) == are_merged(findings, ticket.id, other.id)
+      }
+    }
+  }
+}
+
+spec fn Finding.named(self) -> [Text] {
+  match self {
+    :regrade(regrade) => [regrade.ticket]
+    :reattribute(reattribute) => [reattribute.ticket]
+    :merge(merge) => merge.tickets
+  }
+}
+
+spec fn Finding.revised(self, was: Classification) -> Classification {
+  match self {
+    :regrade(regrade) => Classification { ..was, severity: regrade.severity }
+    :reattribute(to) => Classification {
+      ..was,
+      contract: to.contract else was.contract,
+      cause: to.cause else was.cause,
+    }
+    :merge(merge) => Classification {
+      ..was,
+      severity: merge.severity,
+      cause: merge.cause else was.cause,
+    }
+  }
+}
 
 pub data Incident { classification: Classification, timelines: List<Timeline> }
   where timelines.size > 0
@@ -80,6 +151,8 @@ spec fn is_from(timeline: Timeline, tickets: [Ticket], as_of: Moment) -> Bool {
   }
 }
 
+pub spec fn ids_of(timelines: [Timeline]) -> [Text] { timelines.map(timeline => timeline.ticket) }
+
 spec fn times_listed(timelines: [Timeline], id: Text) -> Int {
   timelines.count(timeline => timeline.ticket == id)
 }
@@ -98,9 +171,24 @@ pub fn rebuild(tickets: [Ticket], findings: [Finding], as_of: Moment) -> List<In
     every incident in result { incident.is_true_to(tickets, as_of) }
   }
 
-  var groups = Groups.of(tickets)
-  for finding in findings { groups.apply(finding) }
+  claim if succeeds {
+    every incident in result {
+      is_as_found(ids_of(incident.timelines), incident.classification, tickets, findings)
+    }
+  }
 
+  var groups = Groups.of(tickets)
+  for at, finding in findings {
+    invariant every position, ticket in tickets { groups.positions.get(ticket.id) == position }
+    invariant groups.follow(tickets, findings[..at])
+
+    spec was = groups
+    groups.apply(finding)
+    prove identical(groups.positions, was.positions)
+    proof one_more_finding(was, groups, tickets, findings[..at], finding)
+  }
+
+  spec found = groups
   var led_by = List.filled(tickets.size, List<Timeline>())
   for at, ticket in tickets {
     invariant every id: Text {
@@ -110,6 +198,16 @@ pub fn rebuild(tickets: [Ticket], findings: [Finding], as_of: Moment) -> List<In
 
     invariant every timelines in led_by {
       every done in timelines { is_from(done, tickets, as_of) }
+    }
+
+    invariant groups.classifications == found.classifications
+    invariant every position: Size { groups.leader_at(position) == found.leader_at(position) }
+    invariant every leader, timelines in led_by {
+      every done in timelines { found.leader_of(done.ticket) == leader }
+    }
+
+    invariant every done in tickets[..at] {
+      led_by.get(found.leader_of(done.id)) is some(timelines) and ids_of(timelines).has(done.id)
     }
 
     timeline = ticket.timeline(as_of)
@@ -127,8 +225,21 @@ pub fn rebuild(tickets: [Ticket], findings: [Finding], as_of: Moment) -> List<In
 
     invariant every incident in incidents { incident.is_true_to(tickets, as_of) }
 
+    invariant every incident in incidents {
+      is_as_found(ids_of(incident.timelines), incident.classification, tickets, findings)
+    }
+
     if timelines.is_empty() { continue }
-    incidents.push(Incident { classification: groups.classifications[leader], timelines })
+    classification = groups.classifications[leader]
+    proof group_follows_findings(
+      found,
+      tickets,
+      findings,
+      ids_of(timelines),
+      leader,
+      classification,
+    )
+    incidents.push(Incident { classification, timelines })
   }
 
   incidents
@@ -143,8 +254,12 @@ fn Groups.of(tickets: [Ticket]) -> Groups {
     every at, ticket in tickets { result.positions.get(ticket.id) == at }
   }
 
+  claim if succeeds { result.follow(tickets, []) }
+
   var positions = Map<Text, Size>()
   for at, ticket in tickets {
+    invariant every id, position in positions { position < at and tickets[position].id == id }
+
     if positions.has(ticket.id) { fail FindingError.duplicate_ticket(ticket.id) }
     positions[ticket.id] = at
   }
@@ -159,11 +274,19 @@ fn Groups.of(tickets: [Ticket]) -> Groups {
 }
 
 fn Groups.leader(edit self, ticket: Str) -> Size {
+  claim identical(@positions, old @positions) and @classifications == old @classifications
+  claim every position: Size { @leader_at(position) == (old self).leader_at(position) }
+  claim if succeeds {
+    @positions.has(ticket) and result == @leader_of(ticket) and @leader_at(result) == result
+  }
+
   position = @positions.get(ticket) else fail FindingError.unknown_ticket(ticket)
   @merged.find(position)
 }
 
 fn Groups.apply(edit self, finding: Finding) {
+  claim if succeeds { @result_from(old self, finding) }
+
   match finding {
     :regrade(regrade) => {
       leader = @leader(regrade.ticket)
@@ -179,10 +302,29 @@ fn Groups.apply(edit self, finding: Finding) {
 }
 
 fn Groups.merge(edit self, merge: Merge) {
+  claim if succeeds { @result_from(old self, :merge(merge)) }
+
   first = merge.tickets[0]
   first_leader = @leader(first)
   Classification { contract, cause, .. } = copy @classifications[first_leader]
-  for other in merge.tickets[1..] {
+  spec was = old self
+  for at, other in merge.tickets[1..] {
+    spec done = merge.tickets[..at + 1]
+
+    invariant identical(@positions, was.positions) and @classifications == was.classifications
+    invariant @leader_at(first_leader) == @leader_of(first)
+    invariant done.any(id => was.leader_of(id) == @leader_of(first))
+    invariant every id in done {
+      @positions.has(id)
+        and was.classification_of(id) is some(had)
+        and had.contract == contract
+        and (had.cause == cause or merge.cause is not none)
+    }
+
+    invariant every id: Text {
+      @leader_of(id) == if was.is_with(done, id) { @leader_of(first) } else { was.leader_of(id) }
+    }
+
     other_leader = @leader(other)
     theirs = @classifications[other_leader]
     if theirs.contract != contract { fail FindingError.different_contracts(first, other) }
