@@ -153,7 +153,7 @@ spec fn is_from(timeline: Timeline, tickets: [Ticket], as_of: Moment) -> Bool {
 
 pub spec fn ids_of(timelines: [Timeline]) -> [Text] { timelines.map(timeline => timeline.ticket) }
 
-spec fn times_listed(timelines: [Timeline], id: Text) -> Int {
+pub spec fn times_listed(timelines: [Timeline], id: Text) -> Int {
   timelines.count(timeline => timeline.ticket == id)
 }
 
@@ -165,6 +165,10 @@ pub fn rebuild(tickets: [Ticket], findings: [Finding], as_of: Moment) -> List<In
       result.sum(incident => times_listed(incident.timelines, id))
         == tickets.count(ticket => ticket.id == id)
     }
+  }
+
+  claim if succeeds {
+    every ticket in tickets { tickets.count(other => other.id == ticket.id) == 1 }
   }
 
   claim if succeeds {

@@ -149,3 +149,42 @@ spec fn reports_rights(contract: Contract, statement: Statement) -> Bool {
     statement.months_after(),
   )
 }
+
+spec fn lists_its_tickets(
+  case: Case,
+  contract: Contract,
+  findings: [Finding],
+  incidents: [TimedIncident],
+) -> Bool {
+  opaque
+
+  are_as_found = every incident in incidents {
+    classification = Classification {
+      contract: contract.id,
+      severity: incident.severity,
+      cause: incident.cause,
+    }
+
+    is_as_found(incident.tickets, classification, case.tickets, findings)
+  }
+
+  are_as_found and every ticket in case.tickets {
+    if classified(findings, ticket).contract == contract.id {
+      times_shown(incidents, ticket.id) == 1
+    }
+  }
+}
+
+spec fn follows_findings(case: Case, contract: Contract, statement: Statement) -> Bool {
+  lists_its_tickets(case, contract, case.earlier_findings, statement.incidents_before)
+    and lists_its_tickets(
+      case,
+      contract,
+      case.earlier_findings + case.findings,
+      statement.incidents_after,
+    )
+}
+
+spec fn has_one_statement(case: Case, id: Text) -> Bool {
+  case.contracts.count(contract => contract.id == id) == 1
+}

@@ -8,10 +8,12 @@ import ./calendar { Month, are_consecutive, month_of, month_span }
 import ./clocks { TimedIncident, counts_as_outage, minutes_run }
 import ./contracts { Cents, Contract, ContractError, Coverage }
 import ./credits { Assessment, assess, counts_runs, is_capped }
-import ./incidents { Finding, Incident, rebuild }
+import ./incidents {
+  Classification, Finding, Incident, classified, ids_of, is_as_found, rebuild, times_listed,
+}
 import ./service {
   Period, Service, are_all_timed, are_timings_of, is_business_minute, measure, minutes_down_in,
-  outages_among,
+  outages_among, times_shown,
 }
 import ./settlement { Settlement, settle }
 import ./spans { Span, covers, minute_of, moment_of }
@@ -95,6 +97,25 @@ pub fn recalculate(case: Case) -> List<Statement> {
     }
   }
 
+  // Each ticket is in one incident, on one statement, as the findings say. No credit is left out.
+  claim if succeeds {
+    every at, contract in case.contracts { follows_findings(case, contract, result[at]) }
+  }
+
+  claim if succeeds {
+    every ticket in case.tickets {
+      has_one_statement(case, classified(case.earlier_findings, ticket).contract)
+        and has_one_statement(
+          case,
+          classified(case.earlier_findings + case.findings, ticket).contract,
+        )
+    }
+  }
+
+  claim if succeeds {
+    every credit in case.issued_credits { has_one_statement(case, credit.contract) }
+  }
+
   // An incident starts at its earliest report, and is open while any of its tickets is.
   claim if succeeds {
     every statement in result {
@@ -155,12 +176,42 @@ fn incidents_by_contract(case: Case, findings: [Finding]) -> Map<Text, List<Inci
     every _, incidents in result { are_true_to(incidents, case) }
   }
 
-  rebuild(case.tickets, findings, case.as_of).group_by(incident => incident.classification.contract)
+  claim if succeeds {
+    every id: Text { are_under(id, result.get(id) else [], case, findings) }
+  }
+
+  claim if succeeds {
+    every ticket in case.tickets { result.has(classified(findings, ticket).contract) }
+  }
+
+  rebuilt = rebuild(case.tickets, findings, case.as_of)
+  by_contract = rebuilt.group_by(incident => incident.classification.contract)
+  prove every id: Text {
+    (by_contract.get(id) else [])
+      == rebuilt.filter(incident => incident.classification.contract == id)
+  }
+
+  prove every ticket in case.tickets {
+    theirs = by_contract.get(classified(findings, ticket).contract) else []
+    theirs.sum(incident => times_listed(incident.timelines, ticket.id)) == 1
+  } by {
+    ticket_goes_to_its_contract(case, findings, rebuilt, ticket)
+  }
+
+  by_contract
 }
 
 fn check_listed(listed: [Contract], named: [Text]) {
+  claim if succeeds {
+    every id in named { listed.count(contract => contract.id == id) == 1 }
+  }
+
   var ids = Set<Text>()
-  for contract in listed {
+  for at, contract in listed {
+    invariant every id: Text {
+      listed[..at].count(done => done.id == id) == Int(ids.has(id))
+    }
+
     if ids.has(contract.id) { fail contract.error(:listed_twice) }
     ids.add(contract.id)
   }
@@ -175,6 +226,8 @@ data Records { before: List<Incident>, after: List<Incident>, issued: List<Issue
 
 fn statement_for(case: Case, contract: Contract, records: Records) -> Statement {
   proved require are_true_to(records.before, case), are_true_to(records.after, case)
+  proved require are_under(contract.id, records.before, case, case.earlier_findings)
+  proved require are_under(contract.id, records.after, case, case.earlier_findings + case.findings)
   proved require records.issued
     == case.issued_credits.filter(credit => credit.contract == contract.id)
   claim if succeeds {
@@ -188,6 +241,7 @@ fn statement_for(case: Case, contract: Contract, records: Records) -> Statement 
   }
 
   claim if succeeds { leaves_no_month_out(case, contract, result) }
+  claim if succeeds { follows_findings(case, contract, result) }
   claim if succeeds { reports_rights(contract, result) }
   claim if succeeds { follows_contract(contract, result) }
   claim if succeeds { counts_outage_once(case, contract, result) }
@@ -205,6 +259,17 @@ fn statement_for(case: Case, contract: Contract, records: Records) -> Statement 
   before = assess(contract, service_before.months)
   after = assess(contract, service_after.months)
 
+  proof timings_keep_tickets(
+    case, contract, case.earlier_findings, period, records.before, service_before.incidents,
+  )
+  proof timings_keep_tickets(
+    case,
+    contract,
+    case.earlier_findings + case.findings,
+    period,
+    records.after,
+    service_after.incidents,
+  )
   proof incidents_follow_tickets(case, contract, period, records.before, service_before)
   proof incidents_follow_tickets(case, contract, period, records.after, service_after)
   proof incidents_have_months(case, contract, period, records.before, service_before.incidents)

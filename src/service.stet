@@ -4,7 +4,7 @@ import zone { Zone }
 import ./calendar { Month, are_consecutive, month_of, month_span, months_through }
 import ./clocks { Reading, TimedIncident, counts_as_outage, time_incident }
 import ./contracts { Cents, Contract, Minutes }
-import ./incidents { Incident }
+import ./incidents { Incident, times_listed }
 import ./spans { Minute, MinuteSet, Span, covers, minute_of }
 
 // The months that a review covers for one contract, and the business hours in them.
@@ -89,6 +89,10 @@ pub spec fn are_all_timed(
   }
 }
 
+pub spec fn times_shown(incidents: [TimedIncident], id: Text) -> Int {
+  incidents.sum(incident => incident.tickets.count(ticket => ticket == id))
+}
+
 pub spec fn outages_among(contract: Contract, incidents: [Incident]) -> [Incident] {
   incidents.filter(
     incident => counts_as_outage(
@@ -143,13 +147,29 @@ pub fn measure(contract: Contract, incidents: [Incident], period: Period) -> Ser
     }
   }
 
+  claim if succeeds {
+    every id: Text {
+      times_shown(result.incidents, id)
+        == incidents.sum(incident => times_listed(incident.timelines, id))
+    }
+  }
+
   var timed = List<TimedIncident>(), outages = List<Incident>()
   for at, incident in incidents {
     invariant are_all_timed(incidents[..at], timed, contract, period)
+    invariant every id: Text {
+      times_shown(timed, id) == incidents[..at].sum(done => times_listed(done.timelines, id))
+    }
+
     invariant outages == outages_among(contract, incidents[..at])
     invariant are_timings_of(timed, incidents, contract, period)
 
     clocked = time_incident(incident, contract, period.shifts, period.now)
+    prove clocked.tickets == incident.timelines.map(timeline => timeline.ticket)
+    prove every id: Text {
+      clocked.tickets.count(ticket => ticket == id) == times_listed(incident.timelines, id)
+    }
+
     if clocked.is_outage { outages.push(incident) }
     timed.push(clocked)
   }
