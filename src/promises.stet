@@ -188,3 +188,48 @@ spec fn follows_findings(case: Case, contract: Contract, statement: Statement) -
 spec fn has_one_statement(case: Case, id: Text) -> Bool {
   case.contracts.count(contract => contract.id == id) == 1
 }
+
+// The promises about money, in the words of the people who rely on them.
+spec fn does_no_harm(contract: Contract, change: MonthlyChange) -> Bool {
+  issued = change.settlement.issued_cents
+  held = change.settlement.held_cents()
+  due = change.after.due_cents
+  is_within_cap =
+    held <= contract.monthly_cap_cents or (held == issued and not contract.allows_clawback)
+  is_paid_once = due <= held <= max(due, issued)
+  is_within_cap
+    and is_paid_once
+    and (contract.allows_clawback or change.settlement.clawback_cents == 0)
+}
+
+// The penalty gets the room that the service credit leaves under the cap.
+spec fn penalty_paid(contract: Contract, month: Assessment) -> Int {
+  min(month.penalty_cents, max(contract.monthly_cap_cents - month.service_credit_cents, 0))
+}
+
+spec fn is_settled(contract: Contract, change: MonthlyChange) -> Bool {
+  opaque
+
+  is_capped(contract, change.before)
+    and is_capped(contract, change.after)
+    and change.settlement.is_fair(contract, change.after.due_cents)
+    and change.penalty_change_cents
+      == penalty_paid(contract, change.after) - penalty_paid(contract, change.before)
+}
+
+spec fn is_sound(contract: Contract, statement: Statement) -> Bool {
+  statement.contract == contract.id
+    and statement.additional_cents
+      == statement.months.sum(month => month.settlement.additional_cents)
+    and statement.clawback_cents == statement.months.sum(month => month.settlement.clawback_cents)
+    and every month in statement.months {
+      is_settled(contract, month) and does_no_harm(contract, month)
+    }
+}
+
+spec fn counts_issued(months: [MonthlyChange], issued: [IssuedCredit]) -> Bool {
+  every change in months {
+    change.settlement.issued_cents
+      == issued.filter(credit => credit.month == change.month).sum(credit => credit.cents)
+  }
+}

@@ -50,38 +50,9 @@ pub data MonthlyChange {
   settlement: Settlement,
 }
 
-// The promises about money, in the words of the people who rely on them.
-spec fn does_no_harm(contract: Contract, change: MonthlyChange) -> Bool {
-  issued = change.settlement.issued_cents
-  held = change.settlement.held_cents()
-  due = change.after.due_cents
-  is_within_cap =
-    held <= contract.monthly_cap_cents or (held == issued and not contract.allows_clawback)
-  is_paid_once = due <= held <= max(due, issued)
-  is_within_cap
-    and is_paid_once
-    and (contract.allows_clawback or change.settlement.clawback_cents == 0)
-}
-
-spec fn is_sound(contract: Contract, statement: Statement) -> Bool {
-  statement.contract == contract.id
-    and statement.additional_cents
-      == statement.months.sum(month => month.settlement.additional_cents)
-    and statement.clawback_cents == statement.months.sum(month => month.settlement.clawback_cents)
-    and every month in statement.months {
-      is_capped(contract, month.after) and does_no_harm(contract, month)
-    }
-}
-
-spec fn counts_issued(months: [MonthlyChange], issued: [IssuedCredit]) -> Bool {
-  every change in months {
-    change.settlement.issued_cents
-      == issued.filter(credit => credit.month == change.month).sum(credit => credit.cents)
-  }
-}
-
 // Returns a statement for each contract, in the order given.
 pub fn recalculate(case: Case) -> List<Statement> {
+  // A month gets what it's due, once and within the cap. Only a contract's clawback takes any back.
   claim if succeeds {
     result.size == case.contracts.size
       and every at, contract in case.contracts { is_sound(contract, result[at]) }
@@ -299,7 +270,7 @@ fn settle_months(
   issued: [IssuedCredit],
 ) -> List<MonthlyChange> {
   require before.size == months.size, after.size == months.size
-  proved require every month in after { is_capped(contract, month) }
+  proved require every month in before + after { is_capped(contract, month) }
   claim if succeeds {
     result.size == months.size and every at, change in result {
       change.month == months[at] and change.before == before[at] and change.after == after[at]
@@ -308,7 +279,7 @@ fn settle_months(
 
   claim if succeeds {
     every change in result {
-      is_capped(contract, change.after) and does_no_harm(contract, change)
+      is_settled(contract, change) and does_no_harm(contract, change)
     }
   }
 
