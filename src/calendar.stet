@@ -55,39 +55,6 @@ pub fn months_through(first: Month, last: Month) -> List<Month> {
   )
 }
 
-// No minute is in two months, or between one month and the next.
-pub proof fn months_fit_together(time_zone: Zone, earlier: Month, later: Month) {
-  claim if earlier < later {
-    month_span(time_zone, earlier).end <= month_span(time_zone, later).start
-  }
-
-  claim if earlier.months_until(later) == 1 {
-    month_span(time_zone, earlier).end == month_span(time_zone, later).start
-  }
-}
-
-pub proof fn has_one_month(time_zone: Zone, minute: Minute, month: Month) {
-  require month_of(time_zone, minute) is not none
-  claim (month_of(time_zone, minute) == month) == month_span(time_zone, month).has(minute)
-
-  if month_of(time_zone, minute) is some(found) {
-    months_fit_together(time_zone, found, month)
-    months_fit_together(time_zone, month, found)
-  }
-}
-
-pub proof fn months_leave_no_gap(time_zone: Zone, months: [Month], last: Int, minute: Int) {
-  require are_consecutive(months), 0 <= last < months.size
-  require month_span(time_zone, months[0]).start <= minute < month_span(time_zone, months[last]).end
-  claim any month in months { month_span(time_zone, month).has(minute) }
-  decreases last
-
-  if minute < month_span(time_zone, months[last]).start {
-    months_fit_together(time_zone, months[last - 1], months[last])
-    months_leave_no_gap(time_zone, months, last - 1, minute)
-  }
-}
-
 // Returns every shift that may fall in these months, including one that began the night before.
 pub fn BusinessHours.shifts(self, time_zone: Zone, first: Month, last: Month) -> MinuteSet {
   holidays = Set.of(@holidays)
@@ -114,4 +81,41 @@ fn first_reached(time_zone: Zone, wall: LocalTime) -> Minute {
     :unique(moment) | :ambiguous(moment, _) => moment
     :skipped(earlier, _) => time_zone.next_change(earlier) else panic("the clocks jumped")
   })
+}
+
+// No minute is in two months, or between one month and the next.
+pub proof fn months_fit_together(time_zone: Zone, earlier: Month, later: Month) {
+  claim if earlier < later {
+    month_span(time_zone, earlier).end <= month_span(time_zone, later).start
+  }
+
+  claim if earlier.months_until(later) == 1 {
+    month_span(time_zone, earlier).end == month_span(time_zone, later).start
+  }
+}
+
+pub proof fn has_one_month(time_zone: Zone, minute: Minute, month: Month) {
+  require month_of(time_zone, minute) is not none
+  claim (month_of(time_zone, minute) == month) == month_span(time_zone, month).has(minute)
+
+  if month_of(time_zone, minute) is some(found) {
+    months_fit_together(time_zone, found, month)
+    months_fit_together(time_zone, month, found)
+  }
+}
+
+pub spec fn has_minute(months: [Month], time_zone: Zone, minute: Int) -> Bool {
+  any month in months { month_span(time_zone, month).has(minute) }
+}
+
+pub proof fn months_leave_no_gap(time_zone: Zone, months: [Month], last: Int, minute: Int) {
+  require are_consecutive(months), 0 <= last < months.size
+  require month_span(time_zone, months[0]).start <= minute < month_span(time_zone, months[last]).end
+  claim has_minute(months, time_zone, minute)
+  decreases last
+
+  if minute < month_span(time_zone, months[last]).start {
+    months_fit_together(time_zone, months[last - 1], months[last])
+    months_leave_no_gap(time_zone, months, last - 1, minute)
+  }
 }

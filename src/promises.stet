@@ -2,7 +2,49 @@
 // statement alone, so that it covers every step between them.
 part of review
 
+spec fn Case.all_findings(self) -> [Finding] { @earlier_findings + @findings }
+
 spec fn Statement.all_incidents(self) -> [TimedIncident] { @incidents_before + @incidents_after }
+
+spec fn Statement.month_list(self) -> [Month] { @months.map(change => change.month) }
+
+spec fn Statement.months_before(self) -> [Assessment] { @months.map(change => change.before) }
+
+spec fn Statement.months_after(self) -> [Assessment] { @months.map(change => change.after) }
+
+spec fn lists_its_tickets(
+  case: Case,
+  contract: Contract,
+  findings: [Finding],
+  incidents: [TimedIncident],
+) -> Bool {
+  opaque
+
+  are_as_found = every incident in incidents {
+    classification = Classification {
+      contract: contract.id,
+      severity: incident.severity,
+      cause: incident.cause,
+    }
+
+    is_as_found(incident.tickets, classification, case.tickets, findings)
+  }
+
+  are_as_found and every ticket in case.tickets {
+    if classified(findings, ticket).contract == contract.id {
+      times_shown(incidents, ticket.id) == 1
+    }
+  }
+}
+
+spec fn follows_findings(case: Case, contract: Contract, statement: Statement) -> Bool {
+  lists_its_tickets(case, contract, case.earlier_findings, statement.incidents_before)
+    and lists_its_tickets(case, contract, case.all_findings(), statement.incidents_after)
+}
+
+spec fn has_one_statement(case: Case, id: Text) -> Bool {
+  case.contracts.count(contract => contract.id == id) == 1
+}
 
 spec fn starts_at_earliest_report(case: Case, incident: TimedIncident) -> Bool {
   opaque
@@ -20,30 +62,6 @@ spec fn is_open_with_its_tickets(case: Case, incident: TimedIncident) -> Bool {
   opaque
 
   incident.is_open == case.tickets.any(ticket => incident.has(ticket) and ticket.is_open())
-}
-
-spec fn Statement.month_list(self) -> [Month] { @months.map(change => change.month) }
-
-spec fn leaves_no_month_out(case: Case, contract: Contract, statement: Statement) -> Bool {
-  opaque
-
-  time_zone = tzdata.load(contract.time_zone) else return false
-  months = statement.month_list()
-  last = months.last() else return false
-  has_incidents = every incident in statement.all_incidents() {
-    any month in months {
-      month_span(time_zone, month).has(minute_of(incident.started_at))
-    }
-  }
-
-  has_credits = every credit in case.issued_credits {
-    if credit.contract == contract.id { months.has(credit.month) }
-  }
-
-  are_consecutive(months)
-    and month_span(time_zone, last).has(minute_of(case.as_of))
-    and has_incidents
-    and has_credits
 }
 
 spec fn is_with_vendor(case: Case, incident: TimedIncident, minute: Int) -> Bool {
@@ -72,6 +90,39 @@ spec fn clocks_leave_out_waits(
   incident.repair.minutes == running.size
     and incident.response.minutes
       == running.count(minute => not is_answered(case, incident, minute))
+}
+
+spec fn times_each_incident(
+  case: Case,
+  contract: Contract,
+  months: [Month],
+  incidents: [TimedIncident],
+) -> Bool {
+  every incident in incidents {
+    starts_at_earliest_report(case, incident)
+      and is_open_with_its_tickets(case, incident)
+      and clocks_leave_out_waits(case, contract, months, incident)
+  }
+}
+
+spec fn leaves_no_month_out(case: Case, contract: Contract, statement: Statement) -> Bool {
+  opaque
+
+  time_zone = tzdata.load(contract.time_zone) else return false
+  months = statement.month_list()
+  last = months.last() else return false
+  has_incidents = every incident in statement.all_incidents() {
+    has_minute(months, time_zone, minute_of(incident.started_at))
+  }
+
+  has_credits = every credit in case.issued_credits {
+    if credit.contract == contract.id { months.has(credit.month) }
+  }
+
+  are_consecutive(months)
+    and month_span(time_zone, last).has(minute_of(case.as_of))
+    and has_incidents
+    and has_credits
 }
 
 spec fn is_down(case: Case, contract: Contract, incidents: [TimedIncident], minute: Int) -> Bool {
@@ -118,10 +169,6 @@ spec fn is_assessed(
     and credits.is_penalized(contract, month)
 }
 
-spec fn Statement.months_before(self) -> [Assessment] { @months.map(change => change.before) }
-
-spec fn Statement.months_after(self) -> [Assessment] { @months.map(change => change.after) }
-
 spec fn follows_contract(contract: Contract, statement: Statement) -> Bool {
   opaque
 
@@ -148,45 +195,6 @@ spec fn reports_rights(contract: Contract, statement: Statement) -> Bool {
     statement.months_before(),
     statement.months_after(),
   )
-}
-
-spec fn lists_its_tickets(
-  case: Case,
-  contract: Contract,
-  findings: [Finding],
-  incidents: [TimedIncident],
-) -> Bool {
-  opaque
-
-  are_as_found = every incident in incidents {
-    classification = Classification {
-      contract: contract.id,
-      severity: incident.severity,
-      cause: incident.cause,
-    }
-
-    is_as_found(incident.tickets, classification, case.tickets, findings)
-  }
-
-  are_as_found and every ticket in case.tickets {
-    if classified(findings, ticket).contract == contract.id {
-      times_shown(incidents, ticket.id) == 1
-    }
-  }
-}
-
-spec fn follows_findings(case: Case, contract: Contract, statement: Statement) -> Bool {
-  lists_its_tickets(case, contract, case.earlier_findings, statement.incidents_before)
-    and lists_its_tickets(
-      case,
-      contract,
-      case.earlier_findings + case.findings,
-      statement.incidents_after,
-    )
-}
-
-spec fn has_one_statement(case: Case, id: Text) -> Bool {
-  case.contracts.count(contract => contract.id == id) == 1
 }
 
 // The promises about money, in the words of the people who rely on them.

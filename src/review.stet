@@ -4,7 +4,7 @@ part promises, proofs/review
 
 import json { Json }
 import tzdata
-import ./calendar { Month, are_consecutive, month_of, month_span }
+import ./calendar { Month, are_consecutive, has_minute, month_of, month_span }
 import ./clocks { TimedIncident, counts_as_outage, minutes_run }
 import ./contracts { Cents, Contract, ContractError, Coverage }
 import ./credits { Assessment, assess, counts_runs, is_capped }
@@ -76,10 +76,7 @@ pub fn recalculate(case: Case) -> List<Statement> {
   claim if succeeds {
     every ticket in case.tickets {
       has_one_statement(case, classified(case.earlier_findings, ticket).contract)
-        and has_one_statement(
-          case,
-          classified(case.earlier_findings + case.findings, ticket).contract,
-        )
+        and has_one_statement(case, classified(case.all_findings(), ticket).contract)
     }
   }
 
@@ -87,27 +84,17 @@ pub fn recalculate(case: Case) -> List<Statement> {
     every credit in case.issued_credits { has_one_statement(case, credit.contract) }
   }
 
-  // An incident starts at its earliest report, and is open while any of its tickets is.
+  // An incident starts at its earliest report, and is open while any of its tickets is. Its clocks
+  // count just the minutes in which one of its tickets is with the vendor.
   claim if succeeds {
-    every statement in result {
-      every incident in statement.all_incidents() {
-        starts_at_earliest_report(case, incident) and is_open_with_its_tickets(case, incident)
-      }
+    every at, contract in case.contracts {
+      times_each_incident(case, contract, result[at].month_list(), result[at].all_incidents())
     }
   }
 
   // A statement has each month from its incidents and credits to the review, in its own time zone.
   claim if succeeds {
     every at, contract in case.contracts { leaves_no_month_out(case, contract, result[at]) }
-  }
-
-  // A clock counts just the minutes in which one of its incident's tickets is with the vendor.
-  claim if succeeds {
-    every at, contract in case.contracts {
-      every incident in result[at].all_incidents() {
-        clocks_leave_out_waits(case, contract, result[at].month_list(), incident)
-      }
-    }
   }
 
   // A minute of outage counts once, however many tickets cover it, and a wait doesn't count.
@@ -198,29 +185,22 @@ data Records { before: List<Incident>, after: List<Incident>, issued: List<Issue
 fn statement_for(case: Case, contract: Contract, records: Records) -> Statement {
   proved require are_true_to(records.before, case), are_true_to(records.after, case)
   proved require are_under(contract.id, records.before, case, case.earlier_findings)
-  proved require are_under(contract.id, records.after, case, case.earlier_findings + case.findings)
+  proved require are_under(contract.id, records.after, case, case.all_findings())
   proved require records.issued
     == case.issued_credits.filter(credit => credit.contract == contract.id)
-  claim if succeeds {
-    every incident in result.all_incidents() {
-      starts_at_earliest_report(case, incident) and is_open_with_its_tickets(case, incident)
-    }
-  }
-
   claim if succeeds {
     is_sound(contract, result) and counts_issued(result.months, records.issued)
   }
 
-  claim if succeeds { leaves_no_month_out(case, contract, result) }
   claim if succeeds { follows_findings(case, contract, result) }
-  claim if succeeds { reports_rights(contract, result) }
-  claim if succeeds { follows_contract(contract, result) }
-  claim if succeeds { counts_outage_once(case, contract, result) }
   claim if succeeds {
-    every incident in result.all_incidents() {
-      clocks_leave_out_waits(case, contract, result.month_list(), incident)
-    }
+    times_each_incident(case, contract, result.month_list(), result.all_incidents())
   }
+
+  claim if succeeds { leaves_no_month_out(case, contract, result) }
+  claim if succeeds { counts_outage_once(case, contract, result) }
+  claim if succeeds { follows_contract(contract, result) }
+  claim if succeeds { reports_rights(contract, result) }
 
   proof start_before_review(case, records.before)
   proof start_before_review(case, records.after)
@@ -230,23 +210,17 @@ fn statement_for(case: Case, contract: Contract, records: Records) -> Statement 
   before = assess(contract, service_before.months)
   after = assess(contract, service_after.months)
 
-  proof timings_keep_tickets(
-    case, contract, case.earlier_findings, period, records.before, service_before.incidents,
+  proof service_follows_case(
+    case, contract, case.earlier_findings, period, records.before, service_before,
   )
-  proof timings_keep_tickets(
+  proof service_follows_case(
     case,
     contract,
-    case.earlier_findings + case.findings,
+    case.all_findings(),
     period,
     records.after,
-    service_after.incidents,
+    service_after,
   )
-  proof incidents_follow_tickets(case, contract, period, records.before, service_before)
-  proof incidents_follow_tickets(case, contract, period, records.after, service_after)
-  proof incidents_have_months(case, contract, period, records.before, service_before.incidents)
-  proof incidents_have_months(case, contract, period, records.after, service_after.incidents)
-  proof outage_follows_tickets(case, contract, period, records.before, service_before.incidents)
-  proof outage_follows_tickets(case, contract, period, records.after, service_after.incidents)
 
   months = settle_months(contract, period.months, before, after, records.issued)
   prove months.map(change => change.month) == period.months
@@ -309,7 +283,13 @@ fn period_of(contract: Contract, records: Records, as_of: Moment) -> Period {
   }
 
   claim if succeeds { result.is_under(contract) and result.now == minute_of(as_of) }
-  claim if succeeds { takes_in(result, records) }
+  claim if succeeds {
+    takes_in(result, records.before) and takes_in(result, records.after)
+  }
+
+  claim if succeeds {
+    every credit in records.issued { result.months.has(credit.month) }
+  }
 
   time_zone =
     tzdata.load(contract.time_zone) else fail contract.error(:unknown_time_zone(contract.time_zone))

@@ -63,94 +63,17 @@ pub data MonthlyService {
   target_credit_cents: Cents,
 }
 
-pub spec fn are_timings_of(
-  timed: [TimedIncident],
-  incidents: [Incident],
-  contract: Contract,
-  period: Period,
-) -> Bool {
-  every clocked in timed {
-    any incident in incidents {
-      clocked.is_timing_of(incident, contract, period.shifts, period.now)
-    }
-  }
-}
-
-pub spec fn are_all_timed(
-  incidents: [Incident],
-  timed: [TimedIncident],
-  contract: Contract,
-  period: Period,
-) -> Bool {
-  every incident in incidents {
-    any clocked in timed {
-      clocked.is_timing_of(incident, contract, period.shifts, period.now)
-    }
-  }
-}
-
-pub spec fn times_shown(incidents: [TimedIncident], id: Text) -> Int {
-  incidents.sum(incident => incident.tickets.count(ticket => ticket == id))
-}
-
-pub spec fn outages_among(contract: Contract, incidents: [Incident]) -> [Incident] {
-  incidents.filter(
-    incident => counts_as_outage(
-      contract, incident.classification.severity, incident.classification.cause,
-    )
-  )
-}
-
-pub spec fn started_within(incidents: [TimedIncident], window: Span) -> [TimedIncident] {
-  incidents.filter(incident => window.has(minute_of(incident.started_at)))
-}
-
-pub spec fn misses_of(incidents: [TimedIncident]) -> Int {
-  incidents.sum(incident => Int(incident.response.is_missed) + Int(incident.repair.is_missed))
-}
-
-pub spec fn miss_cents_of(incidents: [TimedIncident]) -> Int {
-  incidents.sum(incident => miss_cents(incident.response) + miss_cents(incident.repair))
-}
-
-spec fn miss_cents(reading: Reading) -> Int {
-  if reading.is_missed { reading.credit_cents } else { 0 }
-}
-
-pub spec fn MonthlyService.counts_misses(self, incidents: [TimedIncident], window: Span) -> Bool {
-  opaque
-
-  @total_minutes == window.end - window.start
-    and @missed_targets == misses_of(started_within(incidents, window))
-    and @target_credit_cents == miss_cents_of(started_within(incidents, window))
-}
-
 // A missed target counts in the month in which its incident started, and an outage minute counts in
 // the month that it falls in.
 pub fn measure(contract: Contract, incidents: [Incident], period: Period) -> Service {
+  claim if succeeds { result.has_timings_of(incidents, contract, period) }
   claim if succeeds { result.months.size == period.months.size }
   claim if succeeds {
-    are_timings_of(result.incidents, incidents, contract, period)
-  }
-
-  claim if succeeds { are_all_timed(incidents, result.incidents, contract, period) }
-  claim if succeeds {
     every at, month in period.months {
-      result.months[at].outage_minutes
-        == minutes_down_in(outages_among(contract, incidents), month_span(period.time_zone, month))
-    }
-  }
-
-  claim if succeeds {
-    every at, month in period.months {
-      result.months[at].counts_misses(result.incidents, month_span(period.time_zone, month))
-    }
-  }
-
-  claim if succeeds {
-    every id: Text {
-      times_shown(result.incidents, id)
-        == incidents.sum(incident => times_listed(incident.timelines, id))
+      window = month_span(period.time_zone, month)
+      result.months[at].counts_misses(result.incidents, window)
+        and result.months[at].outage_minutes
+          == minutes_down_in(outages_among(contract, incidents), window)
     }
   }
 
@@ -243,17 +166,6 @@ fn credits_for_misses(incidents: [TimedIncident]) -> List<Cents> {
     .map(reading => reading.credit_cents)
 }
 
-proof fn misses_add_up(incidents: [TimedIncident]) {
-  spec credits = incidents
-    .flat_map(incident => [incident.response, incident.repair])
-    .filter(reading => reading.is_missed)
-    .map(reading => reading.credit_cents)
-  claim credits.size == misses_of(incidents)
-  claim credits.sum() == miss_cents_of(incidents)
-
-  if incidents.size > 0 { misses_add_up(incidents[..incidents.size - 1]) }
-}
-
 pub spec fn minutes_down_in(outages: [Incident], window: Span) -> Int {
   opaque
 
@@ -275,4 +187,94 @@ fn outage_minutes(outages: [Incident], windows: [Span]) -> List<Int> {
   timelines = outages.flat_map(outage => outage.timelines)
   down = MinuteSet.of(timelines.flat_map(timeline => timeline.with_vendor))
   windows.map(window => down.count_within(window))
+}
+
+pub spec fn are_timings_of(
+  timed: [TimedIncident],
+  incidents: [Incident],
+  contract: Contract,
+  period: Period,
+) -> Bool {
+  every clocked in timed {
+    any incident in incidents {
+      clocked.is_timing_of(incident, contract, period.shifts, period.now)
+    }
+  }
+}
+
+pub spec fn are_all_timed(
+  incidents: [Incident],
+  timed: [TimedIncident],
+  contract: Contract,
+  period: Period,
+) -> Bool {
+  every incident in incidents {
+    any clocked in timed {
+      clocked.is_timing_of(incident, contract, period.shifts, period.now)
+    }
+  }
+}
+
+pub spec fn times_shown(incidents: [TimedIncident], id: Text) -> Int {
+  incidents.sum(incident => incident.tickets.count(ticket => ticket == id))
+}
+
+pub spec fn outages_among(contract: Contract, incidents: [Incident]) -> [Incident] {
+  incidents.filter(
+    incident => counts_as_outage(
+      contract, incident.classification.severity, incident.classification.cause,
+    )
+  )
+}
+
+pub spec fn started_within(incidents: [TimedIncident], window: Span) -> [TimedIncident] {
+  incidents.filter(incident => window.has(minute_of(incident.started_at)))
+}
+
+pub spec fn misses_of(incidents: [TimedIncident]) -> Int {
+  incidents.sum(incident => Int(incident.response.is_missed) + Int(incident.repair.is_missed))
+}
+
+pub spec fn miss_cents_of(incidents: [TimedIncident]) -> Int {
+  incidents.sum(incident => miss_cents(incident.response) + miss_cents(incident.repair))
+}
+
+spec fn miss_cents(reading: Reading) -> Int {
+  if reading.is_missed { reading.credit_cents } else { 0 }
+}
+
+pub spec fn MonthlyService.counts_misses(self, incidents: [TimedIncident], window: Span) -> Bool {
+  opaque
+
+  @total_minutes == window.end - window.start
+    and @missed_targets == misses_of(started_within(incidents, window))
+    and @target_credit_cents == miss_cents_of(started_within(incidents, window))
+}
+
+pub spec fn Service.has_timings_of(
+  self,
+  incidents: [Incident],
+  contract: Contract,
+  period: Period,
+) -> Bool {
+  opaque
+
+  has_each_ticket = every id: Text {
+    times_shown(@incidents, id) == incidents.sum(incident => times_listed(incident.timelines, id))
+  }
+
+  has_each_ticket
+    and are_timings_of(@incidents, incidents, contract, period)
+    and are_all_timed(incidents, @incidents, contract, period)
+}
+
+proof fn misses_add_up(incidents: [TimedIncident]) {
+  spec credits = incidents
+    .flat_map(incident => [incident.response, incident.repair])
+    .filter(reading => reading.is_missed)
+    .map(reading => reading.credit_cents)
+  claim credits.size == misses_of(incidents)
+  claim credits.sum() == miss_cents_of(incidents)
+
+  if incidents.size > 0 { misses_add_up(incidents[..incidents.size - 1]) }
 }

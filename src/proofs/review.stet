@@ -5,20 +5,34 @@ spec fn are_true_to(incidents: [Incident], case: Case) -> Bool {
   every incident in incidents { incident.is_true_to(case.tickets, case.as_of) }
 }
 
-proof fn incident_follows_tickets(
+proof fn service_follows_case(
   case: Case,
   contract: Contract,
+  findings: [Finding],
   period: Period,
-  incident: Incident,
-  timed: TimedIncident,
+  incidents: [Incident],
+  served: Service,
 ) {
-  require incident.is_true_to(case.tickets, case.as_of)
-  require timed.is_timing_of(incident, contract, period.shifts, period.now)
-  claim starts_at_earliest_report(case, timed)
-  claim is_open_with_its_tickets(case, timed)
+  require are_true_to(incidents, case), are_under(contract.id, incidents, case, findings)
+  require period.is_under(contract),
+    period.now == minute_of(case.as_of),
+    takes_in(period, incidents)
+  require served.has_timings_of(incidents, contract, period)
+  claim lists_its_tickets(case, contract, findings, served.incidents)
+  claim times_each_incident(case, contract, period.months, served.incidents)
+  claim every timed in served.incidents {
+    has_minute(period.months, period.time_zone, minute_of(timed.started_at))
+  }
 
-  tickets_pair_up(case, incident, timed)
-  start_follows_tickets(case, incident, timed)
+  claim every window: Span {
+    minutes_down(case, contract, served.incidents, window)
+      == minutes_down_in(outages_among(contract, incidents), window)
+  }
+
+  timings_keep_tickets(case, contract, findings, period, incidents, served.incidents)
+  incidents_follow_tickets(case, contract, period, incidents, served)
+  incidents_have_months(case, contract, period, incidents, served.incidents)
+  outage_follows_tickets(case, contract, period, incidents, served.incidents)
 }
 
 // Each ticket that `timed` lists has a timeline in `incident`, and the other way round.
@@ -52,6 +66,12 @@ proof fn start_follows_tickets(case: Case, incident: Incident, timed: TimedIncid
   prove any ticket in case.tickets {
     timed.has(ticket) and incident.start() == minute_of(ticket.reported_at)
   }
+}
+
+proof fn openness_follows_tickets(case: Case, incident: Incident, timed: TimedIncident) {
+  require pair_up(case, incident, timed)
+  require timed.is_open == incident.timelines.any(timeline => timeline.is_open)
+  claim is_open_with_its_tickets(case, timed)
 }
 
 proof fn minutes_follow_tickets(case: Case, incident: Incident, timed: TimedIncident) {
@@ -154,7 +174,9 @@ proof fn incidents_follow_tickets(
     if incidents.first_where(
       incident => timed.is_timing_of(incident, contract, period.shifts, period.now)
     ) is some(incident) {
-      incident_follows_tickets(case, contract, period, incident, timed)
+      tickets_pair_up(case, incident, timed)
+      start_follows_tickets(case, incident, timed)
+      openness_follows_tickets(case, incident, timed)
       clocks_follow_tickets(case, contract, period, incident, timed)
     }
   }
@@ -172,12 +194,11 @@ proof fn start_before_review(case: Case, incidents: [Incident]) {
   }
 }
 
-spec fn takes_in(period: Period, records: Records) -> Bool {
+spec fn takes_in(period: Period, incidents: [Incident]) -> Bool {
   last = period.months.last() else return false
   start = month_span(period.time_zone, period.months[0]).start
   month_span(period.time_zone, last).has(period.now)
-    and (every incident in records.before + records.after { start <= incident.start() })
-    and every credit in records.issued { period.months.has(credit.month) }
+    and every incident in incidents { start <= incident.start() }
 }
 
 proof fn incidents_have_months(
@@ -188,17 +209,11 @@ proof fn incidents_have_months(
   timed: [TimedIncident],
 ) {
   require are_true_to(incidents, case), are_timings_of(timed, incidents, contract, period)
-  require period.is_under(contract)
-  require minute_of(case.as_of)
-    < month_span(period.time_zone, period.months[period.months.size - 1]).end
-  require every incident in incidents {
-    month_span(period.time_zone, period.months[0]).start <= incident.start()
-  }
-
+  require period.is_under(contract),
+    period.now == minute_of(case.as_of),
+    takes_in(period, incidents)
   claim every clocked in timed {
-    any month in period.months {
-      month_span(period.time_zone, month).has(minute_of(clocked.started_at))
-    }
+    has_minute(period.months, period.time_zone, minute_of(clocked.started_at))
   } by {
     start_before_review(case, incidents)
     prove any incident in incidents { clocked.started_at == moment_of(incident.start()) }
