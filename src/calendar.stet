@@ -98,6 +98,7 @@ pub proof fn has_one_month(time_zone: Zone, minute: Minute, month: Month) {
   require month_of(time_zone, minute) is not none
   claim (month_of(time_zone, minute) == month) == month_span(time_zone, month).has(minute)
 
+  // The month that was found has the minute, and any other is wholly before or after it.
   if month_of(time_zone, minute) is some(found) {
     months_fit_together(time_zone, found, month)
     months_fit_together(time_zone, month, found)

@@ -315,7 +315,6 @@ fn Groups.merge(edit self, merge: Merge) {
   for at, other in merge.tickets[1..] {
     spec done = merge.tickets[..at + 1]
 
-    invariant identical(@positions, was.positions) and @classifications == was.classifications
     invariant @leader_at(first_leader) == @leader_of(first)
     invariant done.any(id => was.leader_of(id) == @leader_of(first))
     invariant every id in done {

@@ -202,8 +202,6 @@ fn statement_for(case: Case, contract: Contract, records: Records) -> Statement 
   claim if succeeds { follows_contract(contract, result) }
   claim if succeeds { reports_rights(contract, result) }
 
-  proof start_before_review(case, records.before)
-  proof start_before_review(case, records.after)
   period = period_of(contract, records, case.as_of)
   service_before = measure(contract, records.before, period)
   service_after = measure(contract, records.after, period)
@@ -297,7 +295,6 @@ fn period_of(contract: Contract, records: Records, as_of: Moment) -> Period {
   earliest = (records.before + records.after).map(incident => incident.start()).min() else now
   last = month_of(time_zone, now) else fail contract.error(:year_out_of_range)
   var first = month_of(time_zone, earliest) else fail contract.error(:year_out_of_range)
-  proof calendar.months_fit_together(time_zone, last, first)
   spec first_with_incident = first
   for at, credit in records.issued {
     invariant first <= first_with_incident

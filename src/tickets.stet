@@ -112,7 +112,6 @@ pub fn Ticket.timeline(self, as_of: Moment) -> Timeline {
   var status = Status.active, since = reported, with_vendor = List<Span>()
   for at, event in history {
     invariant since == if at == 0 { reported } else { minute_of(history[at - 1].at) }
-    invariant reported <= since <= minute_of(as_of)
     invariant every done in history[..at] { @reported_at <= done.at <= as_of }
     invariant (status is :resolved) == ends_resolved(history[..at])
     invariant every minute: Int {

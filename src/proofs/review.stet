@@ -58,14 +58,6 @@ proof fn tickets_pair_up(case: Case, incident: Incident, timed: TimedIncident) {
 proof fn start_follows_tickets(case: Case, incident: Incident, timed: TimedIncident) {
   require pair_up(case, incident, timed), timed.started_at == moment_of(incident.start())
   claim starts_at_earliest_report(case, timed)
-
-  prove every ticket in case.tickets {
-    if timed.has(ticket) { incident.start() <= minute_of(ticket.reported_at) }
-  }
-
-  prove any ticket in case.tickets {
-    timed.has(ticket) and incident.start() == minute_of(ticket.reported_at)
-  }
 }
 
 proof fn openness_follows_tickets(case: Case, incident: Incident, timed: TimedIncident) {
@@ -107,10 +99,8 @@ proof fn clocks_follow_tickets(
   claim clocks_leave_out_waits(case, contract, period.months, timed)
 
   tickets_pair_up(case, incident, timed)
-  minutes_follow_tickets(case, incident, timed)
   answer_follows_tickets(case, incident, timed)
   start_before_review(case, [incident])
-  prove minute_of(timed.started_at) == incident.start()
   if contract.severities.get(timed.severity) is some(terms) {
     stop = incident.answered() else period.now
     counts_agree(case, contract, period, incident, timed, terms.clock, stop, period.now)
@@ -187,10 +177,6 @@ proof fn start_before_review(case: Case, incidents: [Incident]) {
   claim every incident in incidents {
     incident.start() <= minute_of(case.as_of)
       and minute_of(moment_of(incident.start())) == incident.start()
-  } by {
-    prove any ticket in case.tickets {
-      incident.start() == minute_of(ticket.reported_at) <= minute_of(case.as_of)
-    }
   }
 }
 
@@ -216,7 +202,6 @@ proof fn incidents_have_months(
     has_minute(period.months, period.time_zone, minute_of(clocked.started_at))
   } by {
     start_before_review(case, incidents)
-    prove any incident in incidents { clocked.started_at == moment_of(incident.start()) }
     calendar.months_leave_no_gap(
       period.time_zone,
       period.months,
@@ -316,9 +301,6 @@ proof fn ticket_goes_to_its_contract(
 
   if incidents.last() is some(last) {
     prove if times_listed(last.timelines, ticket.id) > 0 { ids_of(last.timelines).has(ticket.id) }
-    prove if ids_of(last.timelines).has(ticket.id) {
-      last.classification == classified(findings, ticket)
-    }
 
     ticket_goes_to_its_contract(case, findings, incidents[..incidents.size - 1], ticket)
   }
