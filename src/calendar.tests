@@ -37,3 +37,23 @@ test "a time that's skipped or repeated counts when the clocks first reach it" {
   expect hours([:sun], "01:30", "02:00").shifts(new_york(), november, november).spans[0]
     == span("11-01 05:30", "11-01 07:00")
 }
+
+test "a holiday cancels the night shift that opens on it, and not the one that ends on it" {
+  nights = BusinessHours {
+    ..hours([:mon, :tue], "22:00", "06:00"),
+    holidays: [time.date(at("03-03 00:00"))],
+  }
+
+  expect march_shifts(nights, Zone.new_utc())[..2]
+    == [span("03-02 22:00", "03-03 06:00"), span("03-09 22:00", "03-10 06:00")]
+}
+
+test "the last day of the last month has its shift" {
+  expect march_shifts(office_hours(), Zone.new_utc()).last() == span("03-31 09:00", "03-31 17:00")
+}
+
+test "months run over a year's end, and February has its leap day" {
+  months = months_through(YearMonth { year: 2027, month: 12 }, YearMonth { year: 2028, month: 2 })
+  expect months.map(month => month_span(new_york(), month)).map(window => window.end - window.start)
+    == [31 * 1440, 31 * 1440, 29 * 1440]
+}

@@ -94,6 +94,8 @@ test "a contract's months go by its own time zone" {
     == ["2026-03 60 1", "2026-04 0 0"]
 }
 
+test "a contract that names no time zone goes by UTC" { expect acme().time_zone == "UTC" }
+
 // One minute into November 2009, the clocks in St. John's went back to 23:01 on October 31.
 test "a month that has begun stays on the statement when the clocks go back" {
   midnight = time.parse("2009-11-01T00:00:00-02:30") else panic("a test's time is valid")
