@@ -81,3 +81,11 @@ test "findings that don't fit the tickets are refused" {
     "B"
   )
 }
+
+test "a reattribution needs a cause or a contract" {
+  expect json.try_decode<Finding>(`{"type": "reattribute", "ticket": "A", "contract": "globex"}`)
+    == transfer("A", "globex")
+  expect json.try_decode<Finding>(`{"type": "reattribute", "ticket": "A", "cause": "customer"}`)
+    == blame("A", :customer)
+  expect json.try_decode<Finding>(`{"type": "reattribute", "ticket": "A"}`) is none
+}

@@ -203,3 +203,24 @@ test "the earliest Moment is refused too, though its minute began before it" {
     ..,
   }
 }
+
+test "a contract whose clocks all run around the clock needs no business hours" {
+  var case = outages_in("UTC", "03-02 10:00", [ticket("A", "03-02 09:00")])
+  case.contracts[0].business_hours = none
+  case.contracts[0].severities.retain((name, _) => name == "severe")
+  expect recalculate(case)[0].additional_cents == 1100
+}
+
+test "the first and last months that are allowed can be reviewed" {
+  month = each("0001-01", "9998-12")
+  var case = outages_in("America/New_York", "01-01 00:00", [ticket("A", "01-01 00:00")])
+  case.as_of = time.parse("{month}-15T12:00:00Z") else panic("a test's time is valid")
+  case.tickets[0].reported_at = case.as_of - 1h
+  expect service_in(recalculate(case)[0]) == ["{month} 60 1"]
+}
+
+test "a case has to say what was issued, even if that's nothing" {
+  fields = `"as_of": "2026-01-01T00:00:00Z", "contracts": [], "tickets": [], "findings": []`
+  expect json.decode_strict<Case>(`{"issued_credits": [], ` + fields + `}`) succeeds
+  expect json.decode_strict<Case>(`{` + fields + `}`) fails json.Error { .. }
+}

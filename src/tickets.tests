@@ -54,3 +54,26 @@ test "a timeline that can't have happened is refused" {
     ("03-02 11:00", :waiting_on_customer),
   ]) fails :out_of_sequence(_, _, :resolved)
 }
+
+test "only a wait can be resumed, and only a resolved ticket reopened" {
+  expect timeline_of([
+    ("03-02 10:00", :resolved),
+    ("03-02 11:00", :resumed),
+  ]) fails :out_of_sequence(_, _, :resolved)
+  expect timeline_of([
+    ("03-02 10:00", :waiting_on_customer),
+    ("03-02 11:00", :reopened),
+  ]) fails :out_of_sequence(_, _, :waiting)
+}
+
+test "a report, an event and the review may all be at the same moment" {
+  expect ticket("T1", "03-02 09:00", [("03-02 09:00", :resolved)])
+    .timeline(at("03-02 09:00")) succeeds
+}
+
+test "events in the same minute happen in the order of their seconds" {
+  var subject =
+    ticket("T1", "03-02 09:00", [("03-02 10:00", :reopened), ("03-02 10:00", :resolved)])
+  subject.events[0].at += 30s
+  expect subject.timeline(at("03-02 18:00")).is_open
+}
