@@ -28,6 +28,15 @@ test "the example's statement, in JSON" with scenarios {
   })
 }
 
+test "each contract gets a summary, in the order given" with scenarios {
+  with_tool(() => {
+    quiet = `"contracts": [{"id": "quiet", "severities": {}, "monthly_cap_cents": 0},`
+    run = run_command("", input: example().replace(`"contracts": [`, quiet))
+    expect run.stdout.starts_with("Contract quiet\n")
+    expect run.stdout.ends_with("\n\n{example_summary.utf8_lossy()}")
+  })
+}
+
 fn refusal(replaced: Str, replacement: Str) -> Text {
   run = run_command("", input: example().replace(replaced, replacement))
   expect run.exit_code == 1 and run.stdout == ""

@@ -1,6 +1,7 @@
 import ./contracts { OutageLimit, Window }
 import ./review { Case, IssuedCredit, recalculate }
-import ./samples { acme, at, blame, ticket }
+import ./samples { acme, at, blame, ticket, transfer }
+import ./tickets
 
 test "each kind of right is put in words" {
   month = samples.month(3)
@@ -24,4 +25,58 @@ test "a clawback, for an open ticket that turned out to be the customer's doing"
   text = summarize(recalculate(case)[0])
   expect text.contains("Taken back: 0.10\nNo right to terminate\n")
   expect text.contains("customer, excused") and text.contains("360 of 960, open")
+}
+
+// An outage that ran from January into March moves from acme, which had been paid for January.
+fn moved_outage() -> List<Text> {
+  contract = contracts.Contract {
+    ..acme(),
+    monthly_cap_cents: 2400,
+    termination: [:bad_months_in_a_row(contracts.Run { count: 2 })],
+  }
+
+  outage = ticket("A", "01-31 00:00", [("03-02 00:00", :resolved)])
+  recalculate(Case {
+    as_of: at("03-31 00:00"),
+    contracts: [contract, contracts.Contract { ..contract, id: "globex" }],
+    tickets: [tickets.Ticket { ..outage, severity: "severe" }],
+    issued_credits: [IssuedCredit { contract: "acme", month: samples.month(1), cents: 2300 }],
+    findings: [transfer("A", "globex")],
+  }).map(summarize)
+}
+
+test "a contract that loses an incident is shown each right that it loses, and what it keeps" {
+  expect moved_outage()[0] == """
+    Contract acme
+    Additional credit: 0.00
+    Taken back: 0.00
+    Right to terminate withdrawn: 2 bad months in a row, as of 2026-02
+    Right to terminate withdrawn: 2 bad months in a row, as of 2026-03
+
+    Month    Outage min  Bad run       Penalty   Due  Issued   Add  Take back   Kept
+    2026-01   1440 -> 0   1 -> 0          0.00  0.00   23.00  0.00       0.00  23.00
+    2026-02  40320 -> 0   2 -> 0  4.00 -> 0.00  0.00    0.00  0.00       0.00   0.00
+    2026-03   1440 -> 0   3 -> 0  4.00 -> 0.00  0.00    0.00  0.00       0.00   0.00
+
+         Start (UTC)       Severity  Cause   Response min         Repair min            Tickets
+    Was  2026-01-31 00:00  severe    vendor  43200 of 15, missed  43200 of 240, missed  A
+
+    """
+}
+
+test "a contract that only gains an incident is shown it" {
+  expect moved_outage()[1].contains("\nNow  2026-01-31 00:00  severe")
+}
+
+test "a contract's id can't add a line to the summary" {
+  contract = contracts.Contract { ..acme(), id: "acme\nTaken back: 9.00" }
+  case = Case {
+    as_of: at("03-02 15:00"),
+    contracts: [contract],
+    tickets: [],
+    issued_credits: [],
+    findings: [],
+  }
+
+  expect not summarize(recalculate(case)[0]).contains("\nTaken back: 9.00")
 }
