@@ -97,26 +97,46 @@ Findings apply in order, and one that names a merged ticket applies to its whole
 | `termination`? | Conditions, each with a `type`: `bad_months_in_a_row` (`count`), `bad_months_within` (`count`, `months`) or `monthly_outage` (`over_minutes`). |
 
 ## What's proved, and what's tested
-These are proved of each month in every statement that `recalculate` returns:
-- The customer ends up with no more than the cap, unless more was already issued and can't be taken
-  back. Then nothing is added.
+These are proved of every statement that `recalculate` returns. The claims are on that function, and
+their terms are in src/promises.stet.
+
+Both before and after the review:
+- Each ticket is in exactly one incident, on one statement. Tickets share an incident just when the
+  findings merge them, and it has the contract, severity and cause that the findings leave it with.
+- An incident starts at its earliest report, and is open while any of its tickets is.
+- Its repair clock counts, once, each minute before the review in which one of its tickets is open and
+  isn't waiting on the customer. If its severity keeps business hours, it counts only those. Its
+  response clock counts the same minutes, up to the first response or resolution.
+- A statement has every month from that of its earliest incident or credit through that of `as_of`, in
+  its contract's time zone. No minute is in two months, or falls between them.
+- A month's outage counts each minute once, however many tickets cover it. It leaves out waits and
+  excused incidents.
+- A target is missed just when its clock is over the limit and its incident isn't excused. The miss
+  counts in the month in which the incident started.
+- Whether a month is bad, and its service credit, follow from those misses and minutes as the contract
+  says. Its penalty is the largest tier that its run of bad months reaches. It's due that credit and
+  penalty, up to the cap.
+
+Of what the review changes:
+- A right to leave is reported as arisen or already held in just the months that meet one of the
+  contract's conditions, and as withdrawn in just those that no longer do.
+- A month's additional credit is just the shortfall between what it's due and all that the case says
+  was issued for it. Its change in penalty is the change in what the cap leaves of the penalty.
+- The customer ends up with no more than the cap for a month, unless more was already issued and can't
+  be taken back. Then nothing is added.
 - Nothing is taken back unless the contract allows it.
-- The month is due its service credit and penalty, up to the cap. The additional credit is just the
-  shortfall between that and all that the case says was issued for the month.
 
-These are proved of single steps. That each step is given the right data is only tested.
-- An incident starts at its earliest report, and each ticket is in exactly one incident.
-- A ticket is with the vendor for every minute from its report to the review, except while it's
-  waiting on the customer or resolved.
-- A clock counts only minutes in which one of its incident's tickets is with the vendor, and each once.
-- A month's outage counts each minute once, however many tickets cover it.
-- A month's penalty is the largest tier that its run of bad months reaches.
-- A right to leave is reported as arisen or already held in just the months that meet a condition.
+The proofs stop at these, which are only tested:
+- Which cases are refused, and that a valid one is answered. Nothing is proved of a call that fails,
+  panics or never ends.
+- When a month begins in a given time zone, which minutes are business hours, putting a ticket's events
+  in order, and dropping seconds. The claims use the program's own functions for these, and take the
+  time zone database on trust.
+- That a statement starts no earlier than it has to, lists each right once, and lists its incidents and
+  rights in order.
+- Reading a case, with its defaults, and printing the statements.
 
-Only tested: which tickets a finding changes, when a response clock stops, time zones and business
-hours, which months a statement covers, whether a target or an availability tier is missed, whether a
-month is bad or meets a termination condition, the size of a change in penalty, which cases are
-refused, and reading and printing. One test compares generated cases with a separate hour-by-hour
-model, and a script runs 120,000 tickets, which takes about half a second and 200 MB.
+Two tests compare generated cases, with two contracts and three time zones, with a separate
+hour-by-hour model. A script runs 120,000 tickets, which takes about half a second and 200 MB.
 
 Indexes and arithmetic that the compiler doesn't prove safe are checked at run time.
