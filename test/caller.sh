@@ -1,0 +1,31 @@
+#!/bin/sh
+# Adds the library to a new project, as a user would, and calls it from there.
+set -eu
+
+library=$(cd "$(dirname "$0")/.." && pwd)
+scratch=$(mktemp -d)
+trap 'rm -rf "$scratch"' EXIT
+
+stet new "$scratch/billing" tool empty
+cd "$scratch/billing"
+stet add "$library" vendor/recredit
+cp "$library/examples/database-outage.json" src/case.json
+
+cat > src/main.stet <<'END'
+import json
+import vendor/recredit { Case, ContractError, recalculate }
+
+const case_json: [u8] = embed "case.json"
+
+fn main() {
+  var case = json.decode_strict<Case>(case_json)
+  statement = recalculate(case)[0]
+  Console.print("{statement.additional_cents} {statement.termination_rights[0].status.name}")
+
+  case.contracts.clear()
+  _ = recalculate(case) catch ContractError(e) { Console.print("refused {e.contract}") }
+}
+END
+
+stet run > printed
+printf '400000 arisen\nrefused acme\n' | diff - printed
