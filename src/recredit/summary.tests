@@ -1,7 +1,5 @@
-import ./contracts { OutageLimit, Window }
-import ./review { Case, IssuedCredit, recalculate }
-import ./samples { acme, at, blame, ticket, transfer }
-import ./tickets
+import recredit { Case, Contract, IssuedCredit, OutageLimit, Run, Ticket, Window, recalculate }
+import ../samples { acme, at, blame, ticket, transfer }
 
 test "each kind of right is put in words" {
   month = samples.month(3)
@@ -16,7 +14,7 @@ test "each kind of right is put in words" {
 test "a clawback, for an open ticket that turned out to be the customer's doing" {
   case = Case {
     as_of: at("03-02 15:00"),
-    contracts: [contracts.Contract { ..acme(), allows_clawback: true }],
+    contracts: [Contract { ..acme(), allows_clawback: true }],
     tickets: [ticket("A", "03-02 09:00")],
     issued_credits: [IssuedCredit { contract: "acme", month: samples.month(3), cents: 10 }],
     findings: [blame("A", :customer)],
@@ -29,17 +27,17 @@ test "a clawback, for an open ticket that turned out to be the customer's doing"
 
 // An outage that ran from January into March moves from acme, which had been paid for January.
 fn moved_outage() -> List<Text> {
-  contract = contracts.Contract {
+  contract = Contract {
     ..acme(),
     monthly_cap_cents: 2400,
-    termination: [:bad_months_in_a_row(contracts.Run { count: 2 })],
+    termination: [:bad_months_in_a_row(Run { count: 2 })],
   }
 
   outage = ticket("A", "01-31 00:00", [("03-02 00:00", :resolved)])
   recalculate(Case {
     as_of: at("03-31 00:00"),
-    contracts: [contract, contracts.Contract { ..contract, id: "globex" }],
-    tickets: [tickets.Ticket { ..outage, severity: "severe" }],
+    contracts: [contract, Contract { ..contract, id: "globex" }],
+    tickets: [Ticket { ..outage, severity: "severe" }],
     issued_credits: [IssuedCredit { contract: "acme", month: samples.month(1), cents: 2300 }],
     findings: [transfer("A", "globex")],
   }).map(summarize)
@@ -69,7 +67,7 @@ test "a contract that only gains an incident is shown it" {
 }
 
 test "a contract's id can't add a line to the summary" {
-  contract = contracts.Contract { ..acme(), id: "acme\nTaken back: 9.00" }
+  contract = Contract { ..acme(), id: "acme\nTaken back: 9.00" }
   case = Case {
     as_of: at("03-02 15:00"),
     contracts: [contract],

@@ -1,11 +1,8 @@
 // Writes statements for a person to read.
 import printf { replace_control_chars }
+import recredit { Condition, MonthlyChange, Reading, Right, Statement, TimedIncident }
 import unicode
 import zone
-import ./clocks { Reading, TimedIncident }
-import ./contracts { Condition }
-import ./review { MonthlyChange, Statement }
-import ./termination { Right }
 
 type Money = Decimal(2)
 

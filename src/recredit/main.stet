@@ -2,8 +2,8 @@
 import cli
 import io
 import json
+import recredit { Case, recalculate }
 import system
-import ./review { Case, recalculate }
 import ./summary { summarize }
 
 // Recalculates service credits after tickets are regraded, merged or reattributed.

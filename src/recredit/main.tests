@@ -1,8 +1,8 @@
 // These tests run the real main on a simulated machine.
 import server/scenarios { CommandResult, run_command, start_command }
 
-const example_bytes: [u8] = embed "../examples/database-outage.json"
-const example_summary: [u8] = embed "../examples/database-outage.txt"
+const example_bytes: [u8] = embed "../../examples/database-outage.json"
+const example_summary: [u8] = embed "../../examples/database-outage.txt"
 
 fn example() -> Text { example_bytes.utf8_lossy() }
 
