@@ -9,9 +9,9 @@ NOTES.md says how the brief in SPEC.md was read. Check those choices against you
 
 ## The command
 
-    stet build
-    tmp/main examples/database-outage.json
-    tmp/main --json < examples/database-outage.json
+    stet build src/recredit/main.stet -o tmp/recredit
+    tmp/recredit examples/database-outage.json
+    tmp/recredit --json < examples/database-outage.json
 
 In that example, three minor tickets in February were really one severe outage:
 
@@ -41,13 +41,15 @@ It exits with 1 for a mistake in the case, 2 for a wrong option or an unreadable
 was lost. It writes no files.
 
 ## The library
-`review.recalculate` takes a `Case` and returns a `Statement` for each contract. It uses no files and
-no clock. It fails with a `TicketError`, a `FindingError` or a `ContractError`, each of which prints
-as a message. From a module in src/:
+`recalculate` takes a `Case` and returns a `Statement` for each contract. It uses no files and no
+clock. It fails with a `TicketError`, a `FindingError` or a `ContractError`, each of which prints as a
+message. recredit.stet lists the types that you can use.
+
+In your own Stet project, run `stet add DIR vendor/recredit`, where DIR is this folder. Then:
 
 ```stet
 import json
-import ./review { Case, recalculate }
+import vendor/recredit { Case, recalculate }
 
 pub fn cents_owed(case_json: Str) -> Int {
   recalculate(json.decode_strict<Case>(case_json)).sum(statement => statement.additional_cents)

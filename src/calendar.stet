@@ -56,7 +56,7 @@ pub fn months_through(first: Month, last: Month) -> List<Month> {
 }
 
 // Returns every shift that may fall in these months, including one that began the night before.
-pub fn BusinessHours.shifts(self, time_zone: Zone, first: Month, last: Month) -> MinuteSet {
+internal fn BusinessHours.shifts(self, time_zone: Zone, first: Month, last: Month) -> MinuteSet {
   holidays = Set.of(@holidays)
   var shifts = List<Span>()
   for day in days_after(first.first_day(), -1).through(last.last_day()) {

@@ -16,7 +16,7 @@ pub data TimedIncident {
   repair: Reading,
 }
 
-pub spec fn TimedIncident.has(self, ticket: Ticket) -> Bool { @tickets.has(ticket.id) }
+internal spec fn TimedIncident.has(self, ticket: Ticket) -> Bool { @tickets.has(ticket.id) }
 
 pub data Reading {
   minutes: Minutes,
@@ -51,7 +51,7 @@ spec fn Reading.is_judged_by(self, target: Target?, is_excused: Bool) -> Bool {
     and if @is_missed { target?.credit_cents == @credit_cents } else { @credit_cents == 0 }
 }
 
-pub spec fn TimedIncident.is_judged_by(self, contract: Contract) -> Bool {
+internal spec fn TimedIncident.is_judged_by(self, contract: Contract) -> Bool {
   opaque
 
   terms = contract.severities.get(@severity) else return false
@@ -61,7 +61,7 @@ pub spec fn TimedIncident.is_judged_by(self, contract: Contract) -> Bool {
     and @repair.is_judged_by(terms.repair, @is_excused)
 }
 
-pub spec fn TimedIncident.is_timing_of(
+internal spec fn TimedIncident.is_timing_of(
   self,
   incident: Incident,
   contract: Contract,

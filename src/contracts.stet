@@ -79,11 +79,11 @@ pub ContractError is Shown {
   }
 }
 
-pub fn Contract.error(self, problem: Problem) -> ContractError {
+internal fn Contract.error(self, problem: Problem) -> ContractError {
   ContractError { contract: @id, problem }
 }
 
-pub fn Contract.add_up(self, amounts: [Cents]) -> Cents {
+internal fn Contract.add_up(self, amounts: [Cents]) -> Cents {
   claim fails == (amounts.sum() > Int.max_value())
   claim if succeeds { result == amounts.sum() }
 

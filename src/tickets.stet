@@ -66,17 +66,17 @@ spec fn is_stopped(events: [Event], minute: Int) -> Bool {
 fn Ticket.history(self) -> List<Event> { @events.sorted_by(event => event.at) }
 
 // The vendor answers for every minute since the report, except while it waited or was done.
-pub spec fn Ticket.is_with_vendor(self, minute: Int, as_of: Moment) -> Bool {
+internal spec fn Ticket.is_with_vendor(self, minute: Int, as_of: Moment) -> Bool {
   minute_of(@reported_at) <= minute < minute_of(as_of) and not is_stopped(@history(), minute)
 }
 
-pub spec fn Ticket.is_answered(self, minute: Int) -> Bool {
+internal spec fn Ticket.is_answered(self, minute: Int) -> Bool {
   any event in @events {
     event.type is :responded | :resolved and minute_of(event.at) <= minute
   }
 }
 
-pub spec fn Ticket.is_open(self) -> Bool { not ends_resolved(@history()) }
+internal spec fn Ticket.is_open(self) -> Bool { not ends_resolved(@history()) }
 
 spec fn ends_resolved(events: [Event]) -> Bool {
   last = events.last() else return false
@@ -103,7 +103,7 @@ pub spec fn Timeline.is_true_to(self, ticket: Ticket, as_of: Moment) -> Bool {
 }
 
 // A ticket that's still with the vendor runs until `as_of`.
-pub fn Ticket.timeline(self, as_of: Moment) -> Timeline {
+internal fn Ticket.timeline(self, as_of: Moment) -> Timeline {
   claim if succeeds { result.is_true_to(self, as_of) }
 
   if @reported_at > as_of { fail TicketError.after_review(@id, @reported_at) }

@@ -3,6 +3,10 @@
 # the same hour, and a chain of merges makes each month's tickets one severe outage.
 set -eu
 
+scratch=$(mktemp -d)
+trap 'rm -rf "$scratch"' EXIT
+cd "$scratch"
+
 awk 'BEGIN {
   print "{\"as_of\": \"2026-01-01T00:00:00Z\", \"issued_credits\": [], \"contracts\": [{"
   print "\"id\": \"acme\", \"time_zone\": \"Europe/Berlin\", \"monthly_cap_cents\": 10000,"
