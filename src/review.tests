@@ -41,6 +41,14 @@ test "three minor tickets were really one severe outage" {
     == ["2026-03 arisen"]
 }
 
+test "a condition that a contract lists twice gives one right to leave" {
+  var case = first_quarter([merge(["A", "B", "C"], "severe")])
+  case.contracts[0].termination = [3, 2, 3].map(count => :bad_months_in_a_row(Run { count }))
+  (three, two) = (case.contracts[0].termination[0], case.contracts[0].termination[1])
+  expect recalculate(case)[0].termination_rights.map(right => (right.month, right.condition))
+    == [(samples.month(2), two), (samples.month(3), three), (samples.month(3), two)]
+}
+
 test "an overpaid month isn't set against another's shortfall" {
   var case = first_quarter([merge(["A", "B", "C"], "severe"), blame("Jan", :customer)])
   protected = recalculate(case)[0]
