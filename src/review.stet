@@ -108,7 +108,7 @@ pub fn recalculate(case: Case) -> List<Statement> {
     every at, contract in case.contracts { follows_contract(contract, result[at]) }
   }
 
-  // The customer is told of a right to leave exactly when a condition for it is met.
+  // The customer is told of a right to leave, once, exactly when a condition for it is met.
   claim if succeeds {
     every at, contract in case.contracts { reports_rights(contract, result[at]) }
   }

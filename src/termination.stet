@@ -1,5 +1,5 @@
 // Finds the months that give the customer a right to leave, and what the review did to each right.
-import ./calendar { Month }
+import ./calendar { Month, are_consecutive }
 import ./contracts { Condition }
 import ./credits { Assessment, counts_runs }
 
@@ -81,8 +81,10 @@ pub spec fn are_the_rights(
     }
   }
 
+  has_no_repeats = listed.all_distinct(right => (right.month, right.condition))
+
   // No right is made up, or withdrawn while its condition is still met.
-  is_complete and every right in listed {
+  is_complete and has_no_repeats and every right in listed {
     conditions.has(right.condition) and any at, month in months {
       month == right.month
         and completes(right.condition, after, at) == (right.status is not :withdrawn)
@@ -98,7 +100,7 @@ pub fn rights(
   after: [Assessment],
 ) -> List<Right> {
   require before.size == months.size, after.size == months.size
-  proved require counts_runs(before), counts_runs(after)
+  proved require are_consecutive(months), counts_runs(before), counts_runs(after)
   claim are_the_rights(result, conditions, months, before, after)
 
   var found = List<Right>()
