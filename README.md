@@ -121,7 +121,7 @@ Both before and after the review:
 
 Of what the review changes:
 - A right to leave is reported as arisen or already held in just the months that meet one of the
-  contract's conditions, and as withdrawn in just those that no longer do.
+  contract's conditions, and as withdrawn in just those that no longer do. Each is listed once.
 - A month's additional credit is just the shortfall between what it's due and all that the case says
   was issued for it. Its change in penalty is the change in what the cap leaves of the penalty.
 - The customer ends up with no more than the cap for a month, unless more was already issued and can't
@@ -134,8 +134,7 @@ The proofs stop at these, which are only tested:
 - When a month begins in a given time zone, which minutes are business hours, putting a ticket's events
   in order, and dropping seconds. The claims use the program's own functions for these, and take the
   time zone database on trust.
-- That a statement starts no earlier than it has to, lists each right once, and lists its incidents and
-  rights in order.
+- That a statement starts no earlier than it has to, and lists its incidents and rights in order.
 - Reading a case, with its defaults, and printing the statements.
 
 Two tests compare generated cases, with two contracts and three time zones, with a separate

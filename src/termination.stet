@@ -105,7 +105,18 @@ pub fn rights(
 
   var found = List<Right>()
   for at, month in months {
-    for condition in conditions {
+    invariant every right in found { months[..at].has(right.month) }
+    invariant found.all_distinct(right => (right.month, right.condition))
+
+    for position, condition in conditions {
+      invariant every right in found {
+        months[..at].has(right.month)
+          or (right.month == month and conditions[..position].has(right.condition))
+      }
+
+      invariant found.all_distinct(right => (right.month, right.condition))
+
+      if conditions[..position].has(condition) { continue }
       status = status_of(is_met(condition, before, at), is_met(condition, after, at)) else continue
       found.push(Right { month, condition, status })
     }
