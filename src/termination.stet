@@ -105,7 +105,6 @@ pub fn rights(
 
   var found = List<Right>()
   for at, month in months {
-    invariant every right in found { months[..at].has(right.month) }
     invariant found.all_distinct(right => (right.month, right.condition))
 
     for position, condition in conditions {
@@ -113,8 +112,6 @@ pub fn rights(
         months[..at].has(right.month)
           or (right.month == month and conditions[..position].has(right.condition))
       }
-
-      invariant found.all_distinct(right => (right.month, right.condition))
 
       if conditions[..position].has(condition) { continue }
       status = status_of(is_met(condition, before, at), is_met(condition, after, at)) else continue
