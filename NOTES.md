@@ -18,6 +18,25 @@ Each has the answer that the program gives today.
    service stayed down between two tickets, correct the time at which the first was resolved.
 7. **May tickets of different contracts be merged?** No, since one customer's report would start
    another's clocks. For an outage that hit several customers, give one merge for each contract.
+8. **Does starting a wait stop the clocks before the vendor has responded?** Yes. So a severe ticket
+   that's marked as waiting on arrival, and resolved a week later, earns nothing. The alternative is to
+   ignore a wait until the first response.
+9. **Does closing a duplicate count as the merged incident's response?** Yes, since a response clock
+   stops at the first response or resolution on any of the incident's tickets. So a duplicate that's
+   closed in silence can erase a late response, and its credit may be taken back. The alternative is to
+   count a resolution only when it leaves none of the tickets open.
+10. **Does a merged incident wait on the customer when just one of its tickets does?** No, only while
+    all its open tickets do. So a duplicate that nobody updated turns the main ticket's wait into an
+    outage. The alternative is to let any ticket's wait stop the incident.
+11. **Are months that no finding touches settled too?** Yes, so that a past mistake is put right. But
+    if a case gives a month's credit and leaves out its tickets, a contract that allows clawback takes
+    that credit back. The alternative is to take back no more than the findings removed.
+12. **Do seconds count?** No, they're dropped from each time. So each stretch between waits can be up
+    to a minute off, either way, and 29 min 20 s in two stretches can miss a target of 30. The
+    alternative is to add up the exact time.
+13. **Is a repeat a mistake?** Not in events, merges or issued credits. A ticket may be resolved, or
+    start waiting, twice in a row. A merge may name a ticket twice. Two equal credits both count. The
+    alternative is to refuse those, which would catch a typo or a row that was pasted twice.
 
 ## Rules that must always hold
 1. A merged incident starts at its earliest report, and no ticket is lost or counted in two incidents.
@@ -29,14 +48,11 @@ Each has the answer that the program gives today.
 7. The customer is told of a right to leave exactly when the contract's conditions for it are met.
 
 ## Other rules
-- Seconds are dropped from each time, so a clock counts whole minutes.
-- Events may be listed in any order. Those with the same time happen in the order listed.
+- Events may be listed in any order. Those in the same microsecond happen in the order listed.
 - A case is refused if an event is before its report or after `as_of`, or if a ticket resumes when it
   isn't waiting, waits when it's resolved, or reopens when it isn't resolved.
-- A response clock stops at the first response or resolution on any of the incident's tickets.
-  Starting a wait isn't a response, and a response doesn't end a wait.
+- Starting a wait isn't a response, and a response doesn't end a wait.
 - A reopened ticket's repair clock carries on from where it stopped.
-- A merged incident waits on the customer only while all its open tickets do.
 - Merging tickets that are already one incident only sets its severity and cause.
 - A target is missed when its clock is over the limit, and a tier is reached when availability is
   strictly below it.
@@ -53,7 +69,8 @@ Each has the answer that the program gives today.
 - A local time that's skipped or repeated counts when the clocks first reach it. So a month that has
   begun carries on, even if the clocks then go back to the day before.
 - A statement runs from the contract's first month with a ticket or a credit, through the month of
-  `as_of`. Each of those months is settled, so a past mistake is put right even if no finding touches it.
+  `as_of`.
 - Each month that meets a termination condition gives its own right, and only a bad month can complete
   a count of bad months. Notice periods aren't modeled, so a right that was already held may have lapsed.
+- A termination condition that a contract repeats counts once.
 - Months have to be in the years 1 to 9998, and sums of cents have to fit in a signed 64-bit number.

@@ -74,7 +74,9 @@ is refused.
 | `findings` | What this review found. |
 
 A cause is `vendor` (the default), `customer` or `third_party`. An event has `at`, and a `type` that's
-`responded`, `waiting_on_customer`, `resumed`, `resolved` or `reopened`.
+`responded`, `waiting_on_customer`, `resumed`, `resolved` or `reopened`. **List events that have the
+same time oldest first.** Otherwise a ticket that was reopened and at once resolved is read as still
+open, and runs until `as_of`.
 
 Findings apply in order, and one that names a merged ticket applies to its whole incident.
 
@@ -88,7 +90,7 @@ Findings apply in order, and one that names a merged ticket applies to its whole
 |-|-|
 | `id` | What tickets and credits call it. |
 | `time_zone`? | An IANA name, for months and business hours. The default is UTC. |
-| `business_hours`? | `days` (`mon` to `sun`), `opens`, `closes` and `holidays`?. |
+| `business_hours`? | `days` (`mon` to `sun`), `opens`, `closes` and `holidays`?. To close at midnight, write `00:00`. |
 | `severities` | By name: `clock`? (`around_the_clock`, the default, or `business_hours`), `response`? and `repair`? (each with `minutes` and `credit_cents`), and `is_outage`? (false by default). |
 | `excused_causes`? | Causes for which an incident earns nothing. The default is `["customer"]`. |
 | `availability`? | Tiers, each with `below_percent` and `credit_cents`. |
@@ -99,8 +101,8 @@ Findings apply in order, and one that names a merged ticket applies to its whole
 | `termination`? | Conditions, each with a `type`: `bad_months_in_a_row` (`count`), `bad_months_within` (`count`, `months`) or `monthly_outage` (`over_minutes`). |
 
 ## What's proved, and what's tested
-These are proved of every statement that `recalculate` returns. The claims are on that function, and
-their terms are in src/promises.stet.
+These are proved of every statement that `recalculate` returns. The claims are in src/review.stet, and
+their terms are in src/promises.stet. They count whole minutes, after seconds are dropped from each time.
 
 Both before and after the review:
 - Each ticket is in exactly one incident, on one statement. Tickets share an incident just when the
