@@ -100,6 +100,15 @@ Findings apply in order, and one that names a merged ticket applies to its whole
 | `allows_clawback`? | Whether an overpayment is taken back. The default is false. |
 | `termination`? | Conditions, each with a `type`: `bad_months_in_a_row` (`count`), `bad_months_within` (`count`, `months`) or `monthly_outage` (`over_minutes`). |
 
+## The clocks
+Three limits can surprise you:
+- **A wait stops the clocks even before any response.** A severe ticket that's marked as waiting on
+  arrival, and resolved a week later, earns nothing.
+- **A merged incident waits only while all its open tickets do,** so a duplicate that nobody updated
+  keeps it running. That can turn the main ticket's wait into an outage.
+- **Dropping seconds can put each stretch between waits up to a minute off,** either way. They're
+  dropped from each time, so 29 min 20 s in two stretches can miss a target of 30.
+
 ## What's proved, and what's tested
 These are proved of every statement that `recalculate` returns. The claims are in src/review.stet, and
 their terms are in src/promises.stet. They count whole minutes, after seconds are dropped from each time.
