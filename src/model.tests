@@ -108,8 +108,20 @@ fn ModelTicket.is_resolved(self) -> Bool {
   @events.last_where(event => event.1 is not :responded) is some((_, :resolved))
 }
 
-fn ModelTicket.is_answered(self, hour: Int) -> Bool {
-  @events.any(event => event.0 <= hour and event.1 is :responded | :resolved)
+fn ModelTicket.is_open(self, hour: Int) -> Bool {
+  latest = @events.last_where(event => event.0 <= hour and event.1 is not :responded)
+  hour >= @reported and latest is not some((_, :resolved))
+}
+
+// Whether this ticket has answered the incident that `members` make up.
+fn ModelTicket.has_answered(self, members: [ModelTicket], hour: Int) -> Bool {
+  @events.any(
+    ((when, step)) => when <= hour and match step {
+      :responded => true
+      :resolved => not members.any(other => other.id != @id and other.is_open(when))
+      else => false
+    }
+  )
 }
 
 // Applies the revision to the model, and returns the findings that say the same.
@@ -185,7 +197,7 @@ fn model_service(listed: [ModelTicket], party: Party, place: Place) -> ModelServ
       if not is_severe and not is_office_hour(local_hour(place, hour)) { continue }
       if not members.any(ticket => ticket.is_with_vendor(hour)) { continue }
       repair += 60
-      if not members.any(ticket => ticket.is_answered(hour)) { response += 60 }
+      if not members.any(ticket => ticket.has_answered(members, hour)) { response += 60 }
       if is_severe and not is_excused { hours_down.add(hour) }
     }
 

@@ -70,8 +70,37 @@ spec fn is_with_vendor(case: Case, incident: TimedIncident, minute: Int) -> Bool
   }
 }
 
+spec fn has_response(case: Case, incident: TimedIncident, minute: Int) -> Bool {
+  any ticket in case.tickets { incident.has(ticket) and ticket.had(:responded, minute) }
+}
+
+spec fn is_another_open(case: Case, incident: TimedIncident, id: Text, minute: Int) -> Bool {
+  any other in case.tickets {
+    incident.has(other) and other.id != id and other.is_open_at_end_of(minute)
+  }
+}
+
 spec fn is_answered(case: Case, incident: TimedIncident, minute: Int) -> Bool {
-  any ticket in case.tickets { incident.has(ticket) and ticket.is_answered(minute) }
+  opaque
+
+  has_response(case, incident, minute) or any ticket in case.tickets {
+    incident.has(ticket) and any event in ticket.events {
+      event.type is :resolved
+        and minute_of(event.at) <= minute
+        and not is_another_open(case, incident, ticket.id, minute_of(event.at))
+    }
+  }
+}
+
+// Nobody has responded, and a ticket that the incident began with has never been resolved.
+spec fn is_ignored(case: Case, incident: TimedIncident, minute: Int) -> Bool {
+  opaque
+
+  not has_response(case, incident, minute) and any first in case.tickets {
+    incident.has(first)
+      and minute_of(first.reported_at) == minute_of(incident.started_at)
+      and not first.had(:resolved, minute)
+  }
 }
 
 spec fn clocks_leave_out_waits(
@@ -90,6 +119,8 @@ spec fn clocks_leave_out_waits(
   incident.repair.minutes == running.size
     and incident.response.minutes
       == running.count(minute => not is_answered(case, incident, minute))
+    // Closing other tickets can't hide any of the time for which the customer was ignored.
+    and incident.response.minutes >= running.count(minute => is_ignored(case, incident, minute))
 }
 
 spec fn times_each_incident(

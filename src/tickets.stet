@@ -76,6 +76,25 @@ internal spec fn Ticket.is_answered(self, minute: Int) -> Bool {
   }
 }
 
+// Whether such an event had happened by the end of this minute.
+internal spec fn Ticket.had(self, type: EventType, minute: Int) -> Bool {
+  any event in @events { event.type == type and minute_of(event.at) <= minute }
+}
+
+internal spec fn Ticket.is_open_at_end_of(self, minute: Int) -> Bool {
+  minute_of(@reported_at) <= minute and not is_resolved(@history(), minute)
+}
+
+// Whether the last word by this minute was that the ticket is resolved.
+spec fn is_resolved(events: [Event], minute: Int) -> Bool {
+  last = events.last() else return false
+  if minute_of(last.at) <= minute and last.type is not :responded {
+    last.type is :resolved
+  } else {
+    is_resolved(events[..events.size - 1], minute)
+  }
+}
+
 internal spec fn Ticket.is_open(self) -> Bool { not ends_resolved(@history()) }
 
 spec fn ends_resolved(events: [Event]) -> Bool {
