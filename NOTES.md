@@ -3,10 +3,6 @@
 ## Open questions about the spec
 Each has the answer that the program gives today.
 
-9. **Does closing a duplicate count as the merged incident's response?** Yes, since a response clock
-   stops at the first response or resolution on any of the incident's tickets. So a duplicate that's
-   closed in silence can erase a late response, and its credit may be taken back. The alternative is to
-   count a resolution only when it leaves none of the tickets open.
 13. **Is a repeat a mistake?** Not in events, merges or issued credits. A ticket may be resolved, or
     start waiting, twice in a row. A merge may name a ticket twice. Two equal credits both count. The
     alternative is to refuse those, which would catch a typo or a row that was pasted twice.
@@ -19,6 +15,7 @@ Each has the answer that the program gives today.
 5. A credit that was granted is taken back only where the contract expressly allows it.
 6. The customer gets all that a month is due, and is never paid for that month twice.
 7. The customer is told of a right to leave exactly when the contract's conditions for it are met.
+8. Closing one ticket never counts as a response while another ticket of the same incident is still open.
 
 ## Other rules
 - Events may be listed in any order. Those in the same microsecond happen in the order listed.
@@ -28,6 +25,7 @@ Each has the answer that the program gives today.
 - A wait stops the clocks even before any response.
 - A merged incident waits on the customer only while all its open tickets do.
 - Seconds are dropped from each time before minutes are counted.
+- Every `resolved` event is a resolution for the response clock, even if its ticket was already resolved.
 - A reopened ticket's repair clock carries on from where it stopped.
 - A merged incident doesn't run while none of its tickets is open. If the review finds that the service
   stayed down between two tickets, correct the time at which the first was resolved.

@@ -101,6 +101,11 @@ Findings apply in order, and one that names a merged ticket applies to its whole
 | `termination`? | Conditions, each with a `type`: `bad_months_in_a_row` (`count`), `bad_months_within` (`count`, `months`) or `monthly_outage` (`over_minutes`). |
 
 ## The clocks
+An incident's response clock stops at the first `responded` event on any of its tickets, or at its first
+resolution that counts, if that's earlier. A resolution counts only if none of the incident's other
+tickets is open at the end of that minute, so closing a duplicate isn't a response. A ticket is open
+from its report until it's resolved, even while it waits on the customer, and again once it's reopened.
+
 Three limits can surprise you:
 - **A wait stops the clocks even before any response.** A severe ticket that's marked as waiting on
   arrival, and resolved a week later, earns nothing.
@@ -119,7 +124,10 @@ Both before and after the review:
 - An incident starts at its earliest report, and is open while any of its tickets is.
 - Its repair clock counts, once, each minute before the review in which one of its tickets is open and
   isn't waiting on the customer. If its severity keeps business hours, it counts only those. Its
-  response clock counts the same minutes, up to the first response or resolution.
+  response clock counts the same minutes, up to the first response, or the first resolution at the end
+  of whose minute none of its other tickets is open.
+- Closing other tickets never stops the response clock while a ticket that the incident began with has
+  yet to be resolved for the first time.
 - A statement has every month from that of its earliest incident or credit through that of `as_of`, in
   its contract's time zone. No minute is in two months, or falls between them.
 - A month's outage counts each minute once, however many tickets cover it. It leaves out waits and

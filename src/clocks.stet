@@ -78,8 +78,10 @@ internal spec fn TimedIncident.is_timing_of(
     and @is_judged_by(contract)
     and contract.severities.get(@severity) is some(terms)
     and @repair.minutes == minutes_run(incident, terms.clock, shifts, now)
-    and @response.minutes
-      == minutes_run(incident, terms.clock, shifts, incident.answered() else now)
+    and any answer: Minute? {
+      incident.is_first_answer(answer)
+        and @response.minutes == minutes_run(incident, terms.clock, shifts, answer else now)
+    }
 }
 
 // `shifts` has the contract's business hours, from the incident's start until `now`.

@@ -3,7 +3,7 @@ part proofs/incidents
 
 import graph { UnionFind }
 import json { Json }
-import ./spans { Minute, MinuteSet, covers }
+import ./spans { Minute, MinuteSet, Tally, covers }
 import ./tickets { Cause, Ticket, Timeline }
 
 pub type Finding = regrade(Regrade) | merge(Merge) | reattribute(Reattribute)
@@ -117,17 +117,59 @@ pub fn Incident.start(self) -> Minute {
   @timelines.map(timeline => timeline.reported).min() else panic("an incident has a ticket")
 }
 
-// An answer on any of the tickets answers the whole incident.
+// The first response on any of the tickets, or the first resolution that counts, if that's earlier.
 pub fn Incident.answered(self) -> Minute? {
-  claim if result is not none {
-    any timeline in @timelines { timeline.answered == result }
+  claim @is_first_answer(result)
+
+  (@timelines.filter_map(timeline => timeline.responded) + @resolutions_that_count()).min()
+}
+
+pub spec fn Incident.is_first_answer(self, answer: Minute?) -> Bool {
+  (if answer is some(first) { @has_answer_in(first) } else { true }) and every minute: Minute {
+    if @has_answer_in(minute) { answer is some(first) and first <= minute }
+  }
+}
+
+pub spec fn Incident.has_answer_in(self, minute: Minute) -> Bool {
+  @timelines.any(timeline => timeline.responded == minute) or @is_resolved_in(minute)
+}
+
+// A resolution counts only if none of the other tickets is open at the end of its minute.
+pub spec fn Incident.is_resolved_in(self, minute: Minute) -> Bool {
+  any at, timeline in @timelines {
+    timeline.resolutions.has(minute) and not @is_another_open(at, minute)
+  }
+}
+
+pub spec fn Incident.is_another_open(self, position: Int, minute: Int) -> Bool {
+  any at, other in @timelines { at != position and covers(other.open, minute) }
+}
+
+fn Incident.resolutions_that_count(self) -> List<Minute> {
+  claim every minute: Minute { result.has(minute) == @is_resolved_in(minute) }
+
+  if @timelines.size == 1 { return @timelines[0].resolutions }
+  all_open = Tally.of(@timelines.flat_map(timeline => timeline.open))
+  var counted = List<Minute>()
+  for at, timeline in @timelines {
+    invariant every minute: Minute {
+      counted.has(minute) == any done in 0..at {
+        @timelines[done].resolutions.has(minute) and not @is_another_open(done, minute)
+      }
+    }
+
+    // The ticket may itself be open again by the end of the minute, and that doesn't matter.
+    own_open = Tally.of(timeline.open)
+    prove every minute: Minute {
+      (all_open.depth(minute) != own_open.depth(minute)) == @is_another_open(at, minute)
+    } by {
+      others_add_to_the_count(@timelines, at, minute)
+    }
+
+    counted += timeline.resolutions.filter(minute => all_open.at(minute) == own_open.at(minute))
   }
 
-  claim every timeline in @timelines {
-    if timeline.answered is some(answer) { result is some(first) and first <= answer }
-  }
-
-  @timelines.filter_map(timeline => timeline.answered).min()
+  counted
 }
 
 // The incident is with the vendor whenever any of its tickets is.
@@ -140,9 +182,18 @@ pub fn Incident.with_vendor(self) -> MinuteSet {
   MinuteSet.of(@timelines.flat_map(timeline => timeline.with_vendor))
 }
 
-// Each of its timelines says what the one ticket with that id does.
+// Each of its timelines says what the one ticket with that id does, and no two share an id.
 pub spec fn Incident.is_true_to(self, tickets: [Ticket], as_of: Moment) -> Bool {
-  every timeline in @timelines { is_from(timeline, tickets, as_of) }
+  have_distinct_ids(@timelines)
+    and every timeline in @timelines { is_from(timeline, tickets, as_of) }
+}
+
+pub spec fn have_distinct_ids(timelines: [Timeline]) -> Bool {
+  opaque
+
+  every j in 0..timelines.size {
+    every i in 0..j { timelines[i].ticket != timelines[j].ticket }
+  }
 }
 
 spec fn is_from(timeline: Timeline, tickets: [Ticket], as_of: Moment) -> Bool {
@@ -220,6 +271,7 @@ pub fn rebuild(tickets: [Ticket], findings: [Finding], as_of: Moment) -> List<In
     led_by[groups.merged.find(at)].push(timeline)
   }
 
+  prove every ticket in tickets { tickets.count(other => other.id == ticket.id) == 1 }
   var incidents = List<Incident>()
   for leader, timelines in led_by {
     invariant every id: Text {
@@ -243,6 +295,11 @@ pub fn rebuild(tickets: [Ticket], findings: [Finding], as_of: Moment) -> List<In
       leader,
       classification,
     )
+    prove every id: Text {
+      times_listed(timelines, id) <= led_by.sum(group => times_listed(group, id))
+    }
+
+    proof listed_once_is_distinct(timelines)
     incidents.push(Incident { classification, timelines })
   }
 

@@ -9,14 +9,15 @@ import ./clocks { TimedIncident, counts_as_outage, minutes_run }
 import ./contracts { Cents, Contract, ContractError, Coverage }
 import ./credits { Assessment, assess, counts_runs, is_capped }
 import ./incidents {
-  Classification, Finding, Incident, classified, ids_of, is_as_found, rebuild, times_listed,
+  Classification, Finding, Incident, classified, have_distinct_ids, ids_of, is_as_found, rebuild,
+  times_listed,
 }
 import ./service {
   Period, Service, are_all_timed, are_timings_of, is_business_minute, measure, minutes_down_in,
   outages_among, times_shown,
 }
 import ./settlement { Settlement, settle }
-import ./spans { Span, covers, minute_of, moment_of }
+import ./spans { Minute, Span, covers, minute_of, moment_of }
 import ./termination { Right, rights }
 import ./tickets { Ticket }
 

@@ -117,3 +117,28 @@ proof fn run_adds_its_length(spans: [Span], origin: Int, start: Int, end: Int) {
 
   if start < end { run_adds_its_length(spans, origin, start, end - 1) }
 }
+
+// Says how many of some spans have a given minute, without going through them all.
+pub type Tally { starts: List<Minute>, ends: List<Minute> }
+  claim @starts.is_sorted() and @ends.is_sorted()
+
+pub spec fn Tally.depth(self, minute: Int) -> Int {
+  @starts.count(start => start <= minute) - @ends.count(end => end <= minute)
+}
+
+pub fn Tally.of(spans: [Span]) -> Tally {
+  claim every minute: Int {
+    result.depth(minute) == spans.count(span => span.has(minute))
+  }
+
+  var starts = spans.map(span => span.start), ends = spans.map(span => span.end)
+  starts.sort()
+  ends.sort()
+  Tally { starts, ends }
+}
+
+pub fn Tally.at(self, minute: Minute) -> Int {
+  claim result == @depth(minute)
+
+  @starts.partition_point(start => start <= minute) - @ends.partition_point(end => end <= minute)
+}

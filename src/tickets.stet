@@ -19,7 +19,9 @@ pub type EventType = responded | waiting_on_customer | resumed | resolved | reop
 pub data Timeline {
   ticket: Text,
   reported: Minute,
-  answered: Minute?,        // The first response, or the resolution if that came first.
+  responded: Minute?,  // The first response.
+  resolutions: List<Minute>,
+  open: List<Span>,         // The minutes at whose end the ticket was open, even if it was waiting.
   with_vendor: List<Span>,  // When the ticket was open, and wasn't waiting on the customer.
   is_open: Bool,
 }
@@ -70,12 +72,6 @@ internal spec fn Ticket.is_with_vendor(self, minute: Int, as_of: Moment) -> Bool
   minute_of(@reported_at) <= minute < minute_of(as_of) and not is_stopped(@history(), minute)
 }
 
-internal spec fn Ticket.is_answered(self, minute: Int) -> Bool {
-  any event in @events {
-    event.type is :responded | :resolved and minute_of(event.at) <= minute
-  }
-}
-
 // Whether such an event had happened by the end of this minute.
 internal spec fn Ticket.had(self, type: EventType, minute: Int) -> Bool {
   any event in @events { event.type == type and minute_of(event.at) <= minute }
@@ -87,6 +83,10 @@ internal spec fn Ticket.is_open_at_end_of(self, minute: Int) -> Bool {
 
 // Whether the last word by this minute was that the ticket is resolved.
 spec fn is_resolved(events: [Event], minute: Int) -> Bool {
+  claim if result {
+    any event in events { event.type is :resolved and minute_of(event.at) <= minute }
+  }
+
   last = events.last() else return false
   if minute_of(last.at) <= minute and last.type is not :responded {
     last.type is :resolved
@@ -111,13 +111,23 @@ pub spec fn Timeline.is_true_to(self, ticket: Ticket, as_of: Moment) -> Bool {
 
   @ticket == ticket.id
     and @reported == minute_of(ticket.reported_at)
-    and @reported <= (@answered else minute_of(as_of)) <= minute_of(as_of)
+    and @reported <= (@responded else minute_of(as_of)) <= minute_of(as_of)
     and @is_open == ticket.is_open()
     and (every minute: Int {
       covers(@with_vendor, minute) == ticket.is_with_vendor(minute, as_of)
     })
-    and every minute: Int {
-      (@answered is some(answer) and answer <= minute) == ticket.is_answered(minute)
+    and (every minute: Int {
+      covers(@open, minute) == (minute < minute_of(as_of) and ticket.is_open_at_end_of(minute))
+    })
+    and (every minute: Int {
+      (@responded is some(first) and first <= minute) == ticket.had(:responded, minute)
+    })
+    and (every event in ticket.events {
+      if event.type is :resolved { @resolutions.has(minute_of(event.at)) }
+    })
+    and every minute in @resolutions {
+      @reported <= minute <= minute_of(as_of)
+        and any event in ticket.events { event.type is :resolved and minute_of(event.at) == minute }
     }
 }
 
@@ -128,7 +138,7 @@ internal fn Ticket.timeline(self, as_of: Moment) -> Timeline {
   if @reported_at > as_of { fail TicketError.after_review(@id, @reported_at) }
   reported = minute_of(@reported_at)
   history = @history()
-  var status = Status.active, since = reported, with_vendor = List<Span>()
+  var status = Status.active, since = reported, open = List<Span>(), with_vendor = List<Span>()
   for at, event in history {
     invariant since == if at == 0 { reported } else { minute_of(history[at - 1].at) }
     invariant every done in history[..at] { @reported_at <= done.at <= as_of }
@@ -142,26 +152,37 @@ internal fn Ticket.timeline(self, as_of: Moment) -> Timeline {
         == (reported <= minute < since and not is_stopped(history[..at], minute))
     }
 
+    invariant every minute: Int {
+      if minute >= since { is_resolved(history[..at], minute) == (status is :resolved) }
+    }
+
+    invariant every minute: Int {
+      covers(open, minute)
+        == (reported <= minute < since and not is_resolved(history[..at], minute))
+    }
+
     if event.at < @reported_at { fail TicketError.before_report(@id, event) }
     if event.at > as_of { fail TicketError.after_review(@id, event.at) }
-    if status is :active {
-      with_vendor.push(Span { start: since, end: minute_of(event.at) })
-    }
+    elapsed = Span { start: since, end: minute_of(event.at) }
+    if status is not :resolved { open.push(elapsed) }
+    if status is :active { with_vendor.push(elapsed) }
 
     since = minute_of(event.at)
     status =
       status_after(status, event.type) else fail TicketError.out_of_sequence(@id, event, status)
   }
 
-  if status is :active {
-    with_vendor.push(Span { start: since, end: minute_of(as_of) })
-  }
+  rest = Span { start: since, end: minute_of(as_of) }
+  if status is not :resolved { open.push(rest) }
+  if status is :active { with_vendor.push(rest) }
 
-  answer = history.first_where(event => event.type is :responded | :resolved)
+  response = history.first_where(event => event.type is :responded)
   Timeline {
     ticket: @id,
     reported,
-    answered: answer.map(event => minute_of(event.at)),
+    responded: response.map(event => minute_of(event.at)),
+    resolutions: history.filter(event => event.type is :resolved).map(event => minute_of(event.at)),
+    open,
     with_vendor,
     is_open: status is not :resolved,
   }

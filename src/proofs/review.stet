@@ -74,15 +74,70 @@ proof fn minutes_follow_tickets(case: Case, incident: Incident, timed: TimedInci
   }
 }
 
-proof fn answer_follows_tickets(case: Case, incident: Incident, timed: TimedIncident) {
-  require pair_up(case, incident, timed)
+proof fn others_follow_tickets(case: Case, incident: Incident, timed: TimedIncident) {
+  require pair_up(case, incident, timed), have_distinct_ids(incident.timelines)
+  claim every at, timeline in incident.timelines {
+    every minute: Int {
+      if minute < minute_of(case.as_of) {
+        is_another_open(case, timed, timeline.ticket, minute)
+          == incident.is_another_open(at, minute)
+      }
+    }
+  }
+}
+
+proof fn answer_is_real(case: Case, incident: Incident, timed: TimedIncident, answer: Minute) {
+  require pair_up(case, incident, timed), have_distinct_ids(incident.timelines)
+  require incident.has_answer_in(answer)
+  claim incident.start() <= answer <= minute_of(case.as_of)
+  claim every minute in answer..minute_of(case.as_of) { is_answered(case, timed, minute) }
+
+  others_follow_tickets(case, incident, timed)
+}
+
+proof fn answer_is_found(case: Case, incident: Incident, timed: TimedIncident, minute: Int) {
+  require pair_up(case, incident, timed), have_distinct_ids(incident.timelines)
+  require minute < minute_of(case.as_of), is_answered(case, timed, minute)
+  claim any answer: Minute { answer <= minute and incident.has_answer_in(answer) }
+
+  others_follow_tickets(case, incident, timed)
+}
+
+proof fn answer_follows_tickets(
+  case: Case,
+  incident: Incident,
+  timed: TimedIncident,
+  answer: Minute?,
+) {
+  require pair_up(case, incident, timed), have_distinct_ids(incident.timelines)
+  require incident.is_first_answer(answer)
+
+  spec now = minute_of(case.as_of)
+  spec stop = answer else now
+  claim incident.start() <= stop <= now
   claim every minute: Int {
-    is_answered(case, timed, minute) == (incident.answered() is some(answer) and answer <= minute)
+    if minute < now { is_answered(case, timed, minute) == (stop <= minute) }
+  } by {
+    if minute < now and is_answered(case, timed, minute) {
+      answer_is_found(case, incident, timed, minute)
+    }
   }
 
-  claim incident.start()
-    <= (incident.answered() else minute_of(case.as_of))
-    <= minute_of(case.as_of)
+  if answer is some(first) { answer_is_real(case, incident, timed, first) }
+}
+
+proof fn ignored_is_unanswered(case: Case, incident: Incident, timed: TimedIncident) {
+  require pair_up(case, incident, timed), minute_of(timed.started_at) == incident.start()
+  require incident.is_true_to(case.tickets, case.as_of)
+  claim every minute: Int {
+    if is_ignored(case, timed, minute) { not is_answered(case, timed, minute) }
+  }
+
+  prove every ticket in case.tickets {
+    every event in ticket.events {
+      if timed.has(ticket) and event.type is :resolved { incident.start() <= minute_of(event.at) }
+    }
+  }
 }
 
 proof fn clocks_follow_tickets(
@@ -99,11 +154,31 @@ proof fn clocks_follow_tickets(
   claim clocks_leave_out_waits(case, contract, period.months, timed)
 
   tickets_pair_up(case, incident, timed)
-  answer_follows_tickets(case, incident, timed)
   start_before_review(case, [incident])
+  ignored_is_unanswered(case, incident, timed)
   if contract.severities.get(timed.severity) is some(terms) {
-    stop = incident.answered() else period.now
-    counts_agree(case, contract, period, incident, timed, terms.clock, stop, period.now)
+    prove every answer: Minute? {
+      stop = answer else period.now
+      if incident.is_first_answer(answer)
+          and timed.response.minutes == minutes_run(incident, terms.clock, period.shifts, stop) {
+        clocks_leave_out_waits(case, contract, period.months, timed)
+      }
+    } by {
+      if incident.is_first_answer(answer) {
+        answer_follows_tickets(case, incident, timed, answer)
+        minutes_follow_tickets(case, incident, timed)
+        counts_agree(
+          case,
+          contract,
+          period,
+          incident,
+          timed,
+          terms.clock,
+          answer else period.now,
+          period.now,
+        )
+      }
+    }
   }
 }
 
