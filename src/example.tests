@@ -120,3 +120,35 @@ test "a resolution counts even if its own ticket is reopened in the same minute"
   b = severe("B", "15:05", [("15:06", :resolved)])
   expect outcome(each(case_of([a]), merged(a, b))) == Outcome { response: 20, repair: 40 }
 }
+
+fn refusal(case: Case) -> Text? {
+  _ = recalculate(case) catch e { return "{e}" }
+  none
+}
+
+const unclear_order = "ticket A: the order of its events at 2026-02-10T16:00:00.000Z is unclear: list events that have the same time oldest first"
+
+test "a reopening and a resolution at the same time are refused if they're listed newest first" {
+  a = severe("A", "15:00", [("16:00", :resolved), ("16:00", :reopened), ("15:20", :resolved)])
+  expect refusal(case_of([a])) == unclear_order
+
+  events = each(a.events.reversed(), a.events.filter(event => event.type is not :reopened))
+  expect outcome(case_of([Ticket { ..a, events }])) == Outcome { response: 20, repair: 20 }
+}
+
+fn waited_twice(resumed: Str) -> Case {
+  case_of([
+    severe("A", "15:00", [
+      ("17:00", :resolved),
+      ("16:00", :waiting_on_customer),
+      (resumed, :resumed),
+      ("15:10", :waiting_on_customer),
+    ]),
+  ])
+}
+
+test "so are the end of one wait and the start of the next, unless they're a second apart" {
+  expect refusal(waited_twice("16:00")) == unclear_order
+  expect outcome(waited_twice("16:00:01"))
+    == Outcome { response: 70, is_late: true, repair: 70, added: 125_000 }
+}
