@@ -3,9 +3,9 @@
 ## Open questions about the spec
 Each has the answer that the program gives today.
 
-13. **Is a repeat a mistake?** Not in events, merges or issued credits. A ticket may be resolved, or
-    start waiting, twice in a row. A merge may name a ticket twice. Two equal credits both count. The
-    alternative is to refuse those, which would catch a typo or a row that was pasted twice.
+13. **Is a repeat a mistake?** Not in merges or issued credits. A merge may name a ticket twice. Two
+    equal credits both count. The alternative is to refuse those, which would catch a typo or a row
+    that was pasted twice.
 
 ## Rules that must always hold
 1. A merged incident starts at its earliest report, and no ticket is lost or counted in two incidents.
@@ -16,6 +16,8 @@ Each has the answer that the program gives today.
 6. The customer gets all that a month is due, and is never paid for that month twice.
 7. The customer is told of a right to leave exactly when the contract's conditions for it are met.
 8. Closing one ticket never counts as a response while another ticket of the same incident is still open.
+9. If a case is accepted with a ticket's events listed oldest first, then reversing that list gives the
+   same statements or a refusal, and never a different answer.
 
 ## Other rules
 - Events may be listed in any order. Those in the same microsecond happen in the order listed.

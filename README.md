@@ -75,8 +75,9 @@ is refused.
 
 A cause is `vendor` (the default), `customer` or `third_party`. An event has `at`, and a `type` that's
 `responded`, `waiting_on_customer`, `resumed`, `resolved` or `reopened`. **List events that have the
-same time oldest first.** Otherwise a ticket that was reopened and at once resolved is read as still
-open, and runs until `as_of`.
+same time oldest first.** An event is a repeat if it resolves a ticket that's already resolved, or starts
+a wait on one that's already waiting. A case is refused if a repeat has exactly the same time, before
+seconds are dropped, as a `reopened` or `resumed` event on that ticket. Other repeats are accepted.
 
 Findings apply in order, and one that names a merged ticket applies to its whole incident.
 
@@ -153,6 +154,8 @@ The proofs stop at these, which are only tested:
 - When a month begins in a given time zone, which minutes are business hours, putting a ticket's events
   in order, and dropping seconds. The claims use the program's own functions for these, and take the
   time zone database on trust.
+- That reversing a ticket's events gives the same statements or a refusal. A test tries every history of
+  up to five events, with every pattern of ties, and draws longer ones.
 - That a statement starts no earlier than it has to, and lists its incidents and rights in order.
 - Reading a case, with its defaults, and printing the statements.
 

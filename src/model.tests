@@ -72,6 +72,7 @@ data ModelService { incidents: List<ModelIncident>, months: List<ModelMonth>, fi
 fn model_ticket(draft: Draft, slot: Int) -> ModelTicket {
   reported = month_starts[draft.boundary] - draft.lead
   var hour = reported, latest = EventType.resumed, events = List<(Int, EventType)>()
+  var repeats = Set<Int>(), restarts = Set<Int>()
   for (gap, step) in draft.steps {
     is_possible = match step {
       :resumed => latest is :waiting_on_customer
@@ -82,6 +83,14 @@ fn model_ticket(draft: Draft, slot: Int) -> ModelTicket {
 
     hour += gap
     if not is_possible { continue }
+
+    // A repeat can't have the same time as a restart. Refusing that is tested in order.tests.
+    is_repeat = step == latest
+    is_restart = step is :resumed | :reopened
+    if (is_repeat and restarts.has(hour)) or (is_restart and repeats.has(hour)) { hour += 1 }
+    if is_repeat { repeats.add(hour) }
+    if is_restart { restarts.add(hour) }
+
     events.push((hour, step))
     if step is not :responded { latest = step }
   }

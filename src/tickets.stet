@@ -30,6 +30,7 @@ pub type TicketError =
   | after_review(ticket: Text, at: Moment)
   | before_report(ticket: Text, event: Event)
   | out_of_sequence(ticket: Text, event: Event, status: Status)
+  | unclear_order(ticket: Text, at: Moment)
 
 pub TicketError is Shown {
   fn text(self) -> Text {
@@ -39,6 +40,8 @@ pub TicketError is Shown {
         "ticket {ticket}: {event.type.name} at {event.at} is before the report"
       :out_of_sequence(ticket, event, status) =>
         "ticket {ticket}: {event.type.name} at {event.at} can't happen while it's {status.name}"
+      :unclear_order(ticket, at) => "ticket {ticket}: the order of its events at {at} is unclear: "
+        + "list events that have the same time oldest first"
     }
   }
 }
@@ -54,6 +57,12 @@ table status_after(status: Status, event: EventType) -> Status? {
   _                   | _                    => none
 }
 
+table is_repeat(status: Status, event: EventType) -> Bool {
+  :resolved | :resolved            => true
+  :waiting  | :waiting_on_customer => true
+  _         | _                    => false
+}
+
 // Whether the last word by this minute was that the ticket is waiting on the customer, or resolved.
 spec fn is_stopped(events: [Event], minute: Int) -> Bool {
   last = events.last() else return false
@@ -66,6 +75,10 @@ spec fn is_stopped(events: [Event], minute: Int) -> Bool {
 
 // Events with the same time stay in the order in which they're listed.
 fn Ticket.history(self) -> List<Event> { @events.sorted_by(event => event.at) }
+
+fn Ticket.restart_times(self) -> Set<Moment> {
+  Set.of(@events.filter(event => event.type is :reopened | :resumed).map(event => event.at))
+}
 
 // The vendor answers for every minute since the report, except while it waited or was done.
 internal spec fn Ticket.is_with_vendor(self, minute: Int, as_of: Moment) -> Bool {
@@ -138,6 +151,7 @@ internal fn Ticket.timeline(self, as_of: Moment) -> Timeline {
   if @reported_at > as_of { fail TicketError.after_review(@id, @reported_at) }
   reported = minute_of(@reported_at)
   history = @history()
+  restart_times = @restart_times()
   var status = Status.active, since = reported, open = List<Span>(), with_vendor = List<Span>()
   for at, event in history {
     invariant since == if at == 0 { reported } else { minute_of(history[at - 1].at) }
@@ -163,6 +177,12 @@ internal fn Ticket.timeline(self, as_of: Moment) -> Timeline {
 
     if event.at < @reported_at { fail TicketError.before_report(@id, event) }
     if event.at > as_of { fail TicketError.after_review(@id, event.at) }
+
+    // If the events are listed newest first, what looks like a repeat really followed the restart.
+    if is_repeat(status, event.type) and restart_times.has(event.at) {
+      fail TicketError.unclear_order(@id, event.at)
+    }
+
     elapsed = Span { start: since, end: minute_of(event.at) }
     if status is not :resolved { open.push(elapsed) }
     if status is :active { with_vendor.push(elapsed) }

@@ -47,6 +47,20 @@ test "events at the same time happen in the order listed" {
   ]) fails :out_of_sequence(_, _, :active)
 }
 
+test "a repeat is refused even if it's listed after the restart that it ties with" {
+  (stop, restart) = each(
+    (EventType.resolved, EventType.reopened),
+    (EventType.waiting_on_customer, EventType.resumed),
+  )
+  expect timeline_of([
+    ("03-02 10:00", stop),
+    ("03-02 11:00", restart),
+    ("03-02 11:00", stop),
+    ("03-02 11:00", :responded),
+    ("03-02 11:00", stop),
+  ]) fails :unclear_order("T1", _)
+}
+
 test "a timeline that can't have happened is refused" {
   expect timeline_of([("03-02 08:59", :responded)]) fails :before_report(_, _)
   expect timeline_of([("03-02 18:01", :resolved)]) fails :after_review(_, _)
