@@ -56,6 +56,24 @@ test "a mistake in the case is named, and nothing is printed" with scenarios {
   })
 }
 
+test "a merge that names a ticket twice is refused, even in an earlier review" with scenarios {
+  with_tool(() => {
+    typo = `{"type": "merge", "tickets": ["T-201", "T-202", "T-202"], "severity": "severe"}`
+    message = "a merge names ticket T-202 twice"
+    expect refusal(`"T-203"]`, `"T-202"]`) == message
+    expect refusal(`"findings"`, `"earlier_findings": [` + typo + `], "findings"`) == message
+  })
+}
+
+test "merging tickets that are already one incident is allowed" with scenarios {
+  with_tool(() => {
+    again = `"severe"}, {"type": "merge", "tickets": ["T-201", "T-202"], "severity": "severe"}`
+    expect example().count(`"severe"}`) == 1
+    expect run_command("", input: example().replace(`"severe"}`, again))
+      == CommandResult { stdout: example_summary.utf8_lossy() }
+  })
+}
+
 test "a missing file, and help" with scenarios {
   with_tool(() => {
     expect run_command("x")
