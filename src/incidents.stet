@@ -91,6 +91,12 @@ spec fn Finding.named(self) -> [Text] {
   }
 }
 
+pub spec fn name_no_ticket_twice(findings: [Finding]) -> Bool {
+  opaque
+
+  every finding in findings { are_distinct(finding.named()) }
+}
+
 spec fn Finding.revised(self, was: Classification) -> Classification {
   match self {
     :regrade(regrade) => Classification { ..was, severity: regrade.severity }
@@ -184,15 +190,15 @@ pub fn Incident.with_vendor(self) -> MinuteSet {
 
 // Each of its timelines says what the one ticket with that id does, and no two share an id.
 pub spec fn Incident.is_true_to(self, tickets: [Ticket], as_of: Moment) -> Bool {
-  have_distinct_ids(@timelines)
+  are_distinct(ids_of(@timelines))
     and every timeline in @timelines { is_from(timeline, tickets, as_of) }
 }
 
-pub spec fn have_distinct_ids(timelines: [Timeline]) -> Bool {
+pub spec fn are_distinct(ids: [Text]) -> Bool {
   opaque
 
-  every j in 0..timelines.size {
-    every i in 0..j { timelines[i].ticket != timelines[j].ticket }
+  every j in 0..ids.size {
+    every i in 0..j { ids[i] != ids[j] }
   }
 }
 

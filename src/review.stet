@@ -9,8 +9,8 @@ import ./clocks { TimedIncident, counts_as_outage, minutes_run }
 import ./contracts { Cents, Contract, ContractError, Coverage }
 import ./credits { Assessment, assess, counts_runs, is_capped }
 import ./incidents {
-  Classification, Finding, Incident, classified, have_distinct_ids, ids_of, is_as_found, rebuild,
-  times_listed,
+  Classification, Finding, Incident, are_distinct, classified, ids_of, is_as_found,
+  name_no_ticket_twice, rebuild, times_listed,
 }
 import ./service {
   Period, Service, are_all_timed, are_timings_of, is_business_minute, measure, minutes_down_in,
@@ -84,6 +84,9 @@ pub fn recalculate(case: Case) -> List<Statement> {
   claim if succeeds {
     every credit in case.issued_credits { has_one_statement(case, credit.contract) }
   }
+
+  // No statement rests on a merge that has fewer tickets than it seems to.
+  claim if succeeds { name_no_ticket_twice(case.all_findings()) }
 
   // An incident starts at its earliest report, and is open while any of its tickets is. Its clocks
   // count just the minutes in which one of its tickets is with the vendor.

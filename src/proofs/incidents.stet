@@ -90,7 +90,7 @@ proof fn group_follows_findings(
 
 proof fn listed_once_is_distinct(timelines: [Timeline]) {
   require every timeline in timelines { times_listed(timelines, timeline.ticket) <= 1 }
-  claim have_distinct_ids(timelines)
+  claim are_distinct(ids_of(timelines))
 
   if timelines.size > 0 { listed_once_is_distinct(timelines[..timelines.size - 1]) }
 }

@@ -75,7 +75,7 @@ proof fn minutes_follow_tickets(case: Case, incident: Incident, timed: TimedInci
 }
 
 proof fn others_follow_tickets(case: Case, incident: Incident, timed: TimedIncident) {
-  require pair_up(case, incident, timed), have_distinct_ids(incident.timelines)
+  require pair_up(case, incident, timed), are_distinct(ids_of(incident.timelines))
   claim every at, timeline in incident.timelines {
     every minute: Int {
       if minute < minute_of(case.as_of) {
@@ -87,7 +87,7 @@ proof fn others_follow_tickets(case: Case, incident: Incident, timed: TimedIncid
 }
 
 proof fn answer_is_real(case: Case, incident: Incident, timed: TimedIncident, answer: Minute) {
-  require pair_up(case, incident, timed), have_distinct_ids(incident.timelines)
+  require pair_up(case, incident, timed), are_distinct(ids_of(incident.timelines))
   require incident.has_answer_in(answer)
   claim incident.start() <= answer <= minute_of(case.as_of)
   claim every minute in answer..minute_of(case.as_of) { is_answered(case, timed, minute) }
@@ -96,7 +96,7 @@ proof fn answer_is_real(case: Case, incident: Incident, timed: TimedIncident, an
 }
 
 proof fn answer_is_found(case: Case, incident: Incident, timed: TimedIncident, minute: Int) {
-  require pair_up(case, incident, timed), have_distinct_ids(incident.timelines)
+  require pair_up(case, incident, timed), are_distinct(ids_of(incident.timelines))
   require minute < minute_of(case.as_of), is_answered(case, timed, minute)
   claim any answer: Minute { answer <= minute and incident.has_answer_in(answer) }
 
@@ -109,7 +109,7 @@ proof fn answer_follows_tickets(
   timed: TimedIncident,
   answer: Minute?,
 ) {
-  require pair_up(case, incident, timed), have_distinct_ids(incident.timelines)
+  require pair_up(case, incident, timed), are_distinct(ids_of(incident.timelines))
   require incident.is_first_answer(answer)
 
   spec now = minute_of(case.as_of)
