@@ -1,11 +1,7 @@
 # Notes
 
 ## Open questions about the spec
-Each has the answer that the program gives today.
-
-13. **Is a repeat a mistake?** Not in merges or issued credits. A merge may name a ticket twice. Two
-    equal credits both count. The alternative is to refuse those, which would catch a typo or a row
-    that was pasted twice.
+None.
 
 ## Rules that must always hold
 1. A merged incident starts at its earliest report, and no ticket is lost or counted in two incidents.
@@ -53,6 +49,7 @@ Each has the answer that the program gives today.
   earlier month, a customer whose contract allows no clawback gets the new credit and keeps the old one.
 - Months that no finding touches are settled too. So if a case gives a month's credit and leaves out its
   tickets, a contract that allows clawback takes that credit back.
+- Two equal credits both count.
 - A month is bad or good by its service, whatever was paid for it.
 - A shift that doesn't close after it opens ends on the next day, and a holiday cancels the shift that
   opens on it.

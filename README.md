@@ -79,7 +79,8 @@ same time oldest first.** An event is a repeat if it resolves a ticket that's al
 a wait on one that's already waiting. A case is refused if a repeat has exactly the same time, before
 seconds are dropped, as a `reopened` or `resumed` event on that ticket. Other repeats are accepted.
 
-Findings apply in order, and one that names a merged ticket applies to its whole incident.
+Findings apply in order, and one that names a merged ticket applies to its whole incident. A merge
+that lists the same id twice is refused, but it may name different tickets that are already one incident.
 
 | Finding's `type` | Fields |
 |-|-|
@@ -122,6 +123,7 @@ their terms are in src/promises.stet. They count whole minutes, after seconds ar
 Both before and after the review:
 - Each ticket is in exactly one incident, on one statement. Tickets share an incident just when the
   findings merge them, and it has the contract, severity and cause that the findings leave it with.
+  No merge lists the same id twice.
 - An incident starts at its earliest report, and is open while any of its tickets is.
 - Its repair clock counts, once, each minute before the review in which one of its tickets is open and
   isn't waiting on the customer. If its severity keeps business hours, it counts only those. Its
@@ -149,7 +151,7 @@ Of what the review changes:
 - Nothing is taken back unless the contract allows it.
 
 The proofs stop at these, which are only tested:
-- Which cases are refused, and that a valid one is answered. Nothing is proved of a call that fails,
+- Which other cases are refused, and that a valid one is answered. Nothing is proved of a call that fails,
   panics or never ends.
 - When a month begins in a given time zone, which minutes are business hours, putting a ticket's events
   in order, and dropping seconds. The claims use the program's own functions for these, and take the
@@ -160,6 +162,6 @@ The proofs stop at these, which are only tested:
 - Reading a case, with its defaults, and printing the statements.
 
 Two tests compare generated cases, with two contracts and three time zones, with a separate
-hour-by-hour model. A script runs 120,000 tickets, which takes about half a second and 200 MB.
+hour-by-hour model. Two scripts each run 120,000 tickets, which takes about half a second and 250 MB.
 
 Indexes and arithmetic that the compiler doesn't prove safe are checked at run time.

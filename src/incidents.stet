@@ -23,6 +23,7 @@ pub type FindingError =
   | unknown_ticket(Text)
   | different_contracts(Text, Text)
   | different_causes(Text, Text)
+  | named_twice(Text)
 
 pub FindingError is Shown {
   fn text(self) -> Text {
@@ -31,6 +32,7 @@ pub FindingError is Shown {
       :unknown_ticket(id) => "a finding names ticket {id}, which isn't listed"
       :different_contracts(a, b) => "can't merge {a} and {b}, which are under different contracts"
       :different_causes(a, b) => "the merge of {a} and {b} needs a cause, since theirs differ"
+      :named_twice(id) => "a merge names ticket {id} twice"
     }
   }
 }
@@ -238,10 +240,13 @@ pub fn rebuild(tickets: [Ticket], findings: [Finding], as_of: Moment) -> List<In
     }
   }
 
+  claim if succeeds { name_no_ticket_twice(findings) }
+
   var groups = Groups.of(tickets)
   for at, finding in findings {
     invariant every position, ticket in tickets { groups.positions.get(ticket.id) == position }
     invariant groups.follow(tickets, findings[..at])
+    invariant name_no_ticket_twice(findings[..at])
 
     spec was = groups
     groups.apply(finding)
@@ -352,7 +357,9 @@ fn Groups.leader(edit self, ticket: Str) -> Size {
 }
 
 fn Groups.apply(edit self, finding: Finding) {
-  claim if succeeds { @result_from(old self, finding) }
+  claim if succeeds {
+    @result_from(old self, finding) and are_distinct(finding.named())
+  }
 
   match finding {
     :regrade(regrade) => {
@@ -369,8 +376,11 @@ fn Groups.apply(edit self, finding: Finding) {
 }
 
 fn Groups.merge(edit self, merge: Merge) {
-  claim if succeeds { @result_from(old self, :merge(merge)) }
+  claim if succeeds {
+    @result_from(old self, :merge(merge)) and are_distinct(merge.tickets)
+  }
 
+  check_named_once(merge.tickets)
   first = merge.tickets[0]
   first_leader = @leader(first)
   Classification { contract, cause, .. } = copy @classifications[first_leader]
@@ -406,5 +416,18 @@ fn Groups.merge(edit self, merge: Merge) {
     contract,
     severity: merge.severity,
     cause: merge.cause else cause,
+  }
+}
+
+fn check_named_once(ids: [Text]) {
+  claim succeeds == are_distinct(ids)
+
+  var seen = Set<Text>()
+  for at, id in ids {
+    invariant every other: Text { seen.has(other) == ids[..at].has(other) }
+    invariant are_distinct(ids[..at])
+
+    if seen.has(id) { fail FindingError.named_twice(id) }
+    seen.add(id)
   }
 }

@@ -101,6 +101,17 @@ test "findings that don't fit the tickets are refused" {
   )
 }
 
+test "a merge is refused just when it repeats an id, even of tickets that are already merged" {
+  var ids = List<Text>()
+  for _ in 0..each(2..=4) { ids.push(each("A", "B", "C")) }
+  findings = [each(regrade("A", "severe"), merge(["A", "B"], "severe")), merge(ids, "severe")]
+  if Set.of(ids).size == ids.size {
+    expect after(findings) succeeds
+  } else {
+    expect after(findings) fails :named_twice(_)
+  }
+}
+
 test "a reattribution needs a cause or a contract" {
   expect json.try_decode<Finding>(`{"type": "reattribute", "ticket": "A", "contract": "globex"}`)
     == transfer("A", "globex")

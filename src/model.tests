@@ -158,6 +158,8 @@ fn revise(edit listed: List<ModelTicket>, revision: Revision) -> List<Finding> {
     :regrade(slot, severity) => [regrade("{slot}", severity.name)]
     :blame(slot, cause) => [blame("{slot}", cause)]
     :transfer(slot, party) => [transfer("{slot}", party.name)]
+    // Refusing a merge that names a ticket twice is tested in incidents.tests.
+    :merge(a, b, severity, cause) if a == b => [regrade("{a}", severity.name), blame("{a}", cause)]
     :merge(a, b, severity, cause) => {
       // Refusing a merge across contracts is tested in incidents.tests.
       merged = merge(["{a}", "{b}"], severity.name, cause)

@@ -146,6 +146,8 @@ fn incidents_by_contract(case: Case, findings: [Finding]) -> Map<Text, List<Inci
     every ticket in case.tickets { result.has(classified(findings, ticket).contract) }
   }
 
+  claim if succeeds { name_no_ticket_twice(findings) }
+
   rebuilt = rebuild(case.tickets, findings, case.as_of)
   by_contract = rebuilt.group_by(incident => incident.classification.contract)
   prove every id: Text {

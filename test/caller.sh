@@ -13,7 +13,7 @@ cp "$library/examples/database-outage.json" src/case.json
 
 cat > src/main.stet <<'END'
 import json
-import vendor/recredit { Case, ContractError, recalculate }
+import vendor/recredit { Case, ContractError, Event, FindingError, Merge, TicketError, recalculate }
 
 const case_json: [u8] = embed "case.json"
 
@@ -22,10 +22,19 @@ fn main() {
   statement = recalculate(case)[0]
   Console.print("{statement.additional_cents} {statement.termination_rights[0].status.name}")
 
+  var mistyped = copy case
+  mistyped.findings = [:merge(Merge { tickets: ["T-202", "T-202"], severity: "severe" })]
+  _ = recalculate(mistyped) catch FindingError(:named_twice(id)) { Console.print("refused {id}") }
+
+  var tied = copy case
+  tied.tickets[0].events.push(Event { at: case.as_of, type: :resolved })
+  tied.tickets[0].events.push(Event { at: case.as_of, type: :reopened })
+  _ = recalculate(tied) catch TicketError(:unclear_order(id, _)) { Console.print("refused {id}") }
+
   case.contracts.clear()
   _ = recalculate(case) catch ContractError(e) { Console.print("refused {e.contract}") }
 }
 END
 
 stet run > printed
-printf '400000 arisen\nrefused acme\n' | diff - printed
+printf '400000 arisen\nrefused T-202\nrefused T-100\nrefused acme\n' | diff - printed
