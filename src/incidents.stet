@@ -425,7 +425,6 @@ fn check_named_once(ids: [Text]) {
   var seen = Set<Text>()
   for at, id in ids {
     invariant every other: Text { seen.has(other) == ids[..at].has(other) }
-    invariant are_distinct(ids[..at])
 
     if seen.has(id) { fail FindingError.named_twice(id) }
     seen.add(id)

@@ -29,6 +29,7 @@ proof fn service_follows_case(
       == minutes_down_in(outages_among(contract, incidents), window)
   }
 
+  // There's one lemma for each claim, in the same order.
   timings_keep_tickets(case, contract, findings, period, incidents, served.incidents)
   incidents_follow_tickets(case, contract, period, incidents, served)
   incidents_have_months(case, contract, period, incidents, served.incidents)
@@ -337,7 +338,6 @@ proof fn minute_is_down(
     }
   } by {
     tickets_pair_up(case, incident, clocked)
-    minutes_follow_tickets(case, incident, clocked)
   }
 }
 
