@@ -16,7 +16,8 @@ None.
    same statements or a refusal, and never a different answer.
 
 ## Other rules
-- Events may be listed in any order. Those in the same microsecond happen in the order listed.
+- Events may be listed in any order. Those in the same microsecond have the same time. They happen in the
+  order listed, unless a repeat ties with a `reopened` or `resumed` event, which is refused.
 - A case is refused if an event is before its report or after `as_of`, or if a ticket resumes when it
   isn't waiting, waits when it's resolved, or reopens when it isn't resolved.
 - Starting a wait isn't a response, and a response doesn't end a wait.

@@ -105,8 +105,9 @@ that lists the same id twice is refused, but it may name different tickets that 
 ## The clocks
 An incident's response clock stops at the first `responded` event on any of its tickets, or at its first
 resolution that counts, if that's earlier. A resolution counts only if none of the incident's other
-tickets is open at the end of that minute, so closing a duplicate isn't a response. A ticket is open
-from its report until it's resolved, even while it waits on the customer, and again once it's reopened.
+tickets is open at the end of that minute, so closing a duplicate isn't a response while the main ticket
+is open. A ticket is open from its report until it's resolved, even while it waits on the customer, and
+again once it's reopened.
 
 Three limits can surprise you:
 - **A wait stops the clocks even before any response.** A severe ticket that's marked as waiting on
@@ -151,8 +152,8 @@ Of what the review changes:
 - Nothing is taken back unless the contract allows it.
 
 The proofs stop at these, which are only tested:
-- Which other cases are refused, and that a valid one is answered. Nothing is proved of a call that fails,
-  panics or never ends.
+- Which other cases are refused, including those whose events tie, and that a valid one is answered.
+  Nothing is proved of a call that fails, panics or never ends.
 - When a month begins in a given time zone, which minutes are business hours, putting a ticket's events
   in order, and dropping seconds. The claims use the program's own functions for these, and take the
   time zone database on trust.

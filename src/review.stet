@@ -89,7 +89,8 @@ pub fn recalculate(case: Case) -> List<Statement> {
   claim if succeeds { name_no_ticket_twice(case.all_findings()) }
 
   // An incident starts at its earliest report, and is open while any of its tickets is. Its clocks
-  // count just the minutes in which one of its tickets is with the vendor.
+  // count just the minutes in which one of its tickets is with the vendor. Closing one ticket isn't
+  // a response while another is open.
   claim if succeeds {
     every at, contract in case.contracts {
       times_each_incident(case, contract, result[at].month_list(), result[at].all_incidents())
