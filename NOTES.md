@@ -6,7 +6,7 @@ None.
 ## Rules that must always hold
 1. A merged incident starts at its earliest report, and no ticket is lost or counted in two incidents.
 2. A minute of outage counts once, however many tickets cover it.
-3. Time spent waiting on the customer is never held against the vendor.
+3. Time spent waiting on the customer, as the findings leave it, is never held against the vendor.
 4. A month's credits never exceed the contract's cap.
 5. A credit that was granted is taken back only where the contract expressly allows it.
 6. The customer gets all that a month is due, and is never paid for that month twice.
@@ -14,6 +14,10 @@ None.
 8. Closing one ticket never counts as a response while another ticket of the same incident is still open.
 9. If a case is accepted with a ticket's events listed oldest first, then reversing that list gives the
    same statements or a refusal, and never a different answer.
+10. A correction changes whether an incident runs only within its own period, and never changes another
+    incident.
+11. Adding a `customer_time` never raises what any month is due, and adding a `vendor_time` or a
+    `disregard_response` never lowers it.
 
 ## Other rules
 - Events may be listed in any order. Those in the same microsecond have the same time. They happen in the
@@ -22,12 +26,22 @@ None.
   isn't waiting, waits when it's resolved, or reopens when it isn't resolved.
 - Starting a wait isn't a response, and a response doesn't end a wait.
 - A wait stops the clocks even before any response.
-- A merged incident waits on the customer only while all its open tickets do.
+- Outside a `customer_time`, a merged incident waits on the customer only while all its open tickets do.
 - Seconds are dropped from each time before minutes are counted.
 - Every `resolved` event is a resolution for the response clock, even if its ticket was already resolved.
 - A reopened ticket's repair clock carries on from where it stopped.
 - A merged incident doesn't run while none of its tickets is open. If the review finds that the service
-  stayed down between two tickets, correct the time at which the first was resolved.
+  stayed down between two tickets, give a `vendor_time` for the gap.
+- A period corrects the named ticket's whole incident as it then stands, and the later of two periods
+  wins. A later merge runs whenever any of its parts, as corrected, did.
+- No correction moves an incident's start, or changes whether it or a ticket is open.
+- A resolution isn't a response if its minute is in any `vendor_time` of its incident, even one that was
+  found before a merge, or was overridden. A `responded` event in either kind of period still counts.
+- A `disregard_response` applies to the named ticket alone, and leaves a resolution in that minute as it is.
+- Added and removed minutes compare an incident with its tickets as recorded, and not with an earlier
+  review's result.
+- A period with several mistakes is refused for the first of these: an unknown ticket, an `until` that
+  isn't after `from`, an `until` after `as_of`, and a `from` before the incident's earliest report.
 - Tickets of different contracts can't be merged, since one customer's report would start another's
   clocks. For an outage that hit several customers, give one merge for each contract.
 - Merging tickets that are already one incident only sets its severity and cause.
