@@ -1,6 +1,7 @@
 // The owner's worked cases, under the example's contract.
 import json
 import time
+import ./incidents { Finding }
 import ./review { Case, IssuedCredit, recalculate }
 import ./samples { merge, month }
 import ./tickets { Event, EventType, Ticket }
@@ -151,4 +152,47 @@ test "so are the end of one wait and the start of the next, unless they're a sec
   expect refusal(waited_twice("16:00")) == unclear_order
   expect outcome(waited_twice("16:00:01"))
     == Outcome { response: 70, is_late: true, repair: 70, added: 125_000 }
+}
+
+fn disregard(id: Str, when: Str) -> Finding { samples.disregard(id, at(when)) }
+
+fn Case.followed_by(self, findings: [Finding]) -> Case {
+  Case { ..self, findings: @findings + findings }
+}
+
+fn automatic_replies() -> Case {
+  merged(
+    severe("A", "15:00", [("15:00:20", :responded), ("16:00", :responded), ("16:30", :resolved)]),
+    severe("B", "15:00", [("15:00:40", :responded), ("15:30", :resolved)]),
+  )
+}
+
+test "disregarding one ticket's response leaves another's in the same minute" {
+  expect outcome(automatic_replies().followed_by([disregard("A", "15:00")]))
+    == Outcome { response: 0, repair: 90, added: 100_000 }
+}
+
+test "with both automatic replies disregarded, once or twice, the next response counts" {
+  findings = [disregard("A", "15:00")] + List.filled(each(1, 2), disregard("B", "15:00"))
+  expect outcome(automatic_replies().followed_by(findings))
+    == Outcome { response: 60, is_late: true, repair: 90, added: 125_000 }
+}
+
+test "all of a minute's responses are disregarded, but not its resolution" {
+  (resolved, minutes) = each(("15:10:50", 10), ("15:20", 20))
+  a = severe("A", "15:00", [
+    ("15:10:05", :responded),
+    ("15:10:40", :responded),
+    (resolved, :resolved),
+  ])
+  expect outcome(case_of([a]).followed_by([disregard("A", "15:10:20")]))
+    == Outcome { response: minutes, repair: minutes }
+}
+
+test "only a response that the named ticket has on record can be disregarded" {
+  when = each("16:00", "15:01", "15:30")
+  expect refusal(automatic_replies().followed_by([disregard("B", when)]))
+    == "ticket B has no responded event to disregard in the minute of 2026-02-10T{when}:00.000Z"
+  expect refusal(automatic_replies().followed_by([disregard("Z", when)]))
+    == "a finding names ticket Z, which isn't listed"
 }

@@ -3,10 +3,16 @@ part proofs/incidents
 
 import graph { UnionFind }
 import json { Json }
-import ./spans { Minute, MinuteSet, Tally, covers }
+import ./corrections { FalseAnswers }
+import ./spans { Minute, MinuteSet, Tally, covers, minute_of }
 import ./tickets { Cause, Ticket, Timeline }
 
-pub type Finding = regrade(Regrade) | merge(Merge) | reattribute(Reattribute)
+pub type Finding =
+  | regrade(Regrade)
+  | merge(Merge)
+  | reattribute(Reattribute)
+  | disregard_response(DisregardResponse)
+
 pub Finding is Json { tag = :member("type") }
 
 pub data Regrade { ticket: Text, severity: Text }
@@ -18,12 +24,15 @@ pub data Merge { tickets: List<Text>, severity: Text, cause: Cause? = none }
 pub data Reattribute { ticket: Text, cause: Cause? = none, contract: Text? = none }
   where cause is not none or contract is not none, "needs a cause or a contract"
 
+pub data DisregardResponse { ticket: Text, at: Moment }
+
 pub type FindingError =
   | duplicate_ticket(Text)
   | unknown_ticket(Text)
   | different_contracts(Text, Text)
   | different_causes(Text, Text)
   | named_twice(Text)
+  | no_such_response(ticket: Text, at: Moment)
 
 pub FindingError is Shown {
   fn text(self) -> Text {
@@ -33,6 +42,8 @@ pub FindingError is Shown {
       :different_contracts(a, b) => "can't merge {a} and {b}, which are under different contracts"
       :different_causes(a, b) => "the merge of {a} and {b} needs a cause, since theirs differ"
       :named_twice(id) => "a merge names ticket {id} twice"
+      :no_such_response(id, at) =>
+        "ticket {id} has no responded event to disregard in the minute of {at}"
     }
   }
 }
@@ -90,6 +101,7 @@ spec fn Finding.named(self) -> [Text] {
     :regrade(regrade) => [regrade.ticket]
     :reattribute(reattribute) => [reattribute.ticket]
     :merge(merge) => merge.tickets
+    :disregard_response(response) => [response.ticket]
   }
 }
 
@@ -112,11 +124,15 @@ spec fn Finding.revised(self, was: Classification) -> Classification {
       severity: merge.severity,
       cause: merge.cause else was.cause,
     }
+    :disregard_response(_) => was
   }
 }
 
-pub data Incident { classification: Classification, timelines: List<Timeline> }
-  where timelines.size > 0
+pub data Incident {
+  classification: Classification,
+  timelines: List<Timeline>,  // As they were recorded.
+  responses: List<Minute>,    // Those that aren't disregarded.
+} where timelines.size > 0
 
 pub fn Incident.start(self) -> Minute {
   claim any timeline in @timelines { result == timeline.reported }
@@ -129,7 +145,7 @@ pub fn Incident.start(self) -> Minute {
 pub fn Incident.answered(self) -> Minute? {
   claim @is_first_answer(result)
 
-  (@timelines.filter_map(timeline => timeline.responded) + @resolutions_that_count()).min()
+  (@responses + @resolutions_that_count()).min()
 }
 
 pub spec fn Incident.is_first_answer(self, answer: Minute?) -> Bool {
@@ -139,7 +155,7 @@ pub spec fn Incident.is_first_answer(self, answer: Minute?) -> Bool {
 }
 
 pub spec fn Incident.has_answer_in(self, minute: Minute) -> Bool {
-  @timelines.any(timeline => timeline.responded == minute) or @is_resolved_in(minute)
+  @responses.has(minute) or @is_resolved_in(minute)
 }
 
 // A resolution counts only if none of the other tickets is open at the end of its minute.
@@ -249,7 +265,7 @@ pub fn rebuild(tickets: [Ticket], findings: [Finding], as_of: Moment) -> List<In
     invariant name_no_ticket_twice(findings[..at])
 
     spec was = groups
-    groups.apply(finding)
+    groups.apply(finding, tickets)
     prove identical(groups.positions, was.positions)
     proof one_more_finding(was, groups, tickets, findings[..at], finding)
   }
@@ -283,6 +299,7 @@ pub fn rebuild(tickets: [Ticket], findings: [Finding], as_of: Moment) -> List<In
   }
 
   prove every ticket in tickets { tickets.count(other => other.id == ticket.id) == 1 }
+  false_answers = FalseAnswers.of(findings)
   var incidents = List<Incident>()
   for leader, timelines in led_by {
     invariant every id: Text {
@@ -311,7 +328,11 @@ pub fn rebuild(tickets: [Ticket], findings: [Finding], as_of: Moment) -> List<In
     }
 
     proof listed_once_is_distinct(timelines)
-    incidents.push(Incident { classification, timelines })
+    incidents.push(Incident {
+      classification,
+      timelines,
+      responses: false_answers.responses_left(timelines),
+    })
   }
 
   incidents
@@ -345,6 +366,10 @@ fn Groups.of(tickets: [Ticket]) -> Groups {
   Groups { positions, merged: UnionFind.new(), classifications }
 }
 
+fn Groups.position(self, ticket: Str) -> Size {
+  @positions.get(ticket) else fail FindingError.unknown_ticket(ticket)
+}
+
 fn Groups.leader(edit self, ticket: Str) -> Size {
   claim identical(@positions, old @positions) and @classifications == old @classifications
   claim every position: Size { @leader_at(position) == (old self).leader_at(position) }
@@ -352,11 +377,10 @@ fn Groups.leader(edit self, ticket: Str) -> Size {
     @positions.has(ticket) and result == @leader_of(ticket) and @leader_at(result) == result
   }
 
-  position = @positions.get(ticket) else fail FindingError.unknown_ticket(ticket)
-  @merged.find(position)
+  @merged.find(@position(ticket))
 }
 
-fn Groups.apply(edit self, finding: Finding) {
+fn Groups.apply(edit self, finding: Finding, tickets: [Ticket]) {
   claim if succeeds {
     @result_from(old self, finding) and are_distinct(finding.named())
   }
@@ -372,6 +396,11 @@ fn Groups.apply(edit self, finding: Finding) {
       if reattribute.contract is some(contract) { @classifications[leader].contract = contract }
     }
     :merge(merge) => @merge(merge)
+    :disregard_response(response) => {
+      if not tickets[@position(response.ticket)].has_response_in(minute_of(response.at)) {
+        fail FindingError.no_such_response(response.ticket, response.at)
+      }
+    }
   }
 }
 

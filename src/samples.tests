@@ -2,7 +2,7 @@
 import time
 import ./calendar { BusinessHours, Month, Weekday }
 import ./contracts { AvailabilityTier, Contract, PenaltyTier, ServiceLevel, Target }
-import ./incidents { Finding, Merge, Reattribute, Regrade }
+import ./incidents { DisregardResponse, Finding, Merge, Reattribute, Regrade }
 import ./spans { Span, minute_of }
 import ./tickets { Cause, Event, EventType, Ticket }
 
@@ -35,6 +35,10 @@ pub fn blame(id: Str, cause: Cause) -> Finding { :reattribute(Reattribute { tick
 
 pub fn transfer(id: Str, to: Str) -> Finding {
   :reattribute(Reattribute { ticket: id, contract: to })
+}
+
+pub fn disregard(id: Str, when: Moment) -> Finding {
+  :disregard_response(DisregardResponse { ticket: id, at: when })
 }
 
 pub fn hours(days: [Weekday], opens: Str, closes: Str) -> BusinessHours {

@@ -19,7 +19,7 @@ pub type EventType = responded | waiting_on_customer | resumed | resolved | reop
 pub data Timeline {
   ticket: Text,
   reported: Minute,
-  responded: Minute?,  // The first response.
+  responses: List<Minute>,
   resolutions: List<Minute>,
   open: List<Span>,         // The minutes at whose end the ticket was open, even if it was waiting.
   with_vendor: List<Span>,  // When the ticket was open, and wasn't waiting on the customer.
@@ -80,6 +80,10 @@ fn Ticket.restart_times(self) -> Set<Moment> {
   Set.of(@events.filter(event => event.type is :reopened | :resumed).map(event => event.at))
 }
 
+internal fn Ticket.has_response_in(self, minute: Minute) -> Bool {
+  @events.any(event => event.type is :responded and minute_of(event.at) == minute)
+}
+
 // The vendor answers for every minute since the report, except while it waited or was done.
 internal spec fn Ticket.is_with_vendor(self, minute: Int, as_of: Moment) -> Bool {
   minute_of(@reported_at) <= minute < minute_of(as_of) and not is_stopped(@history(), minute)
@@ -124,7 +128,7 @@ pub spec fn Timeline.is_true_to(self, ticket: Ticket, as_of: Moment) -> Bool {
 
   @ticket == ticket.id
     and @reported == minute_of(ticket.reported_at)
-    and @reported <= (@responded else minute_of(as_of)) <= minute_of(as_of)
+    and @reported <= minute_of(as_of)
     and @is_open == ticket.is_open()
     and (every minute: Int {
       covers(@with_vendor, minute) == ticket.is_with_vendor(minute, as_of)
@@ -132,9 +136,8 @@ pub spec fn Timeline.is_true_to(self, ticket: Ticket, as_of: Moment) -> Bool {
     and (every minute: Int {
       covers(@open, minute) == (minute < minute_of(as_of) and ticket.is_open_at_end_of(minute))
     })
-    and (every minute: Int {
-      (@responded is some(first) and first <= minute) == ticket.had(:responded, minute)
-    })
+    and (every minute: Minute { @responses.has(minute) == ticket.has_response_in(minute) })
+    and (every minute in @responses { @reported <= minute <= minute_of(as_of) })
     and (every event in ticket.events {
       if event.type is :resolved { @resolutions.has(minute_of(event.at)) }
     })
@@ -196,11 +199,10 @@ internal fn Ticket.timeline(self, as_of: Moment) -> Timeline {
   if status is not :resolved { open.push(rest) }
   if status is :active { with_vendor.push(rest) }
 
-  response = history.first_where(event => event.type is :responded)
   Timeline {
     ticket: @id,
     reported,
-    responded: response.map(event => minute_of(event.at)),
+    responses: history.filter(event => event.type is :responded).map(event => minute_of(event.at)),
     resolutions: history.filter(event => event.type is :resolved).map(event => minute_of(event.at)),
     open,
     with_vendor,

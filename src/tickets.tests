@@ -28,15 +28,15 @@ test "a reminder doesn't end a wait, and a wait may still be going on" {
   expect timeline.is_open
 }
 
-test "the first response and the resolutions are found, however the events are listed" {
+test "the responses and the resolutions are found, however the events are listed" {
   response = each("03-02 10:00", "03-02 13:00")
   timeline =
     timeline_of([("03-02 14:00", :responded), ("03-02 12:00", :resolved), (response, :responded)])
-  expect timeline.responded == minute_of(at(response))
+  expect timeline.responses == [minute_of(at(response)), minute_of(at("03-02 14:00"))]
   expect timeline.resolutions == [minute_of(at("03-02 12:00"))]
 
   waiting = timeline_of([("03-02 10:00", :waiting_on_customer)])
-  expect waiting.responded is none and waiting.resolutions.is_empty()
+  expect waiting.responses.is_empty() and waiting.resolutions.is_empty()
 }
 
 test "events at the same time happen in the order listed" {
