@@ -35,6 +35,7 @@ pub type Finding = incidents.Finding
 pub type Regrade = incidents.Regrade
 pub type Merge = incidents.Merge
 pub type Reattribute = incidents.Reattribute
+pub type CorrectedPeriod = incidents.CorrectedPeriod
 pub type DisregardResponse = incidents.DisregardResponse
 
 // A contract's terms.

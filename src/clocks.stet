@@ -25,7 +25,7 @@ pub data Reading {
   credit_cents: Cents,
 }
 
-// Counts the minutes before `stop` in which a ticket was with the vendor, and the clock was
+// Counts the minutes before `stop` in which the incident was with the vendor, and the clock was
 // running.
 pub spec fn minutes_run(
   incident: Incident,
@@ -34,7 +34,7 @@ pub spec fn minutes_run(
   stop: Int,
 ) -> Int {
   range_list(incident.start(), stop).count(
-    minute => incident.timelines.any(timeline => covers(timeline.with_vendor, minute))
+    minute => covers(incident.with_vendor.spans, minute)
       and (coverage is :around_the_clock or covers(shifts.spans, minute))
   )
 }
@@ -121,12 +121,11 @@ pub fn time_incident(
 fn run_clock(incident: Incident, coverage: Coverage, shifts: MinuteSet, stop: Minute) -> Minutes {
   claim result == minutes_run(incident, coverage, shifts, stop)
 
-  running = match coverage {
-    :around_the_clock => incident.with_vendor()
-    :business_hours => incident.with_vendor().intersection(shifts)
+  window = Span { start: incident.start(), end: stop }
+  match coverage {
+    :around_the_clock => incident.with_vendor.count_within(window)
+    :business_hours => incident.with_vendor.intersection(shifts).count_within(window)
   }
-
-  running.count_within(Span { start: incident.start(), end: stop })
 }
 
 fn judge(minutes: Minutes, target: Target?, is_excused: Bool) -> Reading {

@@ -3,14 +3,17 @@ part proofs/incidents
 
 import graph { UnionFind }
 import json { Json }
-import ./corrections { FalseAnswers }
-import ./spans { Minute, MinuteSet, Tally, covers, minute_of }
+import ./corrections { FalseAnswers, correct }
+import ./minute_tree { MinuteTree }
+import ./spans { Minute, MinuteSet, Span, Tally, covers, minute_of }
 import ./tickets { Cause, Ticket, Timeline }
 
 pub type Finding =
   | regrade(Regrade)
   | merge(Merge)
   | reattribute(Reattribute)
+  | vendor_time(CorrectedPeriod)
+  | customer_time(CorrectedPeriod)
   | disregard_response(DisregardResponse)
 
 pub Finding is Json { tag = :member("type") }
@@ -24,6 +27,13 @@ pub data Merge { tickets: List<Text>, severity: Text, cause: Cause? = none }
 pub data Reattribute { ticket: Text, cause: Cause? = none, contract: Text? = none }
   where cause is not none or contract is not none, "needs a cause or a contract"
 
+// Once seconds are dropped, it includes `from` and excludes `until`.
+pub data CorrectedPeriod { ticket: Text, from: Moment, until: Moment }
+
+internal fn CorrectedPeriod.span(self) -> Span {
+  Span { start: minute_of(@from), end: minute_of(@until) }
+}
+
 pub data DisregardResponse { ticket: Text, at: Moment }
 
 pub type FindingError =
@@ -32,6 +42,9 @@ pub type FindingError =
   | different_contracts(Text, Text)
   | different_causes(Text, Text)
   | named_twice(Text)
+  | empty_period(ticket: Text, from: Moment, until: Moment)
+  | period_after_review(ticket: Text, until: Moment)
+  | period_before_report(ticket: Text, from: Moment)
   | no_such_response(ticket: Text, at: Moment)
 
 pub FindingError is Shown {
@@ -42,6 +55,12 @@ pub FindingError is Shown {
       :different_contracts(a, b) => "can't merge {a} and {b}, which are under different contracts"
       :different_causes(a, b) => "the merge of {a} and {b} needs a cause, since theirs differ"
       :named_twice(id) => "a merge names ticket {id} twice"
+      :empty_period(id, from, until) =>
+        "a period on ticket {id} is empty: until {until} isn't in a later minute than from {from}"
+      :period_after_review(id, until) =>
+        "a period on ticket {id} runs until {until}, which is after as_of"
+      :period_before_report(id, from) =>
+        "a period on ticket {id} runs from {from}, which is before its incident's earliest report"
       :no_such_response(id, at) =>
         "ticket {id} has no responded event to disregard in the minute of {at}"
     }
@@ -96,11 +115,12 @@ pub spec fn is_as_found(
   }
 }
 
-spec fn Finding.named(self) -> [Text] {
+fn Finding.named(self) -> List<Text> {
   match self {
     :regrade(regrade) => [regrade.ticket]
     :reattribute(reattribute) => [reattribute.ticket]
     :merge(merge) => merge.tickets
+    :vendor_time(period) | :customer_time(period) => [period.ticket]
     :disregard_response(response) => [response.ticket]
   }
 }
@@ -124,14 +144,16 @@ spec fn Finding.revised(self, was: Classification) -> Classification {
       severity: merge.severity,
       cause: merge.cause else was.cause,
     }
-    :disregard_response(_) => was
+    :vendor_time(_) | :customer_time(_) | :disregard_response(_) => was
   }
 }
 
 pub data Incident {
   classification: Classification,
-  timelines: List<Timeline>,  // As they were recorded.
-  responses: List<Minute>,    // Those that aren't disregarded.
+  timelines: List<Timeline>,   // As they were recorded.
+  responses: List<Minute>,     // Those that aren't disregarded.
+  vendor_periods: List<Span>,  // Even those that were overridden.
+  with_vendor: MinuteSet,      // The minutes in which it runs, as corrected.
 } where timelines.size > 0
 
 pub fn Incident.start(self) -> Minute {
@@ -145,7 +167,11 @@ pub fn Incident.start(self) -> Minute {
 pub fn Incident.answered(self) -> Minute? {
   claim @is_first_answer(result)
 
-  (@responses + @resolutions_that_count()).min()
+  // Closing a ticket on a service that's still down answers nobody.
+  still_down = Tally.of(@vendor_periods)
+  (
+    @responses + @resolutions_with_no_other_open().filter(minute => still_down.at(minute) == 0)
+  ).min()
 }
 
 pub spec fn Incident.is_first_answer(self, answer: Minute?) -> Bool {
@@ -155,7 +181,7 @@ pub spec fn Incident.is_first_answer(self, answer: Minute?) -> Bool {
 }
 
 pub spec fn Incident.has_answer_in(self, minute: Minute) -> Bool {
-  @responses.has(minute) or @is_resolved_in(minute)
+  @responses.has(minute) or (@is_resolved_in(minute) and not covers(@vendor_periods, minute))
 }
 
 // A resolution counts only if none of the other tickets is open at the end of its minute.
@@ -169,7 +195,7 @@ pub spec fn Incident.is_another_open(self, position: Int, minute: Int) -> Bool {
   any at, other in @timelines { at != position and covers(other.open, minute) }
 }
 
-fn Incident.resolutions_that_count(self) -> List<Minute> {
+fn Incident.resolutions_with_no_other_open(self) -> List<Minute> {
   claim every minute: Minute { result.has(minute) == @is_resolved_in(minute) }
 
   if @timelines.size == 1 { return @timelines[0].resolutions }
@@ -196,8 +222,8 @@ fn Incident.resolutions_that_count(self) -> List<Minute> {
   counted
 }
 
-// The incident is with the vendor whenever any of its tickets is.
-pub fn Incident.with_vendor(self) -> MinuteSet {
+// As recorded, the incident is with the vendor whenever any of its tickets is.
+pub fn Incident.recorded_with_vendor(self) -> MinuteSet {
   claim every minute: Int {
     covers(result.spans, minute)
       == any timeline in @timelines { covers(timeline.with_vendor, minute) }
@@ -259,20 +285,30 @@ pub fn rebuild(tickets: [Ticket], findings: [Finding], as_of: Moment) -> List<In
   claim if succeeds { name_no_ticket_twice(findings) }
 
   var groups = Groups.of(tickets)
+  recorded = tickets.map(ticket => ticket.timeline(as_of)) catch mistake {
+    // A mistake in the findings is reported ahead of one in a ticket's events.
+    for finding in findings { groups.apply(finding, tickets, as_of) }
+    fail mistake
+  }
+
+  var running = recorded.map(timeline => MinuteTree.of(timeline.with_vendor))
   for at, finding in findings {
     invariant every position, ticket in tickets { groups.positions.get(ticket.id) == position }
     invariant groups.follow(tickets, findings[..at])
     invariant name_no_ticket_twice(findings[..at])
 
     spec was = groups
-    groups.apply(finding, tickets)
+    named = finding.named()
+    parts = groups.leaders(named)
+    groups.apply(finding, tickets, as_of)
+    correct(edit running, parts, groups.leader(named[0]), finding)
     prove identical(groups.positions, was.positions)
     proof one_more_finding(was, groups, tickets, findings[..at], finding)
   }
 
   spec found = groups
   var led_by = List.filled(tickets.size, List<Timeline>())
-  for at, ticket in tickets {
+  for at, timeline in take recorded {
     invariant every id: Text {
       led_by.sum(timelines => times_listed(timelines, id))
         == tickets[..at].count(done => done.id == id)
@@ -292,8 +328,7 @@ pub fn rebuild(tickets: [Ticket], findings: [Finding], as_of: Moment) -> List<In
       led_by.get(found.leader_of(done.id)) is some(timelines) and ids_of(timelines).has(done.id)
     }
 
-    timeline = ticket.timeline(as_of)
-    prove timeline.ticket == ticket.id
+    prove timeline.ticket == tickets[at].id
     prove is_from(timeline, tickets, as_of)
     led_by[groups.merged.find(at)].push(timeline)
   }
@@ -332,6 +367,8 @@ pub fn rebuild(tickets: [Ticket], findings: [Finding], as_of: Moment) -> List<In
       classification,
       timelines,
       responses: false_answers.responses_left(timelines),
+      vendor_periods: false_answers.vendor_periods_on(timelines),
+      with_vendor: running[leader].to_set(),
     })
   }
 
@@ -339,8 +376,13 @@ pub fn rebuild(tickets: [Ticket], findings: [Finding], as_of: Moment) -> List<In
 }
 
 // Tickets are known here by their positions. The first ticket of a group is its leader, and the
-// leader's classification is the group's.
-type Groups { positions: Map<Text, Size>, merged: UnionFind, classifications: List<Classification> }
+// leader's classification and start are the group's.
+type Groups {
+  positions: Map<Text, Size>,
+  merged: UnionFind,
+  classifications: List<Classification>,
+  starts: List<Minute>,
+}
 
 fn Groups.of(tickets: [Ticket]) -> Groups {
   claim if succeeds {
@@ -363,7 +405,8 @@ fn Groups.of(tickets: [Ticket]) -> Groups {
     cause: ticket.cause,
   })
 
-  Groups { positions, merged: UnionFind.new(), classifications }
+  starts = tickets.map(ticket => minute_of(ticket.reported_at))
+  Groups { positions, merged: UnionFind.new(), classifications, starts }
 }
 
 fn Groups.position(self, ticket: Str) -> Size {
@@ -380,7 +423,17 @@ fn Groups.leader(edit self, ticket: Str) -> Size {
   @merged.find(@position(ticket))
 }
 
-fn Groups.apply(edit self, finding: Finding, tickets: [Ticket]) {
+// An unknown ticket is left for `apply` to refuse.
+fn Groups.leaders(edit self, ids: [Text]) -> List<Size> {
+  var leaders = List<Size>()
+  for id in ids {
+    if @positions.get(id) is some(position) { leaders.push(@merged.find(position)) }
+  }
+
+  leaders
+}
+
+fn Groups.apply(edit self, finding: Finding, tickets: [Ticket], as_of: Moment) {
   claim if succeeds {
     @result_from(old self, finding) and are_distinct(finding.named())
   }
@@ -396,6 +449,10 @@ fn Groups.apply(edit self, finding: Finding, tickets: [Ticket]) {
       if reattribute.contract is some(contract) { @classifications[leader].contract = contract }
     }
     :merge(merge) => @merge(merge)
+    :vendor_time(period) | :customer_time(period) => {
+      leader = @leader(period.ticket)
+      check_period(period, @starts[leader], minute_of(as_of))
+    }
     :disregard_response(response) => {
       if not tickets[@position(response.ticket)].has_response_in(minute_of(response.at)) {
         fail FindingError.no_such_response(response.ticket, response.at)
@@ -413,6 +470,7 @@ fn Groups.merge(edit self, merge: Merge) {
   first = merge.tickets[0]
   first_leader = @leader(first)
   Classification { contract, cause, .. } = copy @classifications[first_leader]
+  var start = @starts[first_leader]
   spec was = old self
   for at, other in merge.tickets[1..] {
     spec done = merge.tickets[..at + 1]
@@ -437,15 +495,24 @@ fn Groups.merge(edit self, merge: Merge) {
       fail FindingError.different_causes(first, other)
     }
 
+    start = min(start, @starts[other_leader])
     _ = @merged.union(first_leader, other_leader)
   }
 
   leader = @leader(first)
+  @starts[leader] = start
   @classifications[leader] = Classification {
     contract,
     severity: merge.severity,
     cause: merge.cause else cause,
   }
+}
+
+fn check_period(period: CorrectedPeriod, start: Minute, now: Minute) {
+  CorrectedPeriod { ticket, from, until } = period
+  if minute_of(until) <= minute_of(from) { fail FindingError.empty_period(ticket, from, until) }
+  if minute_of(until) > now { fail FindingError.period_after_review(ticket, until) }
+  if minute_of(from) < start { fail FindingError.period_before_report(ticket, from) }
 }
 
 fn check_named_once(ids: [Text]) {

@@ -53,7 +53,7 @@ test "a ticket that's resolved and at once reopened is open, for another's resol
 }
 
 test "a merged incident waits on the customer only while all its open tickets do" {
-  expect after([merge(["A", "B", "C"], "severe")])[0].with_vendor().spans == [
+  expect after([merge(["A", "B", "C"], "severe")])[0].with_vendor.spans == [
     span("03-02 09:00", "03-02 09:30"),
     span("03-02 10:00", "03-02 11:00"),
     span("03-02 12:00", "03-02 15:00"),
@@ -118,4 +118,9 @@ test "a reattribution needs a cause or a contract" {
   expect json.try_decode<Finding>(`{"type": "reattribute", "ticket": "A", "cause": "customer"}`)
     == blame("A", :customer)
   expect json.try_decode<Finding>(`{"type": "reattribute", "ticket": "A"}`) is none
+}
+
+test "a mistake in the findings is reported ahead of one in a ticket's events" {
+  mistaken = [ticket("A", "03-02 09:00", [("03-02 10:00", :resumed)])]
+  expect rebuild(mistaken, [regrade("Z", "severe")], at("04-01 00:00")) fails :unknown_ticket("Z")
 }

@@ -2,7 +2,7 @@
 import time
 import ./calendar { BusinessHours, Month, Weekday }
 import ./contracts { AvailabilityTier, Contract, PenaltyTier, ServiceLevel, Target }
-import ./incidents { DisregardResponse, Finding, Merge, Reattribute, Regrade }
+import ./incidents { CorrectedPeriod, DisregardResponse, Finding, Merge, Reattribute, Regrade }
 import ./spans { Span, minute_of }
 import ./tickets { Cause, Event, EventType, Ticket }
 
@@ -35,6 +35,14 @@ pub fn blame(id: Str, cause: Cause) -> Finding { :reattribute(Reattribute { tick
 
 pub fn transfer(id: Str, to: Str) -> Finding {
   :reattribute(Reattribute { ticket: id, contract: to })
+}
+
+pub fn vendor_time(id: Str, from: Moment, until: Moment) -> Finding {
+  :vendor_time(CorrectedPeriod { ticket: id, from, until })
+}
+
+pub fn customer_time(id: Str, from: Moment, until: Moment) -> Finding {
+  :customer_time(CorrectedPeriod { ticket: id, from, until })
 }
 
 pub fn disregard(id: Str, when: Moment) -> Finding {

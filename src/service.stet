@@ -169,11 +169,8 @@ fn credits_for_misses(incidents: [TimedIncident]) -> List<Cents> {
 pub spec fn minutes_down_in(outages: [Incident], window: Span) -> Int {
   opaque
 
-  range_list(window.start, window.end).count(
-    minute => outages.any(
-      outage => outage.timelines.any(timeline => covers(timeline.with_vendor, minute))
-    )
-  )
+  range_list(window.start, window.end)
+    .count(minute => outages.any(outage => covers(outage.with_vendor.spans, minute)))
 }
 
 fn outage_minutes(outages: [Incident], windows: [Span]) -> List<Int> {
@@ -184,8 +181,7 @@ fn outage_minutes(outages: [Incident], windows: [Span]) -> List<Int> {
   // No month is down for longer than it lasts.
   claim every at, window in windows { 0 <= result[at] <= window.end - window.start }
 
-  timelines = outages.flat_map(outage => outage.timelines)
-  down = MinuteSet.of(timelines.flat_map(timeline => timeline.with_vendor))
+  down = MinuteSet.of(outages.flat_map(outage => outage.with_vendor.spans))
   windows.map(window => down.count_within(window))
 }
 
