@@ -14,6 +14,9 @@ pub data TimedIncident {
   is_outage: Bool,  // Whether it counts against availability.
   response: Reading,
   repair: Reading,
+  // Both of these count around the clock, whatever the severity or cause.
+  added_minutes: Minutes,    // It runs in these, though its tickets as recorded don't.
+  removed_minutes: Minutes,  // Its tickets as recorded run in these, though it doesn't.
 }
 
 internal spec fn TimedIncident.has(self, ticket: Ticket) -> Bool { @tickets.has(ticket.id) }
@@ -105,16 +108,20 @@ pub fn time_incident(
   is_excused = contract.excused_causes.has(cause)
   response = run_clock(incident, level.clock, shifts, incident.answered() else now)
   repair = run_clock(incident, level.clock, shifts, now)
+  recorded = incident.recorded_with_vendor()
+  since_start = Span { start: incident.start(), end: now }
   TimedIncident {
     tickets: incident.timelines.map(timeline => timeline.ticket),
     severity,
     cause,
-    started_at: moment_of(incident.start()),
+    started_at: moment_of(since_start.start),
     is_open: incident.timelines.any(timeline => timeline.is_open),
     is_excused,
     is_outage: level.is_outage and not is_excused,
     response: judge(response, level.response, is_excused),
     repair: judge(repair, level.repair, is_excused),
+    added_minutes: incident.with_vendor.count_missing_from(recorded, since_start),
+    removed_minutes: recorded.count_missing_from(incident.with_vendor, since_start),
   }
 }
 

@@ -216,6 +216,12 @@ fn outage(case: Case) -> (Int, Int) {
   (change.before.outage_minutes, change.after.outage_minutes)
 }
 
+// Each incident's added and removed minutes, after the review.
+fn corrected(case: Case) -> List<(Int, Int)> {
+  recalculate(case)[0].incidents_after
+    .map(incident => (incident.added_minutes, incident.removed_minutes))
+}
+
 // The database was down for 610 minutes, but each ticket was closed in ten.
 fn closed_early(corrections: [Finding]) -> Case {
   case_of([
@@ -229,7 +235,7 @@ test "vendor time fills the gaps between tickets, and a resolution in it answers
   case = closed_early([vendor_time("C", "10:10", "20:00")])
   expect outcome(case) == Outcome { response: 305, is_late: true, repair: 610, added: 275_000 }
   expect recalculate(case)[0].incidents_after[0].repair.is_missed
-  expect outage(case) == (0, 610)
+  expect outage(case) == (0, 610) and corrected(case) == [(580, 0)]
 }
 
 test "a resolution just before vendor time, or in the minute that ends it, is a response" {
@@ -265,6 +271,7 @@ test "where periods overlap, the later finding wins" {
   expect recalculate(in_order)[0].incidents_before[0].repair.minutes == 5
   expect outcome(in_order) == Outcome { response: 1, repair: 240, added: 100_000 }
   expect outcome(swapped) == Outcome { response: 1, repair: 360, added: 175_000 }
+  expect corrected(in_order) == [(235, 0)] and corrected(swapped) == [(355, 0)]
 }
 
 // Nobody updated B while A waited, and the wait was paid for as an outage.
@@ -287,7 +294,7 @@ test "customer time stops a whole merged incident, and clawback applies as befor
   var case = stale_duplicate(merge(["A", "B"], "severe"), customer_time("A", "15:20", "20:00"))
   expect recalculate(case)[0].incidents_before[0].repair.minutes == 310
   expect outcome(case) == Outcome { response: 10, repair: 30, taken_back: 175_000 }
-  expect outage(case) == (310, 30)
+  expect outage(case) == (310, 30) and corrected(case) == [(0, 280)]
 
   case.contracts[0].allows_clawback = false
   expect outcome(case) == Outcome { response: 10, repair: 30 }
@@ -297,7 +304,7 @@ test "customer time stops a whole merged incident, and clawback applies as befor
 test "customer time doesn't silence a ticket that's merged in afterward" {
   case = stale_duplicate(customer_time("A", "15:20", "20:00"), merge(["A", "B"], "severe"))
   expect outcome(case) == Outcome { response: 10, repair: 310 }
-  expect recalculate(case)[0].months[0].after.due_cents == 175_000
+  expect recalculate(case)[0].months[0].after.due_cents == 175_000 and corrected(case) == [(0, 0)]
 }
 
 test "a merge runs whenever any of its parts, as corrected, did" {
@@ -306,10 +313,11 @@ test "a merge runs whenever any of its parts, as corrected, did" {
     severe("B", "15:30", [("15:35", :responded), ("16:30", :resolved)]),
   ]).followed_by([vendor_time("A", "15:10", "16:00"), customer_time("B", "15:45", "16:10")])
   expect recalculate(apart)[0].incidents_after.map(incident => incident.repair.minutes) == [60, 35]
-  expect outage(apart) == (70, 80)
+  expect outage(apart) == (70, 80) and corrected(apart) == [(50, 0), (0, 25)]
 
   together = apart.followed_by([merge(["A", "B"], "severe")])
   expect outcome(together).repair == 80 and outage(together) == (70, 80)
+  expect corrected(together) == [(20, 10)]
 }
 
 test "vendor time that crosses into the next month can give a right to leave" {
@@ -346,6 +354,7 @@ test "vendor time keeps to business hours, and lasts through a regrade and a rea
   expect outcome(regraded) == Outcome { response: 5, repair: 1080, added: 250_000 }
   expect outcome(excused) == Outcome { response: 5, repair: 1080 }
   expect [case, regraded, excused].map(outage) == [(0, 0), (0, 1080), (0, 0)]
+  expect corrected(each(case, regraded, excused)) == [(1050, 0)]
 }
 
 test "a period can't start before its incident's earliest report, as that then stands" {

@@ -100,6 +100,12 @@ pub fn MinuteSet.count_within(self, window: Span) -> Int {
   total
 }
 
+// Counts the minutes of the window that are in this set, and aren't in the other.
+pub fn MinuteSet.count_missing_from(self, other: MinuteSet, window: Span) -> Int {
+  if @spans == other.spans { return 0 }
+  @count_within(window) - @intersection(other).count_within(window)
+}
+
 proof fn gap_adds_nothing(spans: [Span], origin: Int, start: Int, end: Int) {
   require origin <= start <= end
   require every span in spans { start == end or span.end <= start or end <= span.start }

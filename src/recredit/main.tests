@@ -74,6 +74,50 @@ test "merging tickets that are already one incident is allowed" with scenarios {
   })
 }
 
+const corrections: List<List<Text>> = [
+  [
+    `"type": "vendor_time"`,
+    `"ticket": "T-100"`,
+    `"from": "2026-01-20T16:30:00Z"`,
+    `"until": "2026-01-20T16:37:00Z"`,
+  ],
+  [
+    `"type": "customer_time"`,
+    `"ticket": "T-100"`,
+    `"from": "2026-01-20T15:00:00Z"`,
+    `"until": "2026-01-20T15:02:00Z"`,
+  ],
+  [`"type": "disregard_response"`, `"ticket": "T-100"`, `"at": "2026-01-20T15:10:00Z"`],
+]
+
+// Takes the place of the key "findings".
+fn earlier_review(findings: [List<Text>]) -> Text {
+  objects = findings.map(fields => `{` + fields.join(", ") + `}`)
+  `"earlier_findings": [` + objects.join(", ") + `], "findings"`
+}
+
+test "corrections are read from JSON, and their minutes are written to it" with scenarios {
+  with_tool(() => {
+    run = run_command("--json", input: example().replace(`"findings"`, earlier_review(corrections)))
+    document = json.parse(run.stdout)
+    incidents = document.root().item(0).at(each("incidents_before", "incidents_after"))
+    expect incidents.item(0).at("response").at("minutes").int() == 95
+    expect incidents.item(0).at("added_minutes").int() == 7
+    expect incidents.item(0).at("removed_minutes").int() == 2
+    expect incidents.item(1).at("added_minutes").int() == 0
+    expect incidents.item(1).at("removed_minutes").int() == 0
+  })
+}
+
+test "a correction needs every field" with scenarios {
+  with_tool(() => {
+    var fields = copy corrections[each(0..3)]
+    (name, _) = fields.remove(each(1..fields.size)).cut(':')
+    expect refusal(`"findings"`, earlier_review([fields]))
+      == `"earlier_findings[0].` + name[1..] + ": is needed"
+  })
+}
+
 test "a missing file, and help" with scenarios {
   with_tool(() => {
     expect run_command("x")

@@ -99,11 +99,16 @@ fn incident_row(label: Str, incident: TimedIncident) -> List<Text> {
     incident.cause.name + if incident.is_excused { ", excused" } else { "" },
     describe_reading(incident.response),
     describe_reading(incident.repair) + if incident.is_open { ", open" } else { "" },
-    incident.tickets.join(", "),
+    incident.tickets.join(", ") + describe_corrections(incident),
   ]
 }
 
 fn describe_reading(reading: Reading) -> Text {
   target = reading.target_minutes else return "{reading.minutes}"
   "{reading.minutes} of {target}" + if reading.is_missed { ", missed" } else { "" }
+}
+
+fn describe_corrections(incident: TimedIncident) -> Text {
+  if incident.added_minutes == 0 and incident.removed_minutes == 0 { return "" }
+  " ({incident.added_minutes} min added, {incident.removed_minutes} removed)"
 }
