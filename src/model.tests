@@ -5,7 +5,9 @@ import ./contracts { Condition, Contract, OutageLimit, Run, Window }
 import ./credits { Assessment }
 import ./incidents { Finding }
 import ./review { Case, IssuedCredit, Statement, recalculate }
-import ./samples { acme, at, blame, merge, regrade, transfer }
+import ./samples {
+  acme, at, blame, customer_time, disregard, merge, regrade, transfer, vendor_time,
+}
 import ./termination { Right }
 import ./tickets { Cause, Event, EventType, Ticket }
 
@@ -35,6 +37,12 @@ type Revision =
   | blame(Slot, Cause)
   | transfer(Slot, Party)
   | merge(Slot, Slot, Severity, Cause)
+  | correct(Slot, Correction)
+
+type Side = vendor | customer
+
+// A period starts `Lead` hours into its incident, and lasts an hour more than `Gap`.
+type Correction = period(Side, Lead, Gap) | disregard(response: Gap)
 
 data ModelTicket {
   id: Text,
@@ -44,6 +52,10 @@ data ModelTicket {
   party: Party,
   severity: Severity,
   cause: Cause = :vendor,
+  disregarded: List<Int> = [],
+  // These are its whole incident's hours.
+  running: Set<Int> = Set(),
+  vendor_hours: Set<Int> = Set(),
 }
 
 data ModelIncident {
@@ -54,6 +66,8 @@ data ModelIncident {
   is_open: Bool,
   response: Int,
   repair: Int,
+  added: Int,
+  removed: Int,
 }
 
 data ModelMonth {
@@ -97,7 +111,7 @@ fn model_ticket(draft: Draft, slot: Int) -> ModelTicket {
 
   // Most tickets are resolved in the end, or nearly every month would be one long outage.
   if draft.lead % 5 != 4 { events.push((hour + 1, :resolved)) }
-  ModelTicket {
+  var ticket = ModelTicket {
     id: "{slot}",
     reported,
     events,
@@ -105,6 +119,12 @@ fn model_ticket(draft: Draft, slot: Int) -> ModelTicket {
     party: draft.party,
     severity: draft.severity,
   }
+
+  for when in reported..review_hour {
+    if ticket.is_with_vendor(when) { ticket.running.add(when) }
+  }
+
+  ticket
 }
 
 fn ModelTicket.is_with_vendor(self, hour: Int) -> Bool {
@@ -126,8 +146,9 @@ fn ModelTicket.is_open(self, hour: Int) -> Bool {
 fn ModelTicket.has_answered(self, members: [ModelTicket], hour: Int) -> Bool {
   @events.any(
     ((when, step)) => when <= hour and match step {
-      :responded => true
-      :resolved => not members.any(other => other.id != @id and other.is_open(when))
+      :responded => not @disregarded.has(when)
+      :resolved => not @vendor_hours.has(when)
+        and not members.any(other => other.id != @id and other.is_open(when))
       else => false
     }
   )
@@ -149,8 +170,11 @@ fn revise(edit listed: List<ModelTicket>, revision: Revision) -> List<Finding> {
           party: was[a].party,
           severity,
           cause,
+          running: was[a].running.union(was[b].running),
+          vendor_hours: was[a].vendor_hours.union(was[b].vendor_hours),
         }
       }
+      :correct(_, _) => {}
     }
   }
 
@@ -158,6 +182,7 @@ fn revise(edit listed: List<ModelTicket>, revision: Revision) -> List<Finding> {
     :regrade(slot, severity) => [regrade("{slot}", severity.name)]
     :blame(slot, cause) => [blame("{slot}", cause)]
     :transfer(slot, party) => [transfer("{slot}", party.name)]
+    :correct(slot, correction) => correct(edit listed, slot, correction)
     // Refusing a merge that names a ticket twice is tested in incidents.tests.
     :merge(a, b, severity, cause) if a == b => [regrade("{a}", severity.name), blame("{a}", cause)]
     :merge(a, b, severity, cause) => {
@@ -168,6 +193,39 @@ fn revise(edit listed: List<ModelTicket>, revision: Revision) -> List<Finding> {
       } else {
         [transfer("{b}", was[a].party.name), merged]
       }
+    }
+  }
+}
+
+// Only corrections that fit are made. Refusing the others is tested in example.tests.
+fn correct(edit listed: List<ModelTicket>, slot: Slot, correction: Correction) -> List<Finding> {
+  match correction {
+    :period(side, lead, gap) => {
+      incident = listed[slot].incident
+      members = listed.filter(ticket => ticket.incident == incident)
+      from = members.map(ticket => ticket.reported).sorted()[0] + lead
+      hours = Set.of(List.filled_by(gap + 1, index => from + index))
+      for edit ticket in listed {
+        if ticket.incident != incident { continue }
+        if side is :vendor {
+          ticket.running.add_all(hours)
+          ticket.vendor_hours.add_all(hours)
+        } else {
+          ticket.running = ticket.running.difference(hours)
+        }
+      }
+
+      match side {
+        :vendor => [vendor_time("{slot}", moment(from), moment(from + hours.size))]
+        :customer => [customer_time("{slot}", moment(from), moment(from + hours.size))]
+      }
+    }
+    :disregard(which) => {
+      responses = listed[slot].events.filter(event => event.1 is :responded)
+      if responses.is_empty() { return [] }
+      hour = responses[which % responses.size].0
+      listed[slot].disregarded.push(hour)
+      [disregard("{slot}", moment(hour))]
     }
   }
 }
@@ -203,10 +261,14 @@ fn model_service(listed: [ModelTicket], party: Party, place: Place) -> ModelServ
     is_excused = members[0].cause is :customer
     is_severe = members[0].severity is :severe
     start = members.map(ticket => ticket.reported).sorted()[0]
-    var response = 0, repair = 0
+    var response = 0, repair = 0, added = 0, removed = 0
     for hour in start..review_hour {
+      is_running = members[0].running.has(hour)
+      is_on_record = members.any(ticket => ticket.is_with_vendor(hour))
+      if is_running and not is_on_record { added += 60 }
+      if is_on_record and not is_running { removed += 60 }
       if not is_severe and not is_office_hour(local_hour(place, hour)) { continue }
-      if not members.any(ticket => ticket.is_with_vendor(hour)) { continue }
+      if not is_running { continue }
       repair += 60
       if not members.any(ticket => ticket.has_answered(members, hour)) { response += 60 }
       if is_severe and not is_excused { hours_down.add(hour) }
@@ -221,6 +283,8 @@ fn model_service(listed: [ModelTicket], party: Party, place: Place) -> ModelServ
       is_open: not members.all(ticket => ticket.is_resolved()),
       response,
       repair,
+      added,
+      removed,
     })
 
     targets = if is_severe {
@@ -313,6 +377,8 @@ fn seen_incident(incident: TimedIncident) -> ModelIncident {
     is_open: incident.is_open,
     response: incident.response.minutes,
     repair: incident.repair.minutes,
+    added: incident.added_minutes,
+    removed: incident.removed_minutes,
   }
 }
 
