@@ -13,7 +13,10 @@ cp "$library/examples/database-outage.json" src/case.json
 
 cat > src/main.stet <<'END'
 import json
-import vendor/recredit { Case, ContractError, Event, FindingError, Merge, TicketError, recalculate }
+import vendor/recredit {
+  Case, ContractError, CorrectedPeriod, DisregardResponse, Event, FindingError, Merge, TicketError,
+  recalculate,
+}
 
 const case_json: [u8] = embed "case.json"
 
@@ -31,10 +34,24 @@ fn main() {
   tied.tickets[0].events.push(Event { at: case.as_of, type: :reopened })
   _ = recalculate(tied) catch TicketError(:unclear_order(id, _)) { Console.print("refused {id}") }
 
+  var corrected = copy case
+  from = case.tickets[0].reported_at
+  corrected.findings = [
+    :vendor_time(CorrectedPeriod { ticket: "T-100", from, until: from + 2h }),
+    :customer_time(CorrectedPeriod { ticket: "T-100", from, until: from + 5m }),
+  ]
+  incident = recalculate(corrected)[0].incidents_after[0]
+  Console.print("{incident.added_minutes} {incident.removed_minutes}")
+
+  corrected.findings = [:disregard_response(DisregardResponse { ticket: "T-100", at: from })]
+  _ = recalculate(corrected) catch FindingError(:no_such_response(id, _)) {
+    Console.print("refused {id}")
+  }
+
   case.contracts.clear()
   _ = recalculate(case) catch ContractError(e) { Console.print("refused {e.contract}") }
 }
 END
 
 stet run > printed
-printf '400000 arisen\nrefused T-202\nrefused T-100\nrefused acme\n' | diff - printed
+printf '400000 arisen\nrefused T-202\nrefused T-100\n30 5\nrefused T-100\nrefused acme\n' | diff - printed
