@@ -187,7 +187,7 @@ fn check_listed(listed: [Contract], named: [Text]) {
 }
 
 // One contract's part of a case.
-data Records { before: List<Incident>, after: List<Incident>, issued: List<IssuedCredit> }
+data Records { before: [Incident], after: [Incident], issued: List<IssuedCredit> }
 
 fn statement_for(case: Case, contract: Contract, records: Records) -> Statement {
   proved require are_true_to(records.before, case), are_true_to(records.after, case)
@@ -299,7 +299,9 @@ fn period_of(contract: Contract, records: Records, as_of: Moment) -> Period {
   time_zone =
     tzdata.load(contract.time_zone) else fail contract.error(:unknown_time_zone(contract.time_zone))
   now = minute_of(as_of)
-  earliest = (records.before + records.after).map(incident => incident.start()).min() else now
+  starts = records.before.map(incident => incident.start())
+    + records.after.map(incident => incident.start())
+  earliest = starts.min() else now
   last = month_of(time_zone, now) else fail contract.error(:year_out_of_range)
   var first = month_of(time_zone, earliest) else fail contract.error(:year_out_of_range)
   spec first_with_incident = first
