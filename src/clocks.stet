@@ -64,6 +64,21 @@ internal spec fn TimedIncident.is_judged_by(self, contract: Contract) -> Bool {
     and @repair.is_judged_by(terms.repair, @is_excused)
 }
 
+internal spec fn TimedIncident.counts_corrections(self, incident: Incident, now: Minute) -> Bool {
+  opaque
+
+  minutes = range_list(incident.start(), now)
+  added = minutes.count(
+    minute => covers(incident.with_vendor.spans, minute)
+      and not incident.is_recorded_with_vendor(minute)
+  )
+  removed = minutes.count(
+    minute => incident.is_recorded_with_vendor(minute)
+      and not covers(incident.with_vendor.spans, minute)
+  )
+  @added_minutes == added and @removed_minutes == removed
+}
+
 internal spec fn TimedIncident.is_timing_of(
   self,
   incident: Incident,
@@ -79,6 +94,7 @@ internal spec fn TimedIncident.is_timing_of(
     and @started_at == moment_of(incident.start())
     and @is_open == (any timeline in incident.timelines { timeline.is_open })
     and @is_judged_by(contract)
+    and @counts_corrections(incident, now)
     and contract.severities.get(@severity) is some(terms)
     and @repair.minutes == minutes_run(incident, terms.clock, shifts, now)
     and any answer: Minute? {

@@ -3,7 +3,9 @@ part proofs/incidents
 
 import graph { UnionFind }
 import json { Json }
-import ./corrections { FalseAnswers, correct }
+import ./corrections {
+  FalseAnswers, are_corrected, correct, corrected, is_disregarded, is_in_vendor_time, runs,
+}
 import ./minute_tree { MinuteTree }
 import ./spans { Minute, MinuteSet, Span, Tally, covers, minute_of }
 import ./tickets { Cause, Ticket, Timeline }
@@ -29,6 +31,10 @@ pub data Reattribute { ticket: Text, cause: Cause? = none, contract: Text? = non
 
 // Once seconds are dropped, it includes `from` and excludes `until`.
 pub data CorrectedPeriod { ticket: Text, from: Moment, until: Moment }
+
+internal spec fn CorrectedPeriod.has(self, minute: Int) -> Bool {
+  minute_of(@from) <= minute < minute_of(@until)
+}
 
 internal fn CorrectedPeriod.span(self) -> Span {
   Span { start: minute_of(@from), end: minute_of(@until) }
@@ -115,7 +121,19 @@ pub spec fn is_as_found(
   }
 }
 
-fn Finding.named(self) -> List<Text> {
+spec fn Finding.named(self) -> [Text] {
+  match self {
+    :regrade(regrade) => [regrade.ticket]
+    :reattribute(reattribute) => [reattribute.ticket]
+    :merge(merge) => merge.tickets
+    :vendor_time(period) | :customer_time(period) => [period.ticket]
+    :disregard_response(response) => [response.ticket]
+  }
+}
+
+fn Finding.ticket_ids(self) -> List<Text> {
+  claim result == @named()
+
   match self {
     :regrade(regrade) => [regrade.ticket]
     :reattribute(reattribute) => [reattribute.ticket]
@@ -155,6 +173,21 @@ pub data Incident {
   vendor_periods: List<Span>,  // Even those that were overridden.
   with_vendor: MinuteSet,      // The minutes in which it runs, as corrected.
 } where timelines.size > 0
+
+fn Incident.of(
+  classification: Classification,
+  timelines: [Timeline],
+  running: MinuteTree,
+  false_answers: FalseAnswers,
+) -> Incident {
+  Incident {
+    classification,
+    timelines,
+    responses: false_answers.responses_left(timelines),
+    vendor_periods: false_answers.vendor_periods_on(timelines),
+    with_vendor: running.to_set(),
+  }
+}
 
 pub fn Incident.start(self) -> Minute {
   claim any timeline in @timelines { result == timeline.reported }
@@ -223,10 +256,13 @@ fn Incident.resolutions_with_no_other_open(self) -> List<Minute> {
 }
 
 // As recorded, the incident is with the vendor whenever any of its tickets is.
+pub spec fn Incident.is_recorded_with_vendor(self, minute: Int) -> Bool {
+  any timeline in @timelines { covers(timeline.with_vendor, minute) }
+}
+
 pub fn Incident.recorded_with_vendor(self) -> MinuteSet {
   claim every minute: Int {
-    covers(result.spans, minute)
-      == any timeline in @timelines { covers(timeline.with_vendor, minute) }
+    covers(result.spans, minute) == @is_recorded_with_vendor(minute)
   }
 
   MinuteSet.of(@timelines.flat_map(timeline => timeline.with_vendor))
@@ -236,6 +272,28 @@ pub fn Incident.recorded_with_vendor(self) -> MinuteSet {
 pub spec fn Incident.is_true_to(self, tickets: [Ticket], as_of: Moment) -> Bool {
   are_distinct(ids_of(@timelines))
     and every timeline in @timelines { is_from(timeline, tickets, as_of) }
+}
+
+pub spec fn Incident.is_corrected_by(self, findings: [Finding]) -> Bool {
+  opaque
+
+  (every minute: Int {
+    covers(@with_vendor.spans, minute)
+      == any timeline in @timelines { is_running(timeline, findings, minute) }
+  })
+    and (every minute: Int {
+      covers(@vendor_periods, minute)
+        == any timeline in @timelines { is_in_vendor_time(findings, timeline.ticket, minute) }
+    })
+    and every minute: Minute {
+      @responses.has(minute) == any timeline in @timelines {
+        timeline.responses.has(minute) and not is_disregarded(findings, timeline.ticket, minute)
+      }
+    }
+}
+
+spec fn is_running(timeline: Timeline, findings: [Finding], minute: Int) -> Bool {
+  runs(findings, timeline.ticket, minute, covers(timeline.with_vendor, minute))
 }
 
 pub spec fn are_distinct(ids: [Text]) -> Bool {
@@ -283,6 +341,9 @@ pub fn rebuild(tickets: [Ticket], findings: [Finding], as_of: Moment) -> List<In
   }
 
   claim if succeeds { name_no_ticket_twice(findings) }
+  claim if succeeds {
+    every incident in result { incident.is_corrected_by(findings) }
+  }
 
   var groups = Groups.of(tickets)
   recorded = tickets.map(ticket => ticket.timeline(as_of)) catch mistake {
@@ -294,19 +355,37 @@ pub fn rebuild(tickets: [Ticket], findings: [Finding], as_of: Moment) -> List<In
   var running = recorded.map(timeline => MinuteTree.of(timeline.with_vendor))
   for at, finding in findings {
     invariant every position, ticket in tickets { groups.positions.get(ticket.id) == position }
+    invariant every id, _ in groups.positions {
+      any timeline in recorded { timeline.ticket == id }
+    }
+
     invariant groups.follow(tickets, findings[..at])
     invariant name_no_ticket_twice(findings[..at])
+    invariant groups.run_in(running, recorded, findings[..at])
 
     spec was = groups
-    named = finding.named()
+    spec ran = running
+    named = finding.ticket_ids()
     parts = groups.leaders(named)
     groups.apply(finding, tickets, as_of)
     correct(edit running, parts, groups.leader(named[0]), finding)
     prove identical(groups.positions, was.positions)
     proof one_more_finding(was, groups, tickets, findings[..at], finding)
+    proof one_more_correction(
+      was,
+      groups,
+      ran,
+      running,
+      tickets,
+      recorded,
+      parts,
+      findings[..at],
+      finding,
+    )
   }
 
   spec found = groups
+  spec all = recorded
   var led_by = List.filled(tickets.size, List<Timeline>())
   for at, timeline in take recorded {
     invariant every id: Text {
@@ -326,6 +405,12 @@ pub fn rebuild(tickets: [Ticket], findings: [Finding], as_of: Moment) -> List<In
 
     invariant every done in tickets[..at] {
       led_by.get(found.leader_of(done.id)) is some(timelines) and ids_of(timelines).has(done.id)
+    }
+
+    invariant every leader, timelines in led_by {
+      every done: Timeline {
+        timelines.has(done) == (all[..at].has(done) and found.leader_of(done.ticket) == leader)
+      }
     }
 
     prove timeline.ticket == tickets[at].id
@@ -348,6 +433,8 @@ pub fn rebuild(tickets: [Ticket], findings: [Finding], as_of: Moment) -> List<In
       is_as_found(ids_of(incident.timelines), incident.classification, tickets, findings)
     }
 
+    invariant every incident in incidents { incident.is_corrected_by(findings) }
+
     if timelines.is_empty() { continue }
     classification = groups.classifications[leader]
     proof group_follows_findings(
@@ -363,13 +450,10 @@ pub fn rebuild(tickets: [Ticket], findings: [Finding], as_of: Moment) -> List<In
     }
 
     proof listed_once_is_distinct(timelines)
-    incidents.push(Incident {
-      classification,
-      timelines,
-      responses: false_answers.responses_left(timelines),
-      vendor_periods: false_answers.vendor_periods_on(timelines),
-      with_vendor: running[leader].to_set(),
-    })
+    proof group_is_corrected(found, running, all, findings, leader, timelines)
+    rebuilt = Incident.of(classification, timelines, running[leader], false_answers)
+    prove rebuilt.is_corrected_by(findings)
+    incidents.push(rebuilt)
   }
 
   incidents
@@ -387,6 +471,10 @@ type Groups {
 fn Groups.of(tickets: [Ticket]) -> Groups {
   claim if succeeds {
     every at, ticket in tickets { result.positions.get(ticket.id) == at }
+  }
+
+  claim if succeeds {
+    every id, at in result.positions { at < tickets.size and tickets[at].id == id }
   }
 
   claim if succeeds { result.follow(tickets, []) }
@@ -425,8 +513,21 @@ fn Groups.leader(edit self, ticket: Str) -> Size {
 
 // An unknown ticket is left for `apply` to refuse.
 fn Groups.leaders(edit self, ids: [Text]) -> List<Size> {
+  claim identical(@positions, old @positions) and @classifications == old @classifications
+  claim every position: Size { @leader_at(position) == (old self).leader_at(position) }
+  claim every leader: Size {
+    result.has(leader) == ids.any(id => @positions.has(id) and (old self).leader_of(id) == leader)
+  }
+
+  spec was = self
   var leaders = List<Size>()
-  for id in ids {
+  for at, id in ids {
+    invariant every position: Size { @leader_at(position) == was.leader_at(position) }
+    invariant every leader: Size {
+      leaders.has(leader)
+        == ids[..at].any(done => @positions.has(done) and was.leader_of(done) == leader)
+    }
+
     if @positions.get(id) is some(position) { leaders.push(@merged.find(position)) }
   }
 

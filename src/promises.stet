@@ -64,14 +64,63 @@ spec fn is_open_with_its_tickets(case: Case, incident: TimedIncident) -> Bool {
   incident.is_open == case.tickets.any(ticket => incident.has(ticket) and ticket.is_open())
 }
 
-spec fn is_with_vendor(case: Case, incident: TimedIncident, minute: Int) -> Bool {
+spec fn is_with_vendor(
+  case: Case,
+  findings: [Finding],
+  incident: TimedIncident,
+  minute: Int,
+) -> Bool {
+  any ticket in case.tickets {
+    incident.has(ticket)
+      and runs(findings, ticket.id, minute, ticket.is_with_vendor(minute, case.as_of))
+  }
+}
+
+spec fn is_recorded_with_vendor(case: Case, incident: TimedIncident, minute: Int) -> Bool {
   any ticket in case.tickets {
     incident.has(ticket) and ticket.is_with_vendor(minute, case.as_of)
   }
 }
 
-spec fn has_response(case: Case, incident: TimedIncident, minute: Int) -> Bool {
-  any ticket in case.tickets { incident.has(ticket) and ticket.had(:responded, minute) }
+spec fn shows_corrections(case: Case, findings: [Finding], incident: TimedIncident) -> Bool {
+  opaque
+
+  minutes = range_list(minute_of(incident.started_at), minute_of(case.as_of))
+  added = minutes.count(
+    minute => is_with_vendor(case, findings, incident, minute)
+      and not is_recorded_with_vendor(case, incident, minute)
+  )
+  removed = minutes.count(
+    minute => is_recorded_with_vendor(case, incident, minute)
+      and not is_with_vendor(case, findings, incident, minute)
+  )
+  incident.added_minutes == added and incident.removed_minutes == removed
+}
+
+spec fn has_response(
+  case: Case,
+  findings: [Finding],
+  incident: TimedIncident,
+  minute: Int,
+) -> Bool {
+  any ticket in case.tickets {
+    incident.has(ticket) and any event in ticket.events {
+      event.type is :responded
+        and minute_of(event.at) <= minute
+        and not is_disregarded(findings, ticket.id, minute_of(event.at))
+    }
+  }
+}
+
+spec fn is_still_down(
+  case: Case,
+  findings: [Finding],
+  incident: TimedIncident,
+  minute: Int,
+) -> Bool {
+  any ticket in case.tickets {
+    incident.has(ticket) and is_in_vendor_time(findings, ticket.id, minute)
+  }
 }
 
 spec fn is_another_open(case: Case, incident: TimedIncident, id: Text, minute: Int) -> Bool {
@@ -80,23 +129,24 @@ spec fn is_another_open(case: Case, incident: TimedIncident, id: Text, minute: I
   }
 }
 
-spec fn is_answered(case: Case, incident: TimedIncident, minute: Int) -> Bool {
+spec fn is_answered(case: Case, findings: [Finding], incident: TimedIncident, minute: Int) -> Bool {
   opaque
 
-  has_response(case, incident, minute) or any ticket in case.tickets {
+  has_response(case, findings, incident, minute) or any ticket in case.tickets {
     incident.has(ticket) and any event in ticket.events {
       event.type is :resolved
         and minute_of(event.at) <= minute
         and not is_another_open(case, incident, ticket.id, minute_of(event.at))
+        and not is_still_down(case, findings, incident, minute_of(event.at))
     }
   }
 }
 
 // Nobody has responded, and a ticket that the incident began with has never been resolved.
-spec fn is_ignored(case: Case, incident: TimedIncident, minute: Int) -> Bool {
+spec fn is_ignored(case: Case, findings: [Finding], incident: TimedIncident, minute: Int) -> Bool {
   opaque
 
-  not has_response(case, incident, minute) and any first in case.tickets {
+  not has_response(case, findings, incident, minute) and any first in case.tickets {
     incident.has(first)
       and minute_of(first.reported_at) == minute_of(incident.started_at)
       and not first.had(:resolved, minute)
@@ -106,6 +156,7 @@ spec fn is_ignored(case: Case, incident: TimedIncident, minute: Int) -> Bool {
 spec fn clocks_leave_out_waits(
   case: Case,
   contract: Contract,
+  findings: [Finding],
   months: [Month],
   incident: TimedIncident,
 ) -> Bool {
@@ -113,27 +164,36 @@ spec fn clocks_leave_out_waits(
 
   terms = contract.severities.get(incident.severity) else return false
   running = range_list(minute_of(incident.started_at), minute_of(case.as_of)).filter(
-    minute => is_with_vendor(case, incident, minute)
+    minute => is_with_vendor(case, findings, incident, minute)
       and (terms.clock is :around_the_clock or is_business_minute(contract, months, minute))
   )
   incident.repair.minutes == running.size
     and incident.response.minutes
-      == running.count(minute => not is_answered(case, incident, minute))
+      == running.count(minute => not is_answered(case, findings, incident, minute))
     // Closing other tickets can't hide any of the time for which the customer was ignored.
-    and incident.response.minutes >= running.count(minute => is_ignored(case, incident, minute))
+    and incident.response.minutes
+      >= running.count(minute => is_ignored(case, findings, incident, minute))
 }
 
 spec fn times_each_incident(
   case: Case,
   contract: Contract,
+  findings: [Finding],
   months: [Month],
   incidents: [TimedIncident],
 ) -> Bool {
   every incident in incidents {
     starts_at_earliest_report(case, incident)
       and is_open_with_its_tickets(case, incident)
-      and clocks_leave_out_waits(case, contract, months, incident)
+      and clocks_leave_out_waits(case, contract, findings, months, incident)
+      and shows_corrections(case, findings, incident)
   }
+}
+
+spec fn times_its_incidents(case: Case, contract: Contract, statement: Statement) -> Bool {
+  months = statement.month_list()
+  times_each_incident(case, contract, case.earlier_findings, months, statement.incidents_before)
+    and times_each_incident(case, contract, case.all_findings(), months, statement.incidents_after)
 }
 
 spec fn leaves_no_month_out(case: Case, contract: Contract, statement: Statement) -> Bool {
@@ -156,22 +216,30 @@ spec fn leaves_no_month_out(case: Case, contract: Contract, statement: Statement
     and has_credits
 }
 
-spec fn is_down(case: Case, contract: Contract, incidents: [TimedIncident], minute: Int) -> Bool {
+spec fn is_down(
+  case: Case,
+  contract: Contract,
+  findings: [Finding],
+  incidents: [TimedIncident],
+  minute: Int,
+) -> Bool {
   any incident in incidents {
     counts_as_outage(contract, incident.severity, incident.cause)
-      and is_with_vendor(case, incident, minute)
+      and is_with_vendor(case, findings, incident, minute)
   }
 }
 
 spec fn minutes_down(
   case: Case,
   contract: Contract,
+  findings: [Finding],
   incidents: [TimedIncident],
   window: Span,
 ) -> Int {
   opaque
 
-  range_list(window.start, window.end).count(minute => is_down(case, contract, incidents, minute))
+  range_list(window.start, window.end)
+    .count(minute => is_down(case, contract, findings, incidents, minute))
 }
 
 spec fn counts_outage_once(case: Case, contract: Contract, statement: Statement) -> Bool {
@@ -180,9 +248,10 @@ spec fn counts_outage_once(case: Case, contract: Contract, statement: Statement)
   time_zone = tzdata.load(contract.time_zone) else return false
   every change in statement.months {
     window = month_span(time_zone, change.month)
-    change.before.outage_minutes == minutes_down(case, contract, statement.incidents_before, window)
+    change.before.outage_minutes
+        == minutes_down(case, contract, case.earlier_findings, statement.incidents_before, window)
       and change.after.outage_minutes
-        == minutes_down(case, contract, statement.incidents_after, window)
+        == minutes_down(case, contract, case.all_findings(), statement.incidents_after, window)
   }
 }
 

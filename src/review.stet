@@ -7,6 +7,7 @@ import tzdata
 import ./calendar { Month, are_consecutive, has_minute, month_of, month_span }
 import ./clocks { TimedIncident, counts_as_outage, minutes_run }
 import ./contracts { Cents, Contract, ContractError, Coverage }
+import ./corrections { is_disregarded, is_in_vendor_time, runs }
 import ./credits { Assessment, assess, counts_runs, is_capped }
 import ./incidents {
   Classification, Finding, Incident, are_distinct, classified, ids_of, is_as_found,
@@ -89,12 +90,10 @@ pub fn recalculate(case: Case) -> List<Statement> {
   claim if succeeds { name_no_ticket_twice(case.all_findings()) }
 
   // An incident starts at its earliest report, and is open while any of its tickets is. Its clocks
-  // count just the minutes in which one of its tickets is with the vendor. Closing one ticket isn't
-  // a response while another is open.
+  // count just the minutes that the findings leave with the vendor, and it says how many of them
+  // were corrected. Closing a ticket isn't a response while another is open, or in vendor time.
   claim if succeeds {
-    every at, contract in case.contracts {
-      times_each_incident(case, contract, result[at].month_list(), result[at].all_incidents())
-    }
+    every at, contract in case.contracts { times_its_incidents(case, contract, result[at]) }
   }
 
   // A statement has each month from its incidents and credits to the review, in its own time zone.
@@ -136,7 +135,7 @@ pub fn recalculate(case: Case) -> List<Statement> {
 
 fn incidents_by_contract(case: Case, findings: [Finding]) -> Map<Text, List<Incident>> {
   claim if succeeds {
-    every _, incidents in result { are_true_to(incidents, case) }
+    every _, incidents in result { are_true_to(incidents, case, findings) }
   }
 
   claim if succeeds {
@@ -190,7 +189,8 @@ fn check_listed(listed: [Contract], named: [Text]) {
 data Records { before: [Incident], after: [Incident], issued: List<IssuedCredit> }
 
 fn statement_for(case: Case, contract: Contract, records: Records) -> Statement {
-  proved require are_true_to(records.before, case), are_true_to(records.after, case)
+  proved require are_true_to(records.before, case, case.earlier_findings)
+  proved require are_true_to(records.after, case, case.all_findings())
   proved require are_under(contract.id, records.before, case, case.earlier_findings)
   proved require are_under(contract.id, records.after, case, case.all_findings())
   proved require records.issued
@@ -200,9 +200,7 @@ fn statement_for(case: Case, contract: Contract, records: Records) -> Statement 
   }
 
   claim if succeeds { follows_findings(case, contract, result) }
-  claim if succeeds {
-    times_each_incident(case, contract, result.month_list(), result.all_incidents())
-  }
+  claim if succeeds { times_its_incidents(case, contract, result) }
 
   claim if succeeds { leaves_no_month_out(case, contract, result) }
   claim if succeeds { counts_outage_once(case, contract, result) }

@@ -102,6 +102,9 @@ pub fn MinuteSet.count_within(self, window: Span) -> Int {
 
 // Counts the minutes of the window that are in this set, and aren't in the other.
 pub fn MinuteSet.count_missing_from(self, other: MinuteSet, window: Span) -> Int {
+  claim result == range_list(window.start, window.end)
+    .count(minute => covers(@spans, minute) and not covers(other.spans, minute))
+
   if @spans == other.spans { return 0 }
   @count_within(window) - @intersection(other).count_within(window)
 }

@@ -136,8 +136,14 @@ pub spec fn Timeline.is_true_to(self, ticket: Ticket, as_of: Moment) -> Bool {
     and (every minute: Int {
       covers(@open, minute) == (minute < minute_of(as_of) and ticket.is_open_at_end_of(minute))
     })
-    and (every minute: Minute { @responses.has(minute) == ticket.has_response_in(minute) })
-    and (every minute in @responses { @reported <= minute <= minute_of(as_of) })
+    and (every event in ticket.events {
+      if event.type is :responded { @responses.has(minute_of(event.at)) }
+    })
+    and (every minute in @responses {
+      @reported <= minute <= minute_of(as_of) and any event in ticket.events {
+        event.type is :responded and minute_of(event.at) == minute
+      }
+    })
     and (every event in ticket.events {
       if event.type is :resolved { @resolutions.has(minute_of(event.at)) }
     })

@@ -1,8 +1,10 @@
 // Lemmas that carry what's proved of each step over to the promises.
 part of review
 
-spec fn are_true_to(incidents: [Incident], case: Case) -> Bool {
-  every incident in incidents { incident.is_true_to(case.tickets, case.as_of) }
+spec fn are_true_to(incidents: [Incident], case: Case, findings: [Finding]) -> Bool {
+  every incident in incidents {
+    incident.is_true_to(case.tickets, case.as_of) and incident.is_corrected_by(findings)
+  }
 }
 
 proof fn service_follows_case(
@@ -13,27 +15,27 @@ proof fn service_follows_case(
   incidents: [Incident],
   served: Service,
 ) {
-  require are_true_to(incidents, case), are_under(contract.id, incidents, case, findings)
+  require are_true_to(incidents, case, findings), are_under(contract.id, incidents, case, findings)
   require period.is_under(contract),
     period.now == minute_of(case.as_of),
     takes_in(period, incidents)
   require served.has_timings_of(incidents, contract, period)
   claim lists_its_tickets(case, contract, findings, served.incidents)
-  claim times_each_incident(case, contract, period.months, served.incidents)
+  claim times_each_incident(case, contract, findings, period.months, served.incidents)
   claim every timed in served.incidents {
     has_minute(period.months, period.time_zone, minute_of(timed.started_at))
   }
 
   claim every window: Span {
-    minutes_down(case, contract, served.incidents, window)
+    minutes_down(case, contract, findings, served.incidents, window)
       == minutes_down_in(outages_among(contract, incidents), window)
   }
 
   // There's one lemma for each claim, in the same order.
   timings_keep_tickets(case, contract, findings, period, incidents, served.incidents)
-  incidents_follow_tickets(case, contract, period, incidents, served)
-  incidents_have_months(case, contract, period, incidents, served.incidents)
-  outage_follows_tickets(case, contract, period, incidents, served.incidents)
+  incidents_follow_tickets(case, contract, findings, period, incidents, served)
+  incidents_have_months(case, contract, findings, period, incidents, served.incidents)
+  outage_follows_tickets(case, contract, findings, period, incidents, served.incidents)
 }
 
 // Each ticket that `timed` lists has a timeline in `incident`, and the other way round.
@@ -67,11 +69,37 @@ proof fn openness_follows_tickets(case: Case, incident: Incident, timed: TimedIn
   claim is_open_with_its_tickets(case, timed)
 }
 
-proof fn minutes_follow_tickets(case: Case, incident: Incident, timed: TimedIncident) {
+proof fn minutes_follow_tickets(
+  case: Case,
+  findings: [Finding],
+  incident: Incident,
+  timed: TimedIncident,
+) {
   require pair_up(case, incident, timed)
+  require incident.is_corrected_by(findings)
   claim every minute: Int {
-    is_with_vendor(case, timed, minute)
-      == incident.timelines.any(timeline => covers(timeline.with_vendor, minute))
+    is_recorded_with_vendor(case, timed, minute) == incident.is_recorded_with_vendor(minute)
+  }
+
+  claim every minute: Int {
+    is_still_down(case, findings, timed, minute) == covers(incident.vendor_periods, minute)
+  }
+
+  claim every minute: Int {
+    is_with_vendor(case, findings, timed, minute) == covers(incident.with_vendor.spans, minute)
+  }
+}
+
+proof fn responses_follow_tickets(
+  case: Case,
+  findings: [Finding],
+  incident: Incident,
+  timed: TimedIncident,
+) {
+  require pair_up(case, incident, timed), incident.is_corrected_by(findings)
+  claim every minute: Int {
+    has_response(case, findings, timed, minute)
+      == any response in incident.responses { response <= minute }
   }
 }
 
@@ -87,51 +115,77 @@ proof fn others_follow_tickets(case: Case, incident: Incident, timed: TimedIncid
   }
 }
 
-proof fn answer_is_real(case: Case, incident: Incident, timed: TimedIncident, answer: Minute) {
+proof fn answer_is_real(
+  case: Case,
+  findings: [Finding],
+  incident: Incident,
+  timed: TimedIncident,
+  answer: Minute,
+) {
   require pair_up(case, incident, timed), are_distinct(ids_of(incident.timelines))
+  require incident.is_corrected_by(findings)
   require incident.has_answer_in(answer)
   claim incident.start() <= answer <= minute_of(case.as_of)
-  claim every minute in answer..minute_of(case.as_of) { is_answered(case, timed, minute) }
+  claim every minute in answer..minute_of(case.as_of) { is_answered(case, findings, timed, minute) }
 
   others_follow_tickets(case, incident, timed)
+  minutes_follow_tickets(case, findings, incident, timed)
+  responses_follow_tickets(case, findings, incident, timed)
 }
 
-proof fn answer_is_found(case: Case, incident: Incident, timed: TimedIncident, minute: Int) {
+proof fn answer_is_found(
+  case: Case,
+  findings: [Finding],
+  incident: Incident,
+  timed: TimedIncident,
+  minute: Int,
+) {
   require pair_up(case, incident, timed), are_distinct(ids_of(incident.timelines))
-  require minute < minute_of(case.as_of), is_answered(case, timed, minute)
+  require incident.is_corrected_by(findings)
+  require minute < minute_of(case.as_of), is_answered(case, findings, timed, minute)
   claim any answer: Minute { answer <= minute and incident.has_answer_in(answer) }
 
   others_follow_tickets(case, incident, timed)
+  minutes_follow_tickets(case, findings, incident, timed)
 }
 
 proof fn answer_follows_tickets(
   case: Case,
+  findings: [Finding],
   incident: Incident,
   timed: TimedIncident,
   answer: Minute?,
 ) {
   require pair_up(case, incident, timed), are_distinct(ids_of(incident.timelines))
+  require incident.is_corrected_by(findings)
   require incident.is_first_answer(answer)
 
   spec now = minute_of(case.as_of)
   spec stop = answer else now
   claim incident.start() <= stop <= now
   claim every minute: Int {
-    if minute < now { is_answered(case, timed, minute) == (stop <= minute) }
+    if minute < now {
+      is_answered(case, findings, timed, minute) == (stop <= minute)
+    }
   } by {
-    if minute < now and is_answered(case, timed, minute) {
-      answer_is_found(case, incident, timed, minute)
+    if minute < now and is_answered(case, findings, timed, minute) {
+      answer_is_found(case, findings, incident, timed, minute)
     }
   }
 
-  if answer is some(first) { answer_is_real(case, incident, timed, first) }
+  if answer is some(first) { answer_is_real(case, findings, incident, timed, first) }
 }
 
-proof fn ignored_is_unanswered(case: Case, incident: Incident, timed: TimedIncident) {
+proof fn ignored_is_unanswered(
+  case: Case,
+  findings: [Finding],
+  incident: Incident,
+  timed: TimedIncident,
+) {
   require pair_up(case, incident, timed), minute_of(timed.started_at) == incident.start()
   require incident.is_true_to(case.tickets, case.as_of)
   claim every minute: Int {
-    if is_ignored(case, timed, minute) { not is_answered(case, timed, minute) }
+    if is_ignored(case, findings, timed, minute) { not is_answered(case, findings, timed, minute) }
   }
 
   prove every ticket in case.tickets {
@@ -144,6 +198,7 @@ proof fn ignored_is_unanswered(case: Case, incident: Incident, timed: TimedIncid
 proof fn clocks_follow_tickets(
   case: Case,
   contract: Contract,
+  findings: [Finding],
   period: Period,
   incident: Incident,
   timed: TimedIncident,
@@ -151,26 +206,28 @@ proof fn clocks_follow_tickets(
   require incident.is_true_to(case.tickets, case.as_of),
     period.is_under(contract),
     period.now == minute_of(case.as_of)
+  require incident.is_corrected_by(findings)
   require timed.is_timing_of(incident, contract, period.shifts, period.now)
-  claim clocks_leave_out_waits(case, contract, period.months, timed)
+  claim clocks_leave_out_waits(case, contract, findings, period.months, timed)
 
   tickets_pair_up(case, incident, timed)
-  start_before_review(case, [incident])
-  ignored_is_unanswered(case, incident, timed)
+  start_before_review(case, findings, [incident])
+  ignored_is_unanswered(case, findings, incident, timed)
   if contract.severities.get(timed.severity) is some(terms) {
     prove every answer: Minute? {
       stop = answer else period.now
       if incident.is_first_answer(answer)
           and timed.response.minutes == minutes_run(incident, terms.clock, period.shifts, stop) {
-        clocks_leave_out_waits(case, contract, period.months, timed)
+        clocks_leave_out_waits(case, contract, findings, period.months, timed)
       }
     } by {
       if incident.is_first_answer(answer) {
-        answer_follows_tickets(case, incident, timed, answer)
-        minutes_follow_tickets(case, incident, timed)
+        answer_follows_tickets(case, findings, incident, timed, answer)
+        minutes_follow_tickets(case, findings, incident, timed)
         counts_agree(
           case,
           contract,
+          findings,
           period,
           incident,
           timed,
@@ -186,6 +243,7 @@ proof fn clocks_follow_tickets(
 proof fn counts_agree(
   case: Case,
   contract: Contract,
+  findings: [Finding],
   period: Period,
   incident: Incident,
   timed: TimedIncident,
@@ -199,43 +257,61 @@ proof fn counts_agree(
   }
 
   require every minute: Int {
-    is_with_vendor(case, timed, minute)
-      == incident.timelines.any(timeline => covers(timeline.with_vendor, minute))
+    is_with_vendor(case, findings, timed, minute) == covers(incident.with_vendor.spans, minute)
   }
 
   require every minute: Int {
-    if minute < period.now { is_answered(case, timed, minute) == (stop <= minute) }
+    if minute < period.now {
+      is_answered(case, findings, timed, minute) == (stop <= minute)
+    }
   }
 
   spec running = range_list(incident.start(), end).filter(
-    minute => is_with_vendor(case, timed, minute)
+    minute => is_with_vendor(case, findings, timed, minute)
       and (coverage is :around_the_clock or is_business_minute(contract, period.months, minute))
   )
   claim running.size == minutes_run(incident, coverage, period.shifts, end)
-  claim running.count(minute => not is_answered(case, timed, minute))
+  claim running.count(minute => not is_answered(case, findings, timed, minute))
     == minutes_run(incident, coverage, period.shifts, min(stop, end))
 
   decreases end - incident.start()
 
   if incident.start() < end {
-    counts_agree(case, contract, period, incident, timed, coverage, stop, end - 1)
+    counts_agree(case, contract, findings, period, incident, timed, coverage, stop, end - 1)
   }
+}
+
+proof fn corrections_follow_tickets(
+  case: Case,
+  findings: [Finding],
+  incident: Incident,
+  timed: TimedIncident,
+) {
+  require pair_up(case, incident, timed), incident.is_corrected_by(findings)
+  require timed.started_at == moment_of(incident.start())
+  require timed.counts_corrections(incident, minute_of(case.as_of))
+  claim shows_corrections(case, findings, timed)
+
+  minutes_follow_tickets(case, findings, incident, timed)
+  prove minute_of(timed.started_at) == incident.start()
 }
 
 proof fn incidents_follow_tickets(
   case: Case,
   contract: Contract,
+  findings: [Finding],
   period: Period,
   incidents: [Incident],
   service: Service,
 ) {
-  require are_true_to(incidents, case),
+  require are_true_to(incidents, case, findings),
     are_timings_of(service.incidents, incidents, contract, period)
   require period.is_under(contract), period.now == minute_of(case.as_of)
   claim every timed in service.incidents {
     starts_at_earliest_report(case, timed)
       and is_open_with_its_tickets(case, timed)
-      and clocks_leave_out_waits(case, contract, period.months, timed)
+      and clocks_leave_out_waits(case, contract, findings, period.months, timed)
+      and shows_corrections(case, findings, timed)
   } by {
     if incidents.first_where(
       incident => timed.is_timing_of(incident, contract, period.shifts, period.now)
@@ -243,13 +319,14 @@ proof fn incidents_follow_tickets(
       tickets_pair_up(case, incident, timed)
       start_follows_tickets(case, incident, timed)
       openness_follows_tickets(case, incident, timed)
-      clocks_follow_tickets(case, contract, period, incident, timed)
+      clocks_follow_tickets(case, contract, findings, period, incident, timed)
+      corrections_follow_tickets(case, findings, incident, timed)
     }
   }
 }
 
-proof fn start_before_review(case: Case, incidents: [Incident]) {
-  require are_true_to(incidents, case)
+proof fn start_before_review(case: Case, findings: [Finding], incidents: [Incident]) {
+  require are_true_to(incidents, case, findings)
   claim every incident in incidents {
     incident.start() <= minute_of(case.as_of)
       and minute_of(moment_of(incident.start())) == incident.start()
@@ -266,18 +343,19 @@ spec fn takes_in(period: Period, incidents: [Incident]) -> Bool {
 proof fn incidents_have_months(
   case: Case,
   contract: Contract,
+  findings: [Finding],
   period: Period,
   incidents: [Incident],
   timed: [TimedIncident],
 ) {
-  require are_true_to(incidents, case), are_timings_of(timed, incidents, contract, period)
+  require are_true_to(incidents, case, findings), are_timings_of(timed, incidents, contract, period)
   require period.is_under(contract),
     period.now == minute_of(case.as_of),
     takes_in(period, incidents)
   claim every clocked in timed {
     has_minute(period.months, period.time_zone, minute_of(clocked.started_at))
   } by {
-    start_before_review(case, incidents)
+    start_before_review(case, findings, incidents)
     calendar.months_leave_no_gap(
       period.time_zone,
       period.months,
@@ -290,54 +368,58 @@ proof fn incidents_have_months(
 proof fn outage_follows_tickets(
   case: Case,
   contract: Contract,
+  findings: [Finding],
   period: Period,
   incidents: [Incident],
   timed: [TimedIncident],
 ) {
-  require are_true_to(incidents, case)
+  require are_true_to(incidents, case, findings)
   require are_timings_of(timed, incidents, contract, period),
     are_all_timed(incidents, timed, contract, period)
 
   spec outages = outages_among(contract, incidents)
   claim every window: Span {
-    minutes_down(case, contract, timed, window) == minutes_down_in(outages, window)
+    minutes_down(case, contract, findings, timed, window) == minutes_down_in(outages, window)
   }
 
   prove every minute: Int {
-    is_down(case, contract, timed, minute) == outages.any(
-      outage => outage.timelines.any(timeline => covers(timeline.with_vendor, minute))
-    )
+    is_down(case, contract, findings, timed, minute)
+      == outages.any(outage => covers(outage.with_vendor.spans, minute))
   } by {
-    minute_is_down(case, contract, period, incidents, timed, minute)
+    minute_is_down(case, contract, findings, period, incidents, timed, minute)
   }
 }
 
 proof fn minute_is_down(
   case: Case,
   contract: Contract,
+  findings: [Finding],
   period: Period,
   incidents: [Incident],
   timed: [TimedIncident],
   minute: Int,
 ) {
   require Int.min_value() <= minute <= Int.max_value()
-  require are_true_to(incidents, case)
+  require are_true_to(incidents, case, findings)
   require are_timings_of(timed, incidents, contract, period),
     are_all_timed(incidents, timed, contract, period)
-  claim is_down(case, contract, timed, minute) == outages_among(contract, incidents)
-    .any(outage => outage.timelines.any(timeline => covers(timeline.with_vendor, minute)))
+  claim is_down(case, contract, findings, timed, minute)
+    == outages_among(contract, incidents).any(outage => covers(outage.with_vendor.spans, minute))
 
   prove every incident in incidents {
     every clocked in timed {
       if clocked.is_timing_of(incident, contract, period.shifts, period.now) {
-        is_with_vendor(case, clocked, minute)
-            == incident.timelines.any(timeline => covers(timeline.with_vendor, minute))
+        is_with_vendor(case, findings, clocked, minute)
+            == covers(incident.with_vendor.spans, minute)
           and clocked.severity == incident.classification.severity
           and clocked.cause == incident.classification.cause
       }
     }
   } by {
-    tickets_pair_up(case, incident, clocked)
+    if clocked.is_timing_of(incident, contract, period.shifts, period.now) {
+      tickets_pair_up(case, incident, clocked)
+      minutes_follow_tickets(case, findings, incident, clocked)
+    }
   }
 }
 
