@@ -16,7 +16,11 @@ pub spec fn runs(findings: [Finding], id: Text, minute: Int, as_recorded: Bool) 
   }
 }
 
-spec fn overrides(finding: Finding, earlier: [Finding], id: Text, minute: Int) -> Bool {
+pub spec fn is_correction(finding: Finding) -> Bool {
+  finding is :vendor_time(_) | :customer_time(_) | :disregard_response(_)
+}
+
+pub spec fn overrides(finding: Finding, earlier: [Finding], id: Text, minute: Int) -> Bool {
   match finding {
     :vendor_time(period) | :customer_time(period) =>
       period.has(minute) and are_merged(earlier, period.ticket, id)
@@ -157,4 +161,34 @@ pub fn FalseAnswers.vendor_periods_on(self, timelines: [Timeline]) -> List<Span>
   }
 
   timelines.flat_map(timeline => @vendor_periods.get(timeline.ticket) else [])
+}
+
+pub proof fn changes_only_what_it_overrides(
+  earlier: [Finding],
+  added: Finding,
+  later: [Finding],
+  id: Text,
+  minute: Int,
+  as_recorded: Bool,
+) {
+  require is_correction(added)
+
+  spec without = earlier + later
+  spec all = earlier + [added] + later
+  spec now_runs = runs(all, id, minute, as_recorded)
+  claim every a: Text {
+    every b: Text { are_merged(all, a, b) == are_merged(without, a, b) }
+  }
+
+  claim now_runs == runs(without, id, minute, as_recorded)
+    or (overrides(added, earlier, id, minute) and now_runs == (added is :vendor_time(_)))
+
+  if later.size > 0 {
+    rest = later[..later.size - 1]
+    prove all[..all.size - 1] == earlier + [added] + rest
+    prove without[..without.size - 1] == earlier + rest
+    changes_only_what_it_overrides(earlier, added, rest, id, minute, as_recorded)
+  } else {
+    prove all[..all.size - 1] == earlier and without == earlier
+  }
 }

@@ -7,11 +7,11 @@ import tzdata
 import ./calendar { Month, are_consecutive, has_minute, month_of, month_span }
 import ./clocks { TimedIncident, counts_as_outage, minutes_run }
 import ./contracts { Cents, Contract, ContractError, Coverage }
-import ./corrections { is_disregarded, is_in_vendor_time, runs }
+import ./corrections { is_correction, is_disregarded, is_in_vendor_time, overrides, runs }
 import ./credits { Assessment, assess, counts_runs, is_capped }
 import ./incidents {
-  Classification, Finding, Incident, are_distinct, classified, ids_of, is_as_found,
-  name_no_ticket_twice, rebuild, times_listed,
+  Classification, CorrectedPeriod, Finding, Incident, are_distinct, are_merged, classified, ids_of,
+  is_as_found, name_no_ticket_twice, rebuild, times_listed,
 }
 import ./service {
   Period, Service, are_all_timed, are_timings_of, is_business_minute, measure, minutes_down_in,
