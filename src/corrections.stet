@@ -185,10 +185,6 @@ pub proof fn changes_only_what_it_overrides(
 
   if later.size > 0 {
     rest = later[..later.size - 1]
-    prove all[..all.size - 1] == earlier + [added] + rest
-    prove without[..without.size - 1] == earlier + rest
     changes_only_what_it_overrides(earlier, added, rest, id, minute, as_recorded)
-  } else {
-    prove all[..all.size - 1] == earlier and without == earlier
   }
 }

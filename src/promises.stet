@@ -273,10 +273,7 @@ pub proof fn customer_time_stops_its_incident(
 
   if later.size > 0 {
     rest = later[..later.size - 1]
-    prove findings[..findings.size - 1] == earlier + [Finding.customer_time(wait)] + rest
     customer_time_stops_its_incident(case, earlier, wait, rest, incident, minute)
-  } else {
-    prove findings[..findings.size - 1] == earlier
   }
 }
 

@@ -89,9 +89,6 @@ pub fn measure(contract: Contract, incidents: [Incident], period: Period) -> Ser
 
     clocked = time_incident(incident, contract, period.shifts, period.now)
     prove clocked.tickets == incident.timelines.map(timeline => timeline.ticket)
-    prove every id: Text {
-      clocked.tickets.count(ticket => ticket == id) == times_listed(incident.timelines, id)
-    }
 
     if clocked.is_outage { outages.push(incident) }
     timed.push(clocked)
@@ -106,7 +103,6 @@ pub fn measure(contract: Contract, incidents: [Incident], period: Period) -> Ser
     invariant every i, done in months { done.outage_minutes == minutes_down[i] }
     invariant every i, done in months { done.counts_misses(timed, windows[i]) }
 
-    prove (started_in.get(month) else []) == started_within(timed, windows[at])
     credits = if started_in.get(month) is some(started) {
       credits_for_misses(started)
     } else {

@@ -165,7 +165,6 @@ internal fn Ticket.timeline(self, as_of: Moment) -> Timeline {
   for at, event in history {
     invariant since == if at == 0 { reported } else { minute_of(history[at - 1].at) }
     invariant every done in history[..at] { @reported_at <= done.at <= as_of }
-    invariant (status is :resolved) == ends_resolved(history[..at])
     invariant every minute: Int {
       if minute >= since { is_stopped(history[..at], minute) == (status is not :active) }
     }

@@ -132,22 +132,10 @@ proof fn one_more_correction(
 
   spec named = finding.named()
   spec leader = now.leader_of(named[0])
-  prove (findings + [finding])[..findings.size] == findings
   prove any timeline in timelines { timeline.ticket == named[0] }
   prove parts.has(leader) and running.size == ran.size
   prove every id: Text {
     now.leader_of(id) == if parts.has(was.leader_of(id)) { leader } else { was.leader_of(id) }
-  }
-
-  prove every timeline in timelines {
-    every minute: Int {
-      is_running(timeline, findings + [finding], minute)
-        == if parts.has(was.leader_of(timeline.ticket)) {
-          corrected(finding, minute, is_running(timeline, findings, minute))
-        } else {
-          is_running(timeline, findings, minute)
-        }
-    }
   }
 
   prove every at, minutes in running {
