@@ -1,9 +1,9 @@
 # Reclassified support tickets
 
 A library that recalculates service credits after support tickets are regraded, merged or
-reattributed, and `recredit`, a command that drives it. Give it ticket timelines, contracts, the
-credits already issued and a review's findings. For each contract it returns the additional credits,
-the changes to penalties for consecutive bad months, and any right to terminate.
+reattributed, or their timelines are corrected, and `recredit`, a command that drives it. Give it ticket
+timelines, contracts, the credits already issued and a review's findings. For each contract it returns
+the additional credits, the changes to penalties for consecutive bad months, and any right to terminate.
 
 NOTES.md says how the brief in SPEC.md was read. Check those choices against your contracts.
 
@@ -36,6 +36,7 @@ Now  2026-02-13 21:00  severe    vendor  50 of 30, missed  510 of 240, missed  T
 
 "Due" includes the penalty, and "Kept" is an overpayment that the contract doesn't let the vendor take
 back. The summary lists the incidents that changed. The JSON has all of them, and amounts in cents.
+If corrections changed when an incident runs, its row ends like `A, B, C (580 min added, 0 removed)`.
 
 It exits with 1 for a mistake in the case, 2 for a wrong option or an unreadable file, and 3 if output
 was lost. It writes no files.
@@ -79,14 +80,18 @@ same time oldest first.** An event is a repeat if it resolves a ticket that's al
 a wait on one that's already waiting. A case is refused if a repeat has exactly the same time, before
 seconds are dropped, as a `reopened` or `resumed` event on that ticket. Other repeats are accepted.
 
-Findings apply in order, and one that names a merged ticket applies to its whole incident. A merge
-that lists the same id twice is refused, but it may name different tickets that are already one incident.
+Findings apply in order, and one that names a merged ticket applies to its whole incident, except for
+`disregard_response`. A merge that lists the same id twice is refused, but it may name different tickets
+that are already one incident.
 
 | Finding's `type` | Fields |
 |-|-|
 | `regrade` | `ticket`, `severity` |
 | `merge` | `tickets`, `severity`, and `cause` if the tickets disagree on it |
 | `reattribute` | `ticket`, and a new `cause`, a new `contract` or both |
+| `vendor_time` | `ticket`, `from`, `until` |
+| `customer_time` | `ticket`, `from`, `until` |
+| `disregard_response` | `ticket`, `at` |
 
 | Contract's field | Meaning |
 |-|-|
@@ -107,15 +112,49 @@ An incident's response clock stops at the first `responded` event on any of its 
 resolution that counts, if that's earlier. A resolution counts only if none of the incident's other
 tickets is open at the end of that minute, so closing a duplicate isn't a response while the main ticket
 is open. A ticket is open from its report until it's resolved, even while it waits on the customer, and
-again once it's reopened.
+again once it's reopened. A correction can stop a response or a resolution from counting.
 
 Three limits can surprise you:
 - **A wait stops the clocks even before any response.** A severe ticket that's marked as waiting on
-  arrival, and resolved a week later, earns nothing.
+  arrival, and resolved a week later, earns nothing. If the wait wasn't real, give a `vendor_time`.
 - **A merged incident waits only while all its open tickets do,** so a duplicate that nobody updated
-  keeps it running. That can turn the main ticket's wait into an outage.
+  keeps it running. That can turn the main ticket's wait into an outage. Give a `customer_time` for the
+  wait, after the merge.
 - **Dropping seconds can put each stretch between waits up to a minute off,** either way. They're
   dropped from each time, so 29 min 20 s in two stretches can miss a target of 30.
+
+## Correcting a timeline
+Leave the tickets as they were recorded, and give one of these findings:
+- `vendor_time`: the incident ran against the vendor throughout, even where its tickets were resolved or
+  waiting. Use it when a service stayed down between two tickets.
+- `customer_time`: the incident was waiting on the customer throughout, whatever its tickets say.
+- `disregard_response`: that one ticket's `responded` events in that minute don't count, as with an
+  automatic reply.
+
+Seconds are dropped first, and a period includes `from` and excludes `until`. **Order matters.** A period
+corrects the whole incident as it stands at that point in the findings, and where periods overlap, the
+later one wins. A later merge runs whenever any of its parts, as corrected, did. So a `customer_time`
+never silences a ticket that's merged in afterward.
+
+The corrected minutes drive both clocks and the outage. An incident's start, and whether it's open, still
+come from its tickets. A resolution isn't a response if its minute is in any `vendor_time` of its
+incident, even one that was found before a merge, or was overridden. Nor is the end of a period.
+
+Every incident has `added_minutes`, in which it runs though its tickets as recorded don't, and
+`removed_minutes`, in which they run though it doesn't. Both count around the clock, whatever the severity
+or cause.
+
+A correction is refused with one of these `FindingError`s, even if a later finding would override it:
+
+| Error | Mistake |
+|-|-|
+| `unknown_ticket` | The ticket isn't listed. |
+| `empty_period` | `until` isn't later than `from`. |
+| `period_after_review` | `until` is later than `as_of`. |
+| `period_before_report` | `from` is before the incident's earliest report, as it then stands. |
+| `no_such_response` | The named ticket has no `responded` event on record in that minute. |
+
+In Stet, the two periods hold a `CorrectedPeriod`, and the third finding a `DisregardResponse`.
 
 ## What's proved, and what's tested
 These are proved of every statement that `recalculate` returns. The claims are in src/review.stet, and
@@ -126,16 +165,21 @@ Both before and after the review:
   findings merge them, and it has the contract, severity and cause that the findings leave it with.
   No merge lists the same id twice.
 - An incident starts at its earliest report, and is open while any of its tickets is.
-- Its repair clock counts, once, each minute before the review in which one of its tickets is open and
-  isn't waiting on the customer. If its severity keeps business hours, it counts only those. Its
-  response clock counts the same minutes, up to the first response, or the first resolution at the end
-  of whose minute none of its other tickets is open.
+- It runs whenever one of its tickets does. The last period that covers a minute, of those found for the
+  ticket's incident as it then stood, says whether the ticket runs. If there's none, it runs while it's
+  open and isn't waiting on the customer.
+- Its repair clock counts, once, each minute from its start to the review in which it runs. If its
+  severity keeps business hours, it counts only those. Its response clock counts the same minutes, up to
+  the first response that isn't disregarded, or the first resolution outside its `vendor_time` periods at
+  the end of whose minute none of its other tickets is open.
+- Its added and removed minutes are just those, from its start to the review, in which it differs from
+  its tickets as recorded.
 - Closing other tickets never stops the response clock while a ticket that the incident began with has
   yet to be resolved for the first time.
 - A statement has every month from that of its earliest incident or credit through that of `as_of`, in
   its contract's time zone. No minute is in two months, or falls between them.
-- A month's outage counts each minute once, however many tickets cover it. It leaves out waits and
-  excused incidents.
+- A month's outage counts each minute once, however many tickets cover it. It leaves out waits, as the
+  findings leave them, and excused incidents.
 - A target is missed just when its clock is over the limit and its incident isn't excused. The miss
   counts in the month in which the incident started.
 - Whether a month is bad, and its service credit, follow from those misses and minutes as the contract
@@ -151,9 +195,18 @@ Of what the review changes:
   be taken back. Then nothing is added.
 - Nothing is taken back unless the contract allows it.
 
+Of one more correction, wherever it goes among the findings:
+- It changes whether an incident runs only within its own period, and only if that incident has a ticket
+  that it corrected. A `vendor_time` only adds minutes, and a `customer_time` only removes them.
+- It never brings a response forward, and a `customer_time` never changes which event is the response.
+- An incident doesn't run in a `customer_time`, unless a later `vendor_time` covers the minute, or
+  another ticket is merged in later.
+
 The proofs stop at these, which are only tested:
-- Which other cases are refused, including those whose events tie, and that a valid one is answered.
-  Nothing is proved of a call that fails, panics or never ends.
+- That adding a `customer_time` never raises what a month is due, that the other two corrections never
+  lower it, and that none changes another incident's row. Drawn cases are run with one and without it.
+- Which other cases are refused, including those whose events tie or whose corrections don't fit, and
+  that a valid one is answered. Nothing is proved of a call that fails, panics or never ends.
 - When a month begins in a given time zone, which minutes are business hours, putting a ticket's events
   in order, and dropping seconds. The claims use the program's own functions for these, and take the
   time zone database on trust.
@@ -164,5 +217,6 @@ The proofs stop at these, which are only tested:
 
 Two tests compare generated cases, with two contracts and three time zones, with a separate
 hour-by-hour model. Two scripts each run 120,000 tickets, which takes about half a second and 250 MB.
+A third adds 10,000 corrections, and takes under a second and about 300 MB.
 
 Indexes and arithmetic that the compiler doesn't prove safe are checked at run time.
