@@ -124,3 +124,8 @@ test "a mistake in the findings is reported ahead of one in a ticket's events" {
   mistaken = [ticket("A", "03-02 09:00", [("03-02 10:00", :resumed)])]
   expect rebuild(mistaken, [regrade("Z", "severe")], at("04-01 00:00")) fails :unknown_ticket("Z")
 }
+
+test "repeating a merge many times changes nothing, and doesn't pile up copies of its minutes" {
+  again = merge(["A", "B", "C"], "severe")
+  expect after(List.filled(1000, again)) == after([again])
+}

@@ -43,6 +43,7 @@ pub fn MinuteTree.remove(edit self, span: Span) {
   self = MinuteTree { root: root.marked(all_time, span, false), added: [] }
 }
 
+// The result is as large as both sets, so joining a set to copies of itself keeps doubling it.
 pub fn MinuteTree.union(take self, take other: MinuteTree) -> MinuteTree {
   claim every minute: Int { result.has(minute) == (@has(minute) or other.has(minute)) }
 

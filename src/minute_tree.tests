@@ -21,8 +21,10 @@ test "trees have the minutes that plain sets do" (steps: List<Step>) {
         sets[slot] = sets[slot].difference(minutes_in([between(a, b)]))
       }
       :union(slot, other) => {
-        trees[slot] = trees[slot].union(trees[other])
-        sets[slot] = sets[slot].union(sets[other])
+        moved_tree = replace(edit trees[other], MinuteTree.of([]))
+        moved_set = replace(edit sets[other], Set())
+        trees[slot] = trees[slot].union(moved_tree)
+        sets[slot] = sets[slot].union(moved_set)
       }
     }
   }
