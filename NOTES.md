@@ -1,7 +1,11 @@
 # Notes
 
 ## Open questions about the spec
-None.
+- **Should an overpayment that the customer keeps count in the balance?** The ticket for the balance
+  defines it as what the months are due, less what was issued. Where a contract allows no clawback, that
+  would invoice the customer for a kept credit, or deduct it from another month's. It would break rules 5
+  and 6, and the ticket's own rule 13. So what's kept is left out. In the example, with T-100 regraded as
+  minor and no other finding, the balance is 0, and not an invoice for 1,000.00.
 
 ## Rules that must always hold
 1. A merged incident starts at its earliest report, and no ticket is lost or counted in two incidents.
@@ -18,6 +22,9 @@ None.
     incident.
 11. Adding a `customer_time` never raises what any month is due, and adding a `vendor_time` or a
     `disregard_response` never lowers it.
+12. A credit issued under one contract never changes another contract's balance.
+13. Once each month's settlement is carried out and recorded in the issued credits, the same findings give
+    a balance of 0.
 
 ## Other rules
 - Events may be listed in any order. Those in the same microsecond have the same time. They happen in the
@@ -60,8 +67,9 @@ None.
   gets the room that's left.
 - If more than the cap was already issued, and the contract allows no clawback, the customer keeps the
   money, nothing is added, and the excess is reported as kept.
-- One month's overpayment is never set against another's shortfall. So if a merge moves a credit to an
-  earlier month, a customer whose contract allows no clawback gets the new credit and keeps the old one.
+- One month's overpayment is set against another's shortfall only in the balance, and only if the contract
+  allows clawback. So if a merge moves a credit to an earlier month, a customer whose contract allows no
+  clawback gets the new credit and keeps the old one.
 - Months that no finding touches are settled too. So if a case gives a month's credit and leaves out its
   tickets, a contract that allows clawback takes that credit back.
 - Two equal credits both count.
