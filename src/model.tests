@@ -401,7 +401,7 @@ fn expect_agreement(statement: Statement, terms: Terms, before: ModelService, af
   first = min(first_credit, min(before.first_month, after.first_month))
   expect statement.months.size == 4 - first
 
-  var rights = List<Right>()
+  var rights = List<Right>(), balance = 0
   for index in first..4 {
     month = statement.months[index - first]
     (was, now) = (before.months[index], after.months[index])
@@ -412,6 +412,7 @@ fn expect_agreement(statement: Statement, terms: Terms, before: ModelService, af
     expect month.settlement.additional_cents == max(now.due - issued, 0)
     expect month.settlement.clawback_cents
       == if terms.allows_clawback { max(issued - now.due, 0) } else { 0 }
+    if terms.allows_clawback or issued <= now.due { balance += now.due - issued }
 
     (was_met, is_met) = (conditions_met(before.months, index), conditions_met(after.months, index))
     for which, condition in conditions {
@@ -427,6 +428,7 @@ fn expect_agreement(statement: Statement, terms: Terms, before: ModelService, af
   }
 
   expect statement.termination_rights == rights
+  expect statement.balance_cents == balance
 }
 
 fn compare(drafts: [Draft], earlier: [Revision], revisions: [Revision], terms: [Terms; 2]) {

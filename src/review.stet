@@ -38,6 +38,7 @@ pub data Statement is Json {
   contract: Text,
   additional_cents: Cents,
   clawback_cents: Cents,
+  balance_cents: Int,  // The customer is credited if it's positive, and invoiced if it's negative.
   termination_rights: List<Right>,
   months: List<MonthlyChange>,
   incidents_before: List<TimedIncident>,
@@ -228,10 +229,14 @@ fn statement_for(case: Case, contract: Contract, records: Records) -> Statement 
   months = settle_months(contract, period.months, before, after, records.issued)
   prove months.map(change => change.month) == period.months
   prove months.map(change => change.before) == before, months.map(change => change.after) == after
+  additional_cents = contract.add_up(months.map(month => month.settlement.additional_cents))
+  clawback_cents = contract.add_up(months.map(month => month.settlement.clawback_cents))
   Statement {
     contract: contract.id,
-    additional_cents: contract.add_up(months.map(month => month.settlement.additional_cents)),
-    clawback_cents: contract.add_up(months.map(month => month.settlement.clawback_cents)),
+    additional_cents,
+    clawback_cents,
+    // This isn't simply due less issued, which would take back what the customer may keep.
+    balance_cents: additional_cents - clawback_cents,
     termination_rights: rights(contract.termination, period.months, before, after),
     months,
     incidents_before: service_before.incidents,

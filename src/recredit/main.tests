@@ -23,6 +23,7 @@ test "the example's statement, in JSON" with scenarios {
     document = json.parse(run.stdout)
     statement = document.root().item(0)
     expect statement.at("additional_cents").int() == 400_000
+    expect run.stdout.contains("\"clawback_cents\": 0,\n    \"balance_cents\": 400000,\n")
     expect statement.at("months").item(1).at("penalty_change_cents").int() == 25_000
     expect statement.at("termination_rights").item(0).at("status").text() == "arisen"
   })
