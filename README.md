@@ -19,6 +19,7 @@ In that example, three minor tickets in February were really one severe outage:
 Contract acme
 Additional credit: 4,000.00
 Taken back: 0.00
+Balance: credit the customer 4,000.00
 New right to terminate: 3 bad months in a row, as of 2026-03
 
 Month    Outage min  Bad run           Penalty       Due    Issued       Add  Take back  Kept

@@ -1,6 +1,7 @@
 Contract acme
 Additional credit: 4,000.00
 Taken back: 0.00
+Balance: credit the customer 4,000.00
 New right to terminate: 3 bad months in a row, as of 2026-03
 
 Month    Outage min  Bad run           Penalty       Due    Issued       Add  Take back  Kept

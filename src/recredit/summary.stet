@@ -10,6 +10,7 @@ pub fn summarize(statement: Statement) -> Text {
   var text = "Contract {replace_control_chars(statement.contract)}\n"
   text += "Additional credit: {money(statement.additional_cents)}\n"
   text += "Taken back: {money(statement.clawback_cents)}\n"
+  text += "Balance: {describe_balance(statement.balance_cents)}\n"
   if statement.termination_rights.is_empty() { text += "No right to terminate\n" }
   for right in statement.termination_rights { text += "{describe_right(right)}\n" }
 
@@ -21,6 +22,16 @@ pub fn summarize(statement: Statement) -> Text {
 }
 
 fn money(cents: Int) -> Text { Money.units(cents).text().with_commas() }
+
+fn describe_balance(cents: Int) -> Text {
+  if cents > 0 {
+    "credit the customer {money(cents)}"
+  } else if cents < 0 {
+    "invoice the customer {money(-cents)}"
+  } else {
+    "nothing to settle"
+  }
+}
 
 fn describe_right(right: Right) -> Text {
   heading = match right.status {

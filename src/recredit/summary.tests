@@ -13,6 +13,15 @@ test "each kind of right is put in words" {
     == "Right to terminate withdrawn: over 480 minutes of outage in a month, as of 2026-03"
 }
 
+test "a balance says who pays, and has no sign" {
+  expect describe_balance(225_000) == "credit the customer 2,250.00"
+  expect describe_balance(1) == "credit the customer 0.01"
+  expect describe_balance(0) == "nothing to settle"
+  expect describe_balance(-1) == "invoice the customer 0.01"
+  expect describe_balance(-100_000) == "invoice the customer 1,000.00"
+  expect describe_balance(-Int.max_value()) == "invoice the customer 92,233,720,368,547,758.07"
+}
+
 test "a clawback, for an open ticket that turned out to be the customer's doing" {
   case = Case {
     as_of: at("03-02 15:00"),
@@ -23,7 +32,9 @@ test "a clawback, for an open ticket that turned out to be the customer's doing"
   }
 
   text = summarize(recalculate(case)[0])
-  expect text.contains("Taken back: 0.10\nNo right to terminate\n")
+  expect text.contains(
+    "Taken back: 0.10\nBalance: invoice the customer 0.10\nNo right to terminate\n"
+  )
   expect text.contains("customer, excused") and text.contains("360 of 960, open")
 }
 
@@ -50,6 +61,7 @@ test "a contract that loses an incident is shown each right that it loses, and w
     Contract acme
     Additional credit: 0.00
     Taken back: 0.00
+    Balance: nothing to settle
     Right to terminate withdrawn: 2 bad months in a row, as of 2026-02
     Right to terminate withdrawn: 2 bad months in a row, as of 2026-03
 
