@@ -1,9 +1,10 @@
-// The owner's worked cases for a contract's balance, each of which changes the example.
+// A contract's balance, in the owner's worked cases and in drawn ones. Each changes the example.
 import json
 import ./contracts { Cents, Contract, ContractError }
 import ./incidents { Finding }
 import ./review { Case, IssuedCredit, recalculate }
 import ./samples { merge, month, regrade, transfer }
+import ./settlement { Settlement }
 
 const example_json: [u8] = embed "../examples/database-outage.json"
 
@@ -20,6 +21,8 @@ fn minor_january() -> Finding { regrade("T-100", "minor") }
 fn credit(number: Int, cents: Cents) -> IssuedCredit {
   IssuedCredit { contract: "acme", month: month(number), cents }
 }
+
+fn balances(case: Case) -> List<Int> { recalculate(case).map(statement => statement.balance_cents) }
 
 data Totals { added: Int = 0, taken_back: Int = 0, balance: Int }
 
@@ -74,7 +77,7 @@ test "each contract has its own balance" {
   var case = example([transfer("T-100", "beta")], allows_clawback: true)
   contract = case.contracts[0]
   case.contracts = ["acme", "beta", "gamma"].map(id => Contract { ..contract, id })
-  expect recalculate(case).map(statement => statement.balance_cents) == [-100_000, 100_000, 0]
+  expect balances(case) == [-100_000, 100_000, 0]
 }
 
 test "a credit that the customer keeps isn't invoiced, or set against a shortfall" {
@@ -94,4 +97,69 @@ test "the largest amounts have a balance" {
 
   case.issued_credits = [credit(2, most)]
   expect totals(case) == Totals { added: 105_000, taken_back: most, balance: 105_000 - most }
+}
+
+type Party = acme | beta
+type Slot = Int where 0 <= it <= 4
+type Severity = minor | severe
+type Revision = regrade(Slot, Severity) | transfer(Slot, Party)
+type MonthNumber = Int where 1 <= it <= 4
+type Amount = Int where 0 <= it <= 400_000  // This falls on both sides of the cap.
+
+data Payment { party: Party, month: MonthNumber, cents: Amount }
+
+data Draft {
+  allows_clawback: [Bool; 2],
+  is_merged: Bool,
+  revisions: List<Revision>,
+  payments: List<Payment>,
+}
+
+fn recorded(payment: Payment) -> IssuedCredit {
+  IssuedCredit { contract: payment.party.name, month: month(payment.month), cents: payment.cents }
+}
+
+fn drafted(draft: Draft) -> Case {
+  var case = example([])
+  terms = case.contracts[0]
+  case.contracts = Party.all.map(party => Contract {
+    ..terms,
+    id: party.name,
+    allows_clawback: draft.allows_clawback[Int(party)],
+  })
+
+  case.issued_credits = draft.payments.map(recorded)
+  if draft.is_merged { case.findings.push(february_outage()) }
+  for revision in draft.revisions {
+    case.findings.push(match revision {
+      :regrade(slot, severity) => regrade(case.tickets[slot].id, severity.name)
+      :transfer(slot, party) => transfer(case.tickets[slot].id, party.name)
+    })
+  }
+
+  case
+}
+
+test "a credit never changes another contract's balance" (draft: Draft, extra: Payment) {
+  var case = drafted(draft)
+  other = 1 - Int(extra.party)
+  without = balances(case)[other]
+  case.issued_credits.push(recorded(extra))
+  expect balances(case)[other] == without
+}
+
+test "once the settlements are recorded, the same findings leave no balance" (draft: Draft) {
+  var case = drafted(draft)
+  case.issued_credits = recalculate(case).flat_map(statement => statement.months.map(row => {
+    Settlement { issued_cents, additional_cents, clawback_cents, .. } = row.settlement
+    cents = issued_cents + additional_cents - clawback_cents
+    IssuedCredit { contract: statement.contract, month: row.month, cents }
+  }))
+
+  expect balances(case) == [0, 0]
+
+  // Leaving out a credit that was wholly taken back can make a statement start later.
+  case.issued_credits.retain(issued => issued.cents > 0)
+  expect balances(case) == [0, 0]
+  expect balances(Case { ..case, earlier_findings: case.findings, findings: [] }) == [0, 0]
 }
