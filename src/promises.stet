@@ -438,3 +438,34 @@ spec fn counts_issued(months: [MonthlyChange], issued: [IssuedCredit]) -> Bool {
       == issued.filter(credit => credit.month == change.month).sum(credit => credit.cents)
   }
 }
+
+// It's negative if the month was overpaid.
+spec fn shortfall(change: MonthlyChange) -> Int {
+  change.after.due_cents - change.settlement.issued_cents
+}
+
+spec fn is_fair_balance(contract: Contract, months: [MonthlyChange], cents: Int) -> Bool {
+  opaque
+
+  if contract.allows_clawback { return cents == months.sum(month => shortfall(month)) }
+
+  // Without clawback, the customer is never invoiced, and gets each month's shortfall in full.
+  cents >= 0 and cents == months.sum(month => max(shortfall(month), 0))
+}
+
+spec fn has_fair_balance(contract: Contract, statement: Statement) -> Bool {
+  is_fair_balance(contract, statement.months, statement.balance_cents)
+}
+
+// Once a statement's settlements are recorded, one whose months are due the same has no balance.
+pub proof fn settling_clears_the_balance(contract: Contract, first: Statement, next: Statement) {
+  require is_sound(contract, first), has_fair_balance(contract, next)
+  require every month in next.months {
+    any settled in first.months {
+      month.after.due_cents == settled.after.due_cents
+        and month.settlement.issued_cents == settled.settlement.held_cents()
+    }
+  }
+
+  claim next.balance_cents == 0
+}

@@ -71,6 +71,11 @@ pub fn recalculate(case: Case) -> List<Statement> {
     }
   }
 
+  // The balance is what's due less what was issued, and never takes back a credit that's kept.
+  claim if succeeds {
+    every at, contract in case.contracts { has_fair_balance(contract, result[at]) }
+  }
+
   // Each ticket is in one incident, on one statement, as the findings say. No credit is left out.
   claim if succeeds {
     every at, contract in case.contracts { follows_findings(case, contract, result[at]) }
@@ -200,6 +205,7 @@ fn statement_for(case: Case, contract: Contract, records: Records) -> Statement 
     is_sound(contract, result) and counts_issued(result.months, records.issued)
   }
 
+  claim if succeeds { has_fair_balance(contract, result) }
   claim if succeeds { follows_findings(case, contract, result) }
   claim if succeeds { times_its_incidents(case, contract, result) }
 
@@ -229,6 +235,8 @@ fn statement_for(case: Case, contract: Contract, records: Records) -> Statement 
   months = settle_months(contract, period.months, before, after, records.issued)
   prove months.map(change => change.month) == period.months
   prove months.map(change => change.before) == before, months.map(change => change.after) == after
+  proof settlements_add_up(contract, months)
+
   additional_cents = contract.add_up(months.map(month => month.settlement.additional_cents))
   clawback_cents = contract.add_up(months.map(month => month.settlement.clawback_cents))
   Statement {
