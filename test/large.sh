@@ -32,5 +32,6 @@ awk 'BEGIN {
 
 "$PROGRAM" case.json > out
 grep -qx 'Additional credit: 120.00' out
+grep -qx 'Balance: credit the customer 120.00' out
 [ "$(grep -c '^Was' out)" = 120000 ]
 [ "$(grep -c '^Now' out)" = 120 ]
