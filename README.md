@@ -3,7 +3,8 @@
 A library that recalculates service credits after support tickets are regraded, merged or
 reattributed, or their timelines are corrected, and `recredit`, a command that drives it. Give it ticket
 timelines, contracts, the credits already issued and a review's findings. For each contract it returns
-the additional credits, the changes to penalties for consecutive bad months, and any right to terminate.
+the additional credits, one balance for billing, the changes to penalties for consecutive bad months, and
+any right to terminate.
 
 NOTES.md says how the brief in SPEC.md was read. Check those choices against your contracts.
 
@@ -41,6 +42,20 @@ If corrections changed when an incident runs, its row ends like `A, B, C (580 mi
 
 It exits with 1 for a mistake in the case, 2 for a wrong option or an unreadable file, and 3 if output
 was lost. It writes no files.
+
+## The balance
+Each statement has one amount for billing, `balance_cents`. It takes in all the statement's months,
+whether or not a finding touched them, and always equals the additional credit less the amount taken back.
+
+| `balance_cents` | The summary's line |
+|-|-|
+| 400000 | `Balance: credit the customer 4,000.00` |
+| -100000 | `Balance: invoice the customer 1,000.00` |
+| 0 | `Balance: nothing to settle` |
+
+If the contract allows clawback, that's what its months are due, less what was issued for them. **If it
+doesn't, an overpayment is kept, and left out of the balance.** It's neither invoiced nor set against
+another month's shortfall, since either would take it back.
 
 ## The library
 `recalculate` takes a `Case` and returns a `Statement` for each contract. It uses no files and no
@@ -195,6 +210,9 @@ Of what the review changes:
 - The customer ends up with no more than the cap for a month, unless more was already issued and can't
   be taken back. Then nothing is added.
 - Nothing is taken back unless the contract allows it.
+- With clawback, the balance is what the statement's months are due, less what was issued for them under
+  that contract. Without it, the balance is the sum of their shortfalls, and is never an invoice.
+- Once the settlements are recorded, the balance is 0, so long as each month is still due the same.
 
 Of one more correction, wherever it goes among the findings:
 - It changes whether an incident runs only within its own period, and only if that incident has a ticket
@@ -206,6 +224,8 @@ Of one more correction, wherever it goes among the findings:
 The proofs stop at these, which are only tested:
 - That adding a `customer_time` never raises what a month is due, that the other two corrections never
   lower it, and that none changes another incident's row. Drawn cases are run with one and without it.
+- That a credit never changes another contract's balance, and that running a settled case again gives a
+  balance of 0. The step that isn't proved is that issued credits don't change what a month is due.
 - Which other cases are refused, including those whose events tie or whose corrections don't fit, and
   that a valid one is answered. Nothing is proved of a call that fails, panics or never ends.
 - When a month begins in a given time zone, which minutes are business hours, putting a ticket's events
