@@ -173,29 +173,31 @@ A correction is refused with one of these `FindingError`s, even if a later findi
 In Stet, the two periods hold a `CorrectedPeriod`, and the third finding a `DisregardResponse`.
 
 ## What's proved, and what's tested
-These are proved of every statement that `recalculate` returns. The claims are in src/review.stet, and
-their terms are in src/promises.stet. They count whole minutes, after seconds are dropped from each time.
+These are proved of every statement that `recalculate` returns. The claims are in src/review.stet and
+src/promises.stet. They count whole minutes, after seconds are dropped from each time. They take the case
+as given, so they can't tell that a ticket was left out, or that a credit was listed twice.
 
 Both before and after the review:
 - Each ticket is in exactly one incident, on one statement. Tickets share an incident just when the
   findings merge them, and it has the contract, severity and cause that the findings leave it with.
   No merge lists the same id twice.
 - An incident starts at its earliest report, and is open while any of its tickets is.
-- It runs whenever one of its tickets does. The last period that covers a minute, of those found for the
-  ticket's incident as it then stood, says whether the ticket runs. If there's none, it runs while it's
-  open and isn't waiting on the customer.
+- It runs whenever one of its tickets does. A ticket runs while it's open and isn't waiting on the
+  customer. A `vendor_time` or a `customer_time` overrides that for the tickets that are then in its
+  incident, and where two overlap, the later finding wins.
 - Its repair clock counts, once, each minute from its start to the review in which it runs. If its
-  severity keeps business hours, it counts only those. Its response clock counts the same minutes, up to
-  the first response that isn't disregarded, or the first resolution outside its `vendor_time` periods at
-  the end of whose minute none of its other tickets is open.
+  severity keeps business hours, it counts only those.
+- Its response clock counts the same minutes, up to the first response or resolution that counts. A
+  response counts unless it's disregarded. A resolution counts unless it's in one of the incident's
+  `vendor_time` periods, or another of its tickets is open at the end of that minute.
 - Its added and removed minutes are just those, from its start to the review, in which it differs from
   its tickets as recorded.
 - Closing other tickets never stops the response clock while a ticket that the incident began with has
   yet to be resolved for the first time.
 - A statement has every month from that of its earliest incident or credit through that of `as_of`, in
   its contract's time zone. No minute is in two months, or falls between them.
-- A month's outage counts each minute once, however many tickets cover it. It leaves out waits, as the
-  findings leave them, and excused incidents.
+- A month's outage is the minutes in which an incident runs, if its severity has `is_outage` and it isn't
+  excused. Each minute counts once, however many tickets cover it.
 - A target is missed just when its clock is over the limit and its incident isn't excused. The miss
   counts in the month in which the incident started.
 - Whether a month is bad, and its service credit, follow from those misses and minutes as the contract
@@ -205,6 +207,7 @@ Both before and after the review:
 Of what the review changes:
 - A right to leave is reported as arisen or already held in just the months that meet one of the
   contract's conditions, and as withdrawn in just those that no longer do. Each is listed once.
+  Only a bad month can meet `bad_months_within`, however many bad months came just before it.
 - A month's additional credit is just the shortfall between what it's due and all that the case says
   was issued for it. Its change in penalty is the change in what the cap leaves of the penalty.
 - The customer ends up with no more than the cap for a month, unless more was already issued and can't
@@ -212,12 +215,15 @@ Of what the review changes:
 - Nothing is taken back unless the contract allows it.
 - With clawback, the balance is what the statement's months are due, less what was issued for them under
   that contract. Without it, the balance is the sum of their shortfalls, and is never an invoice.
-- Once the settlements are recorded, the balance is 0, so long as each month is still due the same.
+- Once each month's settlement is recorded under that month, the balance is 0, so long as each month is
+  still due the same. **Don't record a balance that covers several months as one credit.** Without
+  clawback, the other months would be paid again.
 
 Of one more correction, wherever it goes among the findings:
-- It changes whether an incident runs only within its own period, and only if that incident has a ticket
-  that it corrected. A `vendor_time` only adds minutes, and a `customer_time` only removes them.
-- It never brings a response forward, and a `customer_time` never changes which event is the response.
+- It changes whether an incident runs only within its own period, and only for the incident of the ticket
+  that it names. A `vendor_time` only adds minutes, and a `customer_time` only removes them.
+- It never makes the response clock stop at an earlier time. A `customer_time` doesn't change when that
+  clock stops, though it can take minutes off it.
 - An incident doesn't run in a `customer_time`, unless a later `vendor_time` covers the minute, or
   another ticket is merged in later.
 
