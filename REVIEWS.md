@@ -68,3 +68,48 @@ otherwise, and times without a date are UTC on 2026-02-10.
   took 3.2 s, and the largest 452 MB.
 - The library from another project: README.md's sample, the earliest and latest times, and writing a case
   and its statements as JSON and reading them back.
+
+## 2027-01-08, a second review, at 7230019
+No new bug was found. The code hasn't changed since the review above, so its bug and its questions stand.
+
+### For the owner to decide
+These too follow the documents, and could hurt someone. All were run. Only the last is refused.
+Each starts from the example, which credits 4,000.00 and gives a right to leave. "Settled" means that its
+contract allows clawback, and that each month's credit from that review has been recorded.
+
+9. **A time zone of `EST` has no summer time.** With it in place of `America/New_York`, business hours
+   open an hour late from 8 March. T-300's late response is then on time, the credit is 3,000.00, and
+   there's no right to leave. Leaving `time_zone` out gives those totals too. Should either be refused?
+10. **Leaving out `earlier_findings` undoes the last review.** Run the settled example with `findings`
+    empty and no `earlier_findings`. It says "invoice the customer 4,000.00" and "No right to terminate",
+    and names no ticket. Should that field be required, as `issued_credits` is?
+11. **Worse service can remove the right to leave.** Report T-300 at 16:00 on Friday 27 February, New
+    York time, so that it's ignored for 11 days more. Its target runs out on 2 March, but the miss counts
+    in February, which is already bad. March becomes good, the credit is 3,000.00, and there's no right.
+12. **No finding takes a ticket out of a merge.** In the settled example, with the merge as an earlier
+    finding, reattribute just T-203 to the customer. All three tickets are excused, the customer is
+    invoiced 4,000.00, and the right is withdrawn. The summary does list all three. The only way round is
+    to edit the earlier merge, which also changes the "before".
+13. **A renewal on new terms ends a run of bad months.** A contract has no dates, so new terms need a
+    second contract. Put T-300 and March's credit under one, and the 1,000.00 penalty and the right are gone.
+14. **A ticket that was filed under no real severity or contract can't be put right in `findings`.** Record
+    T-201 as `untriaged`, and the case is refused, though the merge makes it severe. So is T-100 under the
+    contract `unassigned`, reattributed to acme. The same fixes are accepted in `earlier_findings`.
+
+### What was tried
+- Each clock change from 2005 to 2027, and in 2040, under 598 zone names: 11,117 changes, each with 36
+  shifts, most of which open or close within an hour of it. Business minutes and monthly outages were
+  compared with a separate model. They differed only where its time zone data (2025b) differs from the
+  program's newer copy (2026f): Moldova from 2022, and Morocco, Cuba and parts of Canada from late 2026.
+- The rules that README.md says are only tested, on 3,000 random cases with many ties. One more correction
+  moved what's due only its own way, and reversed events gave the same answer or a refusal. Issued credits
+  and moving findings into an earlier review never changed what's due, and nor did reordering tickets,
+  contracts, a merge's ids or the JSON's fields.
+- About 2,100 variations of one case, field by field: missing, repeated, of the wrong type, too precise or
+  in another format. None panicked or was misread. Also wrong options, closed input and output, and
+  backslashes and Unicode line breaks in a contract's id.
+- Large cases of new shapes: a chain of 120,000 merges with a correction between each, long and non-ASCII
+  ids, 500,000 credits, 20,000 contracts, 120,000 disregarded responses on one ticket, and a million
+  tickets. The slowest took 5.9 s, and the million took 2.8 GB.
+- A case built in Stet from another project, across the start of 1970, with `misses_for_bad_month` as none.
+  It gave the right answer, and came back from JSON unchanged.
