@@ -1,26 +1,9 @@
 // A contract's balance, in the owner's worked cases and in drawn ones. Each changes the example.
-import json
-import ./contracts { Cents, Contract, ContractError }
-import ./incidents { Finding }
+import ./contracts { Contract, ContractError }
+import ./example_case { credit, example, february_outage, minor_january }
 import ./review { Case, IssuedCredit, recalculate }
-import ./samples { merge, month, regrade, transfer }
+import ./samples { month, regrade, transfer }
 import ./settlement { Settlement }
-
-const example_json: [u8] = embed "../examples/database-outage.json"
-
-fn example(findings: [Finding], allows_clawback: Bool = false) -> Case {
-  var case = json.decode_strict<Case>(example_json)
-  case.contracts[0].allows_clawback = allows_clawback
-  Case { ..case, findings }
-}
-
-fn february_outage() -> Finding { merge(["T-201", "T-202", "T-203"], "severe") }
-
-fn minor_january() -> Finding { regrade("T-100", "minor") }
-
-fn credit(number: Int, cents: Cents) -> IssuedCredit {
-  IssuedCredit { contract: "acme", month: month(number), cents }
-}
 
 fn balances(case: Case) -> List<Int> { recalculate(case).map(statement => statement.balance_cents) }
 
