@@ -4,6 +4,7 @@ import ./clocks { TimedIncident }
 import ./contracts { Condition, Contract, OutageLimit, Run, Window }
 import ./credits { Assessment }
 import ./incidents { Finding }
+import ./recredit/summary { summarize }
 import ./review { Case, IssuedCredit, Statement, recalculate }
 import ./samples {
   acme, at, blame, customer_time, disregard, merge, regrade, transfer, vendor_time,
@@ -393,6 +394,11 @@ fn seen_month(month: Assessment) -> ModelMonth {
   }
 }
 
+fn check_line(index: Int, cents: Int) -> Text {
+  amount = "{cents / 100}.{(cents % 100).zero_pad(2)}"
+  "Check the case: 2026-0{index + 1} is overpaid by {amount} with or without this review"
+}
+
 fn expect_agreement(statement: Statement, terms: Terms, before: ModelService, after: ModelService) {
   expect statement.incidents_before.map(seen_incident) == before.incidents
   expect statement.incidents_after.map(seen_incident) == after.incidents
@@ -401,7 +407,7 @@ fn expect_agreement(statement: Statement, terms: Terms, before: ModelService, af
   first = min(first_credit, min(before.first_month, after.first_month))
   expect statement.months.size == 4 - first
 
-  var rights = List<Right>(), balance = 0
+  var rights = List<Right>(), balance = 0, check_lines = List<Text>()
   for index in first..4 {
     month = statement.months[index - first]
     (was, now) = (before.months[index], after.months[index])
@@ -413,6 +419,9 @@ fn expect_agreement(statement: Statement, terms: Terms, before: ModelService, af
     expect month.settlement.clawback_cents
       == if terms.allows_clawback { max(issued - now.due, 0) } else { 0 }
     if terms.allows_clawback or issued <= now.due { balance += now.due - issued }
+    if issued > was.due and issued > now.due {
+      check_lines.push(check_line(index, min(issued - was.due, issued - now.due)))
+    }
 
     (was_met, is_met) = (conditions_met(before.months, index), conditions_met(after.months, index))
     for which, condition in conditions {
@@ -429,6 +438,10 @@ fn expect_agreement(statement: Statement, terms: Terms, before: ModelService, af
 
   expect statement.termination_rights == rights
   expect statement.balance_cents == balance
+
+  printed = summarize(statement)
+  expect printed.count("Check the case") == check_lines.size
+  expect printed.lines()[4..4 + check_lines.size].join("\n") == check_lines.join("\n")
 }
 
 fn compare(drafts: [Draft], earlier: [Revision], revisions: [Revision], terms: [Terms; 2]) {
