@@ -57,6 +57,25 @@ If the contract allows clawback, that's what its months are due, less what was i
 doesn't, an overpayment is kept, and left out of the balance.** It's neither invoiced nor set against
 another month's shortfall, since either would take it back.
 
+## Overpayments that the review doesn't explain
+A slip in the case, such as a credit that's recorded for the wrong month or an earlier review that's left
+out, goes straight into the balance. So if a month was issued more than the larger of what it's due before
+and after the review, the summary gives the excess:
+
+```text
+Balance: credit the customer 4,000.00
+Check the case: 2026-04 is overpaid by 4,000.00 with or without this review
+```
+
+There's one line for each such month, oldest first, with or without clawback. It changes no amount and no
+exit code, so **look into it before you pass the balance to billing.** It has two limits:
+- It also points out goodwill, and credits that were kept from an earlier review.
+- It misses a slip that leaves no month overpaid, such as a credit that's left out.
+
+To make the same check with the library, look for the months whose `unexplained_cents()` is above 0, as in
+`statement.months.filter(month => month.unexplained_cents() > 0)`. In the JSON, the excess is a month's
+`settlement.issued_cents`, less the larger of its `before.due_cents` and `after.due_cents`.
+
 ## The library
 `recalculate` takes a `Case` and returns a `Statement` for each contract. It uses no files and no
 clock. It fails with a `TicketError`, a `FindingError` or a `ContractError`, each of which prints as a

@@ -53,6 +53,22 @@ pub data MonthlyChange {
   settlement: Settlement,
 }
 
+// Returns what the month is overpaid by with or without the review. The case may have a slip.
+pub fn MonthlyChange.unexplained_cents(self) -> Cents {
+  spec issued = @settlement.issued_cents
+  claim (result > 0) == (issued > @before.due_cents and issued > @after.due_cents)
+
+  // It's all that's taken back or kept, beyond what the review took off the amount due.
+  claim every contract: Contract {
+    if @settlement.is_fair(contract, @after.due_cents) {
+      explained = max(@before.due_cents - @after.due_cents, 0)
+      result == max(@settlement.clawback_cents + @settlement.kept_cents - explained, 0)
+    }
+  }
+
+  max(@settlement.issued_cents - max(@before.due_cents, @after.due_cents), 0)
+}
+
 // Returns a statement for each contract, in the order given.
 pub fn recalculate(case: Case) -> List<Statement> {
   // A month gets what it's due, once and within the cap. Only a contract's clawback takes any back.

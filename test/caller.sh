@@ -25,6 +25,12 @@ fn main() {
   statement = recalculate(case)[0]
   Console.print("{statement.additional_cents} {statement.termination_rights[0].status.name}")
 
+  var overpaid = copy case
+  overpaid.issued_credits[0].cents += 7
+  for row in recalculate(overpaid)[0].months {
+    if row.unexplained_cents() > 0 { Console.print("{row.month} {row.unexplained_cents()}") }
+  }
+
   var mistyped = copy case
   mistyped.findings = [:merge(Merge { tickets: ["T-202", "T-202"], severity: "severe" })]
   _ = recalculate(mistyped) catch FindingError(:named_twice(id)) { Console.print("refused {id}") }
@@ -54,4 +60,12 @@ fn main() {
 END
 
 stet run > printed
-printf '400000 arisen\nrefused T-202\nrefused T-100\n30 5\nrefused T-100\nrefused acme\n' | diff - printed
+diff - printed <<'END'
+400000 arisen
+2026-01 7
+refused T-202
+refused T-100
+30 5
+refused T-100
+refused acme
+END

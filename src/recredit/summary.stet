@@ -11,6 +11,10 @@ pub fn summarize(statement: Statement) -> Text {
   text += "Additional credit: {money(statement.additional_cents)}\n"
   text += "Taken back: {money(statement.clawback_cents)}\n"
   text += "Balance: {describe_balance(statement.balance_cents)}\n"
+  for row in statement.months {
+    if row.unexplained_cents() > 0 { text += "Check the case: {describe_overpayment(row)}\n" }
+  }
+
   if statement.termination_rights.is_empty() { text += "No right to terminate\n" }
   for right in statement.termination_rights { text += "{describe_right(right)}\n" }
 
@@ -31,6 +35,10 @@ fn describe_balance(cents: Int) -> Text {
   } else {
     "nothing to settle"
   }
+}
+
+fn describe_overpayment(row: MonthlyChange) -> Text {
+  "{row.month} is overpaid by {money(row.unexplained_cents())} with or without this review"
 }
 
 fn describe_right(right: Right) -> Text {
