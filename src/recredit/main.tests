@@ -57,6 +57,42 @@ test "a mistake in the case is named, and nothing is printed" with scenarios {
   })
 }
 
+test "a time zone that isn't a place is refused" with scenarios {
+  with_tool(() => {
+    name = each("EST", "MST", "GMT", "CET", "Japan")
+    expect refusal("America/New_York", name)
+      == "contract acme: the time zone {name} isn't accepted: give a place such as America/New_York"
+  })
+}
+
+test "an unknown time zone with no slash gets the same advice" with scenarios {
+  with_tool(() => {
+    name = each("PST", "utc")
+    expect refusal("America/New_York", name)
+      == "contract acme: there's no time zone named {name}: give a place such as America/New_York"
+  })
+}
+
+test "a place's old name is accepted" with scenarios {
+  with_tool(() => {
+    expect run_command("", input: example().replace("America/New_York", "US/Eastern"))
+      == CommandResult { stdout: example_summary.utf8_lossy() }
+  })
+}
+
+test "so are UTC, a fixed offset and no time zone" with scenarios {
+  with_tool(() => {
+    field = each(`"time_zone": "UTC",`, `"time_zone": "Etc/GMT+5",`, "")
+    run = run_command("", input: example().replace(`"time_zone": "America/New_York",`, field))
+    expect run.exit_code == 0
+      and run.stdout.lines()[3..6] == [
+        "Balance: credit the customer 3,000.00",
+        "Check the case: 2026-03 is overpaid by 50.00 with or without this review",
+        "No right to terminate",
+      ]
+  })
+}
+
 test "a merge that names a ticket twice is refused, even in an earlier review" with scenarios {
   with_tool(() => {
     typo = `{"type": "merge", "tickets": ["T-201", "T-202", "T-202"], "severity": "severe"}`
