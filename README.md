@@ -131,7 +131,7 @@ that are already one incident.
 | Contract's field | Meaning |
 |-|-|
 | `id` | What tickets and credits call it. |
-| `time_zone`? | An IANA name, for months and business hours. The default is UTC. |
+| `time_zone`? | For months and business hours. An IANA name with a `/` in it, such as `America/New_York`, or `UTC`, the default. |
 | `business_hours`? | `days` (`mon` to `sun`), `opens`, `closes` and `holidays`?. To close at midnight, write `00:00`. |
 | `severities` | By name: `clock`? (`around_the_clock`, the default, or `business_hours`), `response`? and `repair`? (each with `minutes` and `credit_cents`), and `is_outage`? (false by default). |
 | `excused_causes`? | Causes for which an incident earns nothing. The default is `["customer"]`. |
@@ -141,6 +141,11 @@ that are already one incident.
 | `monthly_cap_cents` | The most that a month can be due, with its penalty. |
 | `allows_clawback`? | Whether an overpayment is taken back. The default is false. |
 | `termination`? | Conditions, each with a `type`: `bad_months_in_a_row` (`count`), `bad_months_within` (`count`, `months`) or `monthly_outage` (`over_minutes`). |
+
+**Give the customer's place as the time zone.** Any name with no `/` is refused, apart from `UTC`, since one
+such as `EST` has no summer time. The `ContractError`'s problem is `unclear_time_zone`, or
+`unknown_time_zone` for any name that isn't in the database. A fixed offset such as `Etc/GMT+5` is
+accepted, though it has no summer time either.
 
 ## The clocks
 An incident's response clock stops at the first `responded` event on any of its tickets, or at its first

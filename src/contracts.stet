@@ -61,13 +61,18 @@ pub type Problem =
   | credit_after_review(Month)
   | year_out_of_range
   | amounts_too_large
+  | unclear_time_zone(Text)
+
+const time_zone_advice: Str = "give a place such as America/New_York"
 
 pub ContractError is Shown {
   fn text(self) -> Text {
     reason = match @problem {
       :not_listed => "a ticket, a finding or a credit names it, but it isn't listed"
       :listed_twice => "it's listed twice"
-      :unknown_time_zone(name) => "there's no time zone named {name}"
+      :unknown_time_zone(name) if name.contains("/") => "there's no time zone named {name}"
+      :unknown_time_zone(name) => "there's no time zone named {name}: {time_zone_advice}"
+      :unclear_time_zone(name) => "the time zone {name} isn't accepted: {time_zone_advice}"
       :no_business_hours => "a severity runs on business hours, but none are given"
       :unknown_severity(ticket, severity) => "it has no severity {severity}, for ticket {ticket}"
       :credit_after_review(month) => "a credit was issued for {month}, which is after as_of"

@@ -325,6 +325,12 @@ fn period_of(contract: Contract, records: Records, as_of: Moment) -> Period {
 
   time_zone =
     tzdata.load(contract.time_zone) else fail contract.error(:unknown_time_zone(contract.time_zone))
+
+  // The database has names such as EST, which looks like New York's but has no summer time.
+  if contract.time_zone != "UTC" and not contract.time_zone.contains("/") {
+    fail contract.error(:unclear_time_zone(contract.time_zone))
+  }
+
   now = minute_of(as_of)
   starts = records.before.map(incident => incident.start())
     + records.after.map(incident => incident.start())

@@ -54,6 +54,11 @@ fn main() {
     Console.print("refused {id}")
   }
 
+  case.contracts[0].time_zone = "EST"
+  _ = recalculate(case) catch ContractError { problem: :unclear_time_zone(name), .. } {
+    Console.print("refused {name}")
+  }
+
   case.contracts.clear()
   _ = recalculate(case) catch ContractError(e) { Console.print("refused {e.contract}") }
 }
@@ -67,5 +72,6 @@ refused T-202
 refused T-100
 30 5
 refused T-100
+refused EST
 refused acme
 END
