@@ -5,6 +5,7 @@ part promises, proofs/review
 import json { Json }
 import tzdata
 import ./calendar { Month, are_consecutive, has_minute, month_of, month_span }
+import ./changes { changed_tickets }
 import ./clocks { TimedIncident, counts_as_outage, minutes_run }
 import ./contracts { Cents, Contract, ContractError, Coverage }
 import ./corrections { is_correction, is_disregarded, is_in_vendor_time, overrides, runs }
@@ -43,6 +44,7 @@ pub data Statement is Json {
   months: List<MonthlyChange>,
   incidents_before: List<TimedIncident>,
   incidents_after: List<TimedIncident>,
+  changed_tickets: List<Text>,
 }
 
 pub data MonthlyChange {
@@ -255,6 +257,7 @@ fn statement_for(case: Case, contract: Contract, records: Records) -> Statement 
 
   additional_cents = contract.add_up(months.map(month => month.settlement.additional_cents))
   clawback_cents = contract.add_up(months.map(month => month.settlement.clawback_cents))
+  changed = changed_tickets(service_before.incidents, service_after.incidents)
   Statement {
     contract: contract.id,
     additional_cents,
@@ -265,6 +268,7 @@ fn statement_for(case: Case, contract: Contract, records: Records) -> Statement 
     months,
     incidents_before: service_before.incidents,
     incidents_after: service_after.incidents,
+    changed_tickets: changed,
   }
 }
 

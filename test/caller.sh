@@ -24,6 +24,7 @@ fn main() {
   var case = json.decode_strict<Case>(case_json)
   statement = recalculate(case)[0]
   Console.print("{statement.additional_cents} {statement.termination_rights[0].status.name}")
+  Console.print(statement.changed_tickets.join(" "))
 
   var overpaid = copy case
   overpaid.issued_credits[0].cents += 7
@@ -67,6 +68,7 @@ END
 stet run > printed
 diff - printed <<'END'
 400000 arisen
+T-201 T-202 T-203
 2026-01 7
 refused T-202
 refused T-100

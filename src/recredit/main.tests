@@ -26,6 +26,10 @@ test "the example's statement, in JSON" with scenarios {
     expect run.stdout.contains("\"clawback_cents\": 0,\n    \"balance_cents\": 400000,\n")
     expect statement.at("months").item(1).at("penalty_change_cents").int() == 25_000
     expect statement.at("termination_rights").item(0).at("status").text() == "arisen"
+    expect run.stdout.words()
+      .list()
+      .join("")
+      .ends_with(`"changed_tickets":["T-201","T-202","T-203"]}]`)
   })
 }
 

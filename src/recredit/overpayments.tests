@@ -29,6 +29,8 @@ test "so are the credits for an earlier review that was left out, until it's put
     "No right to terminate",
   ]
 
+  expect recalculate(case)[0].changed_tickets.is_empty()
+
   expect top_lines(Case { ..case, findings: [february_outage()] }) == [
     "Balance: nothing to settle",
     "New right to terminate: 3 bad months in a row, as of 2026-03",

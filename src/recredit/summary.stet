@@ -19,8 +19,9 @@ pub fn summarize(statement: Statement) -> Text {
   for right in statement.termination_rights { text += "{describe_right(right)}\n" }
 
   text += "\n{month_table(statement.months)}"
-  was = missing_from(statement.incidents_after, statement.incidents_before)
-  now = missing_from(statement.incidents_before, statement.incidents_after)
+  changed = Set.of(statement.changed_tickets)
+  was = statement.incidents_before.filter(incident => changed.has(incident.tickets[0]))
+  now = statement.incidents_after.filter(incident => changed.has(incident.tickets[0]))
   if was.size + now.size > 0 { text += "\n{incident_table(was, now)}" }
   text
 }
@@ -94,11 +95,6 @@ fn month_table(months: [MonthlyChange]) -> Text {
     :right,
     :right,
   ])
-}
-
-fn missing_from(others: [TimedIncident], incidents: [TimedIncident]) -> List<TimedIncident> {
-  known = Set.of(others)
-  incidents.filter(incident => not known.has(incident))
 }
 
 fn incident_table(was: [TimedIncident], now: [TimedIncident]) -> Text {
