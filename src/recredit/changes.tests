@@ -1,7 +1,7 @@
 // The owner's worked cases for the incidents that a review changed. Each changes the example.
 import recredit { Contract, Statement, recalculate }
 import ../example_case { example, february_outage }
-import ../samples { transfer }
+import ../samples { at, customer_time, ticket, transfer, vendor_time }
 import ./summary { summarize }
 
 // The summary's Was and Now rows, with one space between their words.
@@ -27,4 +27,42 @@ test "a ticket that moves to another contract is named on both statements" {
 
   text = statements.map(summarize).join("\n")
   expect not text.contains("runs at other times") and not text.contains("Check the case")
+}
+
+// An earlier review added an hour to T-100 on January 21, and this one moves it to another day.
+fn hour_moved_to(day: Str) -> Statement {
+  (from, until) = (at("01-21 10:00"), at("01-21 11:00"))
+  var case = example([
+    customer_time("T-100", from, until),
+    vendor_time("T-100", at("{day} 10:00"), at("{day} 11:00")),
+  ])
+  case.earlier_findings = [vendor_time("T-100", from, until)]
+  recalculate(case)[0]
+}
+
+test "an incident that only runs at other times is listed, and its row says so" {
+  statement = hour_moved_to(each("02-21", "01-22"))
+  row = "2026-01-20 15:00 severe vendor 10 of 30 150 of 240 T-100 (60 min added, 0 removed)"
+  expect incident_rows(statement) == ["Was {row}", "Now {row} (runs at other times)"]
+  expect statement.changed_tickets == ["T-100"]
+}
+
+test "moving an hour changes what's due only if it goes to another month" {
+  february = hour_moved_to("02-21")
+  expect february.balance_cents == 250_000
+  expect february.termination_rights.map(right => right.status) == [:arisen]
+
+  january = hour_moved_to("01-22")
+  expect january.balance_cents == 0 and january.months.all(month => month.before == month.after)
+}
+
+test "an hour that's put back where it was changes nothing" {
+  statement = hour_moved_to("01-21")
+  expect statement.changed_tickets.is_empty() and not summarize(statement).contains("Tickets")
+}
+
+test "nor does customer time over a ticket that ran for no whole minute" {
+  var case = example([customer_time("A", at("02-10 10:00"), at("02-10 11:00"))])
+  case.tickets.push(ticket("A", "02-10 10:00", [("02-10 10:00", :waiting_on_customer)]))
+  expect recalculate(case)[0].changed_tickets.is_empty()
 }
