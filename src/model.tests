@@ -81,7 +81,12 @@ data ModelMonth {
 }
 
 // What one contract got, before or after the review. It has all four months.
-data ModelService { incidents: List<ModelIncident>, months: List<ModelMonth>, first_month: Int }
+data ModelService {
+  incidents: List<ModelIncident>,
+  running: Map<Text, Set<Int>>,  // The hours of each ticket's incident.
+  months: List<ModelMonth>,
+  first_month: Int,
+}
 
 // Steps that can't happen are left out. Refusing those is tested in tickets.tests.
 fn model_ticket(draft: Draft, slot: Int) -> ModelTicket {
@@ -317,6 +322,7 @@ fn model_service(listed: [ModelTicket], party: Party, place: Place) -> ModelServ
 
   ModelService {
     incidents: incidents.sorted_by(incident => incident.started_at),
+    running: Map.of(listed, ticket => (ticket.id, ticket.running)),
     months,
     first_month,
   }
@@ -444,6 +450,34 @@ fn expect_agreement(statement: Statement, terms: Terms, before: ModelService, af
   expect printed.lines()[4..4 + check_lines.size].join("\n") == check_lines.join("\n")
 }
 
+fn expect_changes(statement: Statement, before: ModelService, after: ModelService) {
+  var named = List<Text>(), rows = List<Text>()
+  for (label, own, other) in [("Was", before, after), ("Now", after, before)] {
+    for incident in own.incidents {
+      reads_alike = other.incidents.has(incident)
+      runs_alike = incident.tickets.all(id => own.running.get(id) == other.running.get(id))
+      if reads_alike and runs_alike { continue }
+      for id in incident.tickets { named.push_unique(id) }
+
+      var row = "{label} {incident.tickets.join(", ")}"
+      if incident.added + incident.removed > 0 {
+        row += " ({incident.added} min added, {incident.removed} removed)"
+      }
+
+      if reads_alike and label == "Now" { row += " (runs at other times)" }
+      rows.push(row)
+    }
+  }
+
+  expect statement.changed_tickets == named
+  expect statement.months.all(month => month.before == month.after) or named.size > 0
+
+  // Each row's label and last column.
+  text = summarize(statement)
+  printed = text.lines().filter(line => line.starts_with("Was ") or line.starts_with("Now "))
+  expect printed.map(row => row[..4] + (row.split_text("  ").last() else "").trim()) == rows
+}
+
 fn compare(drafts: [Draft], earlier: [Revision], revisions: [Revision], terms: [Terms; 2]) {
   var listed = List.filled_by(drafts.size, slot => model_ticket(drafts[slot], slot))
   var case = Case {
@@ -464,6 +498,7 @@ fn compare(drafts: [Draft], earlier: [Revision], revisions: [Revision], terms: [
     before = model_service(unreviewed, party, terms[index].place)
     after = model_service(listed, party, terms[index].place)
     expect_agreement(statements[index], terms[index], before, after)
+    expect_changes(statements[index], before, after)
   }
 }
 
@@ -483,4 +518,20 @@ test "the library agrees with the model on a later review of two contracts' tick
   terms: [Terms; 2],
 ) {
   compare(drafts, earlier, revisions, terms)
+}
+
+// Drawn revisions hardly ever undo each other, so they seldom leave an incident's figures the same.
+test "the library agrees with the model on a review that swaps an earlier one's two periods" (
+  drafts: [Draft; 5],
+  earlier: List<Revision>,
+  slot: Slot,
+  leads: (Lead, Lead),
+  gap: Gap,
+  terms: [Terms; 2],
+) {
+  reviews = [leads, (leads.1, leads.0)].map(((running, waiting)) => [
+    Revision.correct(slot, :period(:customer, waiting, gap)),
+    Revision.correct(slot, :period(:vendor, running, gap)),
+  ])
+  compare(drafts, earlier + reviews[0], reviews[1], terms)
 }

@@ -293,6 +293,38 @@ pub proof fn only_vendor_time_adds_minutes(
   }
 }
 
+spec fn runs_as_before(case: Case, incident: TimedIncident) -> Bool {
+  opaque
+
+  every minute: Int {
+    is_with_vendor(case, case.earlier_findings, incident, minute)
+      == is_with_vendor(case, case.all_findings(), incident, minute)
+  }
+}
+
+// An incident has changed unless it has the same figures as before, and runs in the same minutes.
+spec fn are_the_changed_tickets(
+  ids: [Text],
+  case: Case,
+  before: [TimedIncident],
+  after: [TimedIncident],
+) -> Bool {
+  opaque
+
+  are_distinct(ids) and every id: Text {
+    ids.has(id) == any incident in before + after {
+      incident.tickets.has(id)
+        and not (before.has(incident) and after.has(incident) and runs_as_before(case, incident))
+    }
+  }
+}
+
+spec fn names_what_changed(case: Case, statement: Statement) -> Bool {
+  are_the_changed_tickets(
+    statement.changed_tickets, case, statement.incidents_before, statement.incidents_after,
+  )
+}
+
 spec fn leaves_no_month_out(case: Case, contract: Contract, statement: Statement) -> Bool {
   opaque
 

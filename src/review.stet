@@ -141,6 +141,11 @@ pub fn recalculate(case: Case) -> List<Statement> {
     every at, contract in case.contracts { reports_rights(contract, result[at]) }
   }
 
+  // A statement names the tickets of just the incidents that the review changed, each once.
+  claim if succeeds {
+    every statement in result { names_what_changed(case, statement) }
+  }
+
   before = incidents_by_contract(case, case.earlier_findings)
   after = incidents_by_contract(case, case.earlier_findings + case.findings)
   issued = case.issued_credits.group_by(credit => credit.contract)
@@ -231,6 +236,7 @@ fn statement_for(case: Case, contract: Contract, records: Records) -> Statement 
   claim if succeeds { counts_outage_once(case, contract, result) }
   claim if succeeds { follows_contract(contract, result) }
   claim if succeeds { reports_rights(contract, result) }
+  claim if succeeds { names_what_changed(case, result) }
 
   period = period_of(contract, records, case.as_of)
   service_before = measure(contract, records.before, period)
