@@ -27,10 +27,12 @@ spec fn are_apart(spans: [Span]) -> Bool {
   }
 }
 
+// Sets that have the same minutes have the same spans.
 pub type MinuteSet { pub readonly spans: List<Span> }
   claim are_apart(@spans)
+  claim every span in @spans { span.start < span.end }
 
-// The spans may overlap, and be in any order.
+// The spans may overlap or be empty, and be in any order.
 pub fn MinuteSet.of(spans: [Span]) -> MinuteSet {
   claim every minute: Int { covers(result.spans, minute) == covers(spans, minute) }
 
@@ -43,6 +45,7 @@ pub fn MinuteSet.of(spans: [Span]) -> MinuteSet {
 
     invariant every minute: Int { covers(joined, minute) == covers(ordered[..at], minute) }
 
+    if span.start == span.end { continue }
     if joined.last() is some(last) and span.start <= last.end {
       joined[joined.size - 1] = Span { start: last.start, end: max(last.end, span.end) }
     } else {
@@ -107,6 +110,34 @@ pub fn MinuteSet.count_missing_from(self, other: MinuteSet, window: Span) -> Int
 
   if @spans == other.spans { return 0 }
   @count_within(window) - @intersection(other).count_within(window)
+}
+
+pub proof fn minutes_decide_spans(a: MinuteSet, b: MinuteSet) {
+  require every minute: Int { covers(a.spans, minute) == covers(b.spans, minute) }
+  claim a.spans == b.spans
+
+  spans_match_up(a.spans, b.spans)
+}
+
+proof fn spans_match_up(a: [Span], b: [Span]) {
+  require are_apart(a), are_apart(b)
+  require every span in a + b { span.start < span.end }
+  require every minute: Int { covers(a, minute) == covers(b, minute) }
+  claim a == b
+
+  prove every span in a {
+    covers(a, span.start) and covers(a, span.end - 1) and not covers(a, span.start - 1)
+  }
+
+  prove every span in b {
+    covers(b, span.start) and covers(b, span.end - 1) and not covers(b, span.start - 1)
+  }
+
+  if a.last() is some(ours) and b.last() is some(theirs) {
+    prove ours.end == theirs.end
+    prove ours.start == theirs.start
+    spans_match_up(a[..a.size - 1], b[..b.size - 1])
+  }
 }
 
 proof fn gap_adds_nothing(spans: [Span], origin: Int, start: Int, end: Int) {

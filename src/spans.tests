@@ -8,6 +8,10 @@ test "spans that overlap, nest or touch are joined" {
   expect set.count_within(between(2, 13)) == 8
 }
 
+test "an empty span leaves no trace" {
+  expect MinuteSet.of([between(9, 9), between(2, 2), between(2, 5)]).spans == [between(2, 5)]
+}
+
 test "a set counts what a walk over the minutes does" (
   ends: List<(Small, Small)>,
   a: Small,
