@@ -40,6 +40,11 @@ Now  2026-02-13 21:00  severe    vendor  50 of 30, missed  510 of 240, missed  T
 back. The summary lists the incidents that changed. The JSON has all of them, and amounts in cents.
 If corrections changed when an incident runs, its row ends like `A, B, C (580 min added, 0 removed)`.
 
+An incident has changed if its tickets, its contract or any of its figures have, or if it runs in different
+minutes, counted around the clock. Where only those minutes differ, its Now row ends with
+`(runs at other times)`. In the JSON and the library, a statement's last field, `changed_tickets`, has the
+ids in its Was and Now rows, each once, in the order in which they first appear.
+
 It exits with 1 for a mistake in the case, 2 for a wrong option or an unreadable file, and 3 if output
 was lost. It writes no files.
 

@@ -127,7 +127,7 @@ pub fn time_incident(
   recorded = incident.recorded_with_vendor()
   since_start = Span { start: incident.start(), end: now }
   TimedIncident {
-    tickets: incident.timelines.map(timeline => timeline.ticket),
+    tickets: incident.ticket_ids(),
     severity,
     cause,
     started_at: moment_of(since_start.start),

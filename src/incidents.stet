@@ -189,6 +189,8 @@ fn Incident.of(
   }
 }
 
+pub fn Incident.ticket_ids(self) -> List<Text> { @timelines.map(timeline => timeline.ticket) }
+
 pub fn Incident.start(self) -> Minute {
   claim any timeline in @timelines { result == timeline.reported }
   claim every timeline in @timelines { result <= timeline.reported }

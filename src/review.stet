@@ -5,7 +5,7 @@ part promises, proofs/review
 import json { Json }
 import tzdata
 import ./calendar { Month, are_consecutive, has_minute, month_of, month_span }
-import ./changes { changed_tickets }
+import ./changes { changed_tickets, find_unmoved, is_unmoved }
 import ./clocks { TimedIncident, counts_as_outage, minutes_run }
 import ./contracts { Cents, Contract, ContractError, Coverage }
 import ./corrections { is_correction, is_disregarded, is_in_vendor_time, overrides, runs }
@@ -256,6 +256,14 @@ fn statement_for(case: Case, contract: Contract, records: Records) -> Statement 
     service_after,
   )
 
+  unmoved = find_unmoved(records.before, records.after)
+  changed = changed_tickets(service_before.incidents, service_after.incidents, unmoved)
+  prove are_the_changed_tickets(
+    changed, case, service_before.incidents, service_after.incidents,
+  ) by {
+    unmoved_runs_as_before(case, contract, period, records, service_before, service_after)
+  }
+
   months = settle_months(contract, period.months, before, after, records.issued)
   prove months.map(change => change.month) == period.months
   prove months.map(change => change.before) == before, months.map(change => change.after) == after
@@ -263,7 +271,6 @@ fn statement_for(case: Case, contract: Contract, records: Records) -> Statement 
 
   additional_cents = contract.add_up(months.map(month => month.settlement.additional_cents))
   clawback_cents = contract.add_up(months.map(month => month.settlement.clawback_cents))
-  changed = changed_tickets(service_before.incidents, service_after.incidents)
   Statement {
     contract: contract.id,
     additional_cents,

@@ -480,6 +480,52 @@ proof fn timings_keep_tickets(
   claim lists_its_tickets(case, contract, findings, timed)
 }
 
+proof fn unmoved_runs_as_before(
+  case: Case,
+  contract: Contract,
+  period: Period,
+  records: Records,
+  before: Service,
+  after: Service,
+) {
+  require are_true_to(records.before, case, case.earlier_findings)
+  require are_true_to(records.after, case, case.all_findings())
+  require before.has_timings_of(records.before, contract, period)
+  require after.has_timings_of(records.after, contract, period)
+  claim every timed in before.incidents {
+    if after.incidents.has(timed) {
+      is_unmoved(timed.tickets, records.before, records.after) == runs_as_before(case, timed)
+    }
+  } by {
+    tickets_decide_minutes(case, case.earlier_findings, records.before, timed)
+    tickets_decide_minutes(case, case.all_findings(), records.after, timed)
+    if runs_as_before(case, timed)
+        and records.before.first_where(one => ids_of(one.timelines) == timed.tickets) is some(was)
+        and records.after.first_where(one => ids_of(one.timelines) == timed.tickets) is some(now) {
+      spans.minutes_decide_spans(was.with_vendor, now.with_vendor)
+    }
+  }
+}
+
+proof fn tickets_decide_minutes(
+  case: Case,
+  findings: [Finding],
+  incidents: [Incident],
+  timed: TimedIncident,
+) {
+  require are_true_to(incidents, case, findings)
+  claim every incident in incidents {
+    if ids_of(incident.timelines) == timed.tickets {
+      every minute: Int {
+        is_with_vendor(case, findings, timed, minute) == covers(incident.with_vendor.spans, minute)
+      }
+    }
+  } by {
+    tickets_pair_up(case, incident, timed)
+    minutes_follow_tickets(case, findings, incident, timed)
+  }
+}
+
 proof fn settlements_add_up(contract: Contract, months: [MonthlyChange]) {
   require every month in months { is_settled(contract, month) }
 

@@ -102,11 +102,18 @@ fn incident_table(was: [TimedIncident], now: [TimedIncident]) -> Text {
     ["", "Start (UTC)", "Severity", "Cause", "Response min", "Repair min", "Tickets"],
   ]
   for incident in was { rows.push(incident_row("Was", incident)) }
-  for incident in now { rows.push(incident_row("Now", incident)) }
+
+  // If a changed incident has all its old figures, then what changed is when it runs.
+  old_figures = Set.of(was)
+  for incident in now {
+    note = if old_figures.has(incident) { " (runs at other times)" } else { "" }
+    rows.push(incident_row("Now", incident, note))
+  }
+
   unicode.format_table(rows, [])
 }
 
-fn incident_row(label: Str, incident: TimedIncident) -> List<Text> {
+fn incident_row(label: Str, incident: TimedIncident, note: Str = "") -> List<Text> {
   [
     label,
     zone.format("%F %H:%M", incident.started_at),
@@ -114,7 +121,7 @@ fn incident_row(label: Str, incident: TimedIncident) -> List<Text> {
     incident.cause.name + if incident.is_excused { ", excused" } else { "" },
     describe_reading(incident.response),
     describe_reading(incident.repair) + if incident.is_open { ", open" } else { "" },
-    incident.tickets.join(", ") + describe_corrections(incident),
+    incident.tickets.join(", ") + describe_corrections(incident) + note,
   ]
 }
 
