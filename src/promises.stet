@@ -325,6 +325,14 @@ spec fn names_what_changed(case: Case, statement: Statement) -> Bool {
   )
 }
 
+// No month's figures change without a ticket to show for it.
+spec fn explains_its_months(statement: Statement) -> Bool {
+  opaque
+
+  statement.changed_tickets.size > 0
+    or every change in statement.months { change.before == change.after }
+}
+
 spec fn leaves_no_month_out(case: Case, contract: Contract, statement: Statement) -> Bool {
   opaque
 

@@ -146,6 +146,11 @@ pub fn recalculate(case: Case) -> List<Statement> {
     every statement in result { names_what_changed(case, statement) }
   }
 
+  // So if any month's figures change, it names at least one.
+  claim if succeeds {
+    every statement in result { explains_its_months(statement) }
+  }
+
   before = incidents_by_contract(case, case.earlier_findings)
   after = incidents_by_contract(case, case.earlier_findings + case.findings)
   issued = case.issued_credits.group_by(credit => credit.contract)
@@ -237,6 +242,9 @@ fn statement_for(case: Case, contract: Contract, records: Records) -> Statement 
   claim if succeeds { follows_contract(contract, result) }
   claim if succeeds { reports_rights(contract, result) }
   claim if succeeds { names_what_changed(case, result) }
+  claim if succeeds { explains_its_months(result) } by {
+    changes_have_tickets(case, contract, result)
+  }
 
   period = period_of(contract, records, case.as_of)
   service_before = measure(contract, records.before, period)

@@ -526,6 +526,121 @@ proof fn tickets_decide_minutes(
   }
 }
 
+proof fn changes_have_tickets(case: Case, contract: Contract, statement: Statement) {
+  require names_what_changed(case, statement), follows_findings(case, contract, statement)
+  require times_its_incidents(case, contract, statement),
+    counts_outage_once(case, contract, statement)
+  require follows_contract(contract, statement), is_sound(contract, statement)
+  claim explains_its_months(statement)
+
+  if statement.changed_tickets.is_empty() {
+    (before, after) = (statement.incidents_before, statement.incidents_after)
+    shown_once(case, contract, case.earlier_findings, before)
+    shown_once(case, contract, case.all_findings(), after)
+    same_incidents_same_service(case, contract, before, after)
+    same_service_same_months(case, contract, statement, statement.months.size)
+  }
+}
+
+spec fn are_shown_once(incidents: [TimedIncident]) -> Bool {
+  every incident in incidents {
+    incident.tickets.size > 0 and incidents.count_of(incident) == 1
+  }
+}
+
+proof fn shown_once(
+  case: Case,
+  contract: Contract,
+  findings: [Finding],
+  incidents: [TimedIncident],
+) {
+  require lists_its_tickets(case, contract, findings, incidents)
+  require every incident in incidents { starts_at_earliest_report(case, incident) }
+  claim are_shown_once(incidents)
+
+  prove every incident in incidents {
+    incident.tickets.size > 0 and incidents.count_of(incident) == 1
+  } by {
+    if case.tickets.first_where(ticket => incident.has(ticket)) is some(first) {
+      prove times_shown(incidents, first.id) == 1
+      repeats_show_again(incidents, incident, first.id)
+    }
+  }
+}
+
+proof fn repeats_show_again(incidents: [TimedIncident], incident: TimedIncident, id: Text) {
+  require incident.tickets.has(id)
+  claim incidents.count_of(incident) <= times_shown(incidents, id)
+
+  if incidents.size > 0 {
+    repeats_show_again(incidents[..incidents.size - 1], incident, id)
+  }
+}
+
+spec fn serve_alike(
+  case: Case,
+  contract: Contract,
+  before: [TimedIncident],
+  after: [TimedIncident],
+  window: Span,
+) -> Bool {
+  (was, now) = (service.started_within(before, window), service.started_within(after, window))
+  service.misses_of(was) == service.misses_of(now)
+    and service.miss_cents_of(was) == service.miss_cents_of(now)
+    and minutes_down(case, contract, case.earlier_findings, before, window)
+      == minutes_down(case, contract, case.all_findings(), after, window)
+}
+
+proof fn same_incidents_same_service(
+  case: Case,
+  contract: Contract,
+  before: [TimedIncident],
+  after: [TimedIncident],
+) {
+  require are_the_changed_tickets([], case, before, after)
+  require are_shown_once(before), are_shown_once(after)
+  claim every window: Span { serve_alike(case, contract, before, after, window) }
+
+  prove every incident in before + after {
+    before.has(incident) and after.has(incident) and runs_as_before(case, incident)
+  } by {
+    prove incident.tickets.has(incident.tickets[0])
+  }
+
+  prove is_permutation(before, after)
+  prove every minute: Int {
+    is_down(case, contract, case.earlier_findings, before, minute)
+      == is_down(case, contract, case.all_findings(), after, minute)
+  }
+}
+
+proof fn same_service_same_months(
+  case: Case,
+  contract: Contract,
+  statement: Statement,
+  count: Int,
+) {
+  require 0 <= count <= statement.months.size
+  require every window: Span {
+    serve_alike(case, contract, statement.incidents_before, statement.incidents_after, window)
+  }
+
+  require counts_outage_once(case, contract, statement)
+  require follows_contract(contract, statement), is_sound(contract, statement)
+  claim every at in 0..count { statement.months[at].before == statement.months[at].after }
+  decreases count
+
+  if count > 0 {
+    same_service_same_months(case, contract, statement, count - 1)
+    change = statement.months[count - 1]
+    prove change.before.outage_minutes == change.after.outage_minutes
+    prove change.before.missed_targets == change.after.missed_targets
+    prove change.before.service_credit_cents == change.after.service_credit_cents
+    prove change.before.bad_months_in_a_row == change.after.bad_months_in_a_row
+    prove change.before.penalty_cents == change.after.penalty_cents
+  }
+}
+
 proof fn settlements_add_up(contract: Contract, months: [MonthlyChange]) {
   require every month in months { is_settled(contract, month) }
 
