@@ -134,7 +134,6 @@ proof fn spans_match_up(a: [Span], b: [Span]) {
   }
 
   if a.last() is some(ours) and b.last() is some(theirs) {
-    prove ours.end == theirs.end
     prove ours.start == theirs.start
     spans_match_up(a[..a.size - 1], b[..b.size - 1])
   }

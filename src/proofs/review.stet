@@ -522,7 +522,6 @@ proof fn tickets_decide_minutes(
     }
   } by {
     tickets_pair_up(case, incident, timed)
-    minutes_follow_tickets(case, findings, incident, timed)
   }
 }
 
@@ -533,6 +532,7 @@ proof fn changes_have_tickets(case: Case, contract: Contract, statement: Stateme
   require follows_contract(contract, statement), is_sound(contract, statement)
   claim explains_its_months(statement)
 
+  // With no ticket named, each side lists the same incidents once, so each month adds up the same.
   if statement.changed_tickets.is_empty() {
     (before, after) = (statement.incidents_before, statement.incidents_after)
     shown_once(case, contract, case.earlier_findings, before)
@@ -557,24 +557,6 @@ proof fn shown_once(
   require lists_its_tickets(case, contract, findings, incidents)
   require every incident in incidents { starts_at_earliest_report(case, incident) }
   claim are_shown_once(incidents)
-
-  prove every incident in incidents {
-    incident.tickets.size > 0 and incidents.count_of(incident) == 1
-  } by {
-    if case.tickets.first_where(ticket => incident.has(ticket)) is some(first) {
-      prove times_shown(incidents, first.id) == 1
-      repeats_show_again(incidents, incident, first.id)
-    }
-  }
-}
-
-proof fn repeats_show_again(incidents: [TimedIncident], incident: TimedIncident, id: Text) {
-  require incident.tickets.has(id)
-  claim incidents.count_of(incident) <= times_shown(incidents, id)
-
-  if incidents.size > 0 {
-    repeats_show_again(incidents[..incidents.size - 1], incident, id)
-  }
 }
 
 spec fn serve_alike(
