@@ -1,11 +1,7 @@
 # Notes
 
 ## Open questions about the spec
-- **Should an overpayment that the customer keeps count in the balance?** The ticket for the balance
-  defines it as what the months are due, less what was issued. Where a contract allows no clawback, that
-  would invoice the customer for a kept credit, or deduct it from another month's. It would break rules 5
-  and 6, and the ticket's own rule 13. So what's kept is left out. In the example, with T-100 regraded as
-  minor and no other finding, the balance is 0, and not an invoice for 1,000.00.
+None.
 
 ## Rules that must always hold
 1. A merged incident starts at its earliest report, and no ticket is lost or counted in two incidents.
@@ -25,6 +21,10 @@
 12. A credit issued under one contract never changes another contract's balance.
 13. Once each month's settlement is carried out and recorded in the issued credits, the same findings give
     a balance of 0.
+14. An overpayment that the customer keeps stays out of the balance.
+15. The summary points out every month that's overpaid both before and after the review, and no other.
+16. A statement names the tickets of just the incidents that the review changed. So if any month's figures
+    change, it names at least one.
 
 ## Other rules
 - Events may be listed in any order. Those in the same microsecond have the same time. They happen in the
@@ -47,6 +47,8 @@
 - A `disregard_response` applies to the named ticket alone, and leaves a resolution in that minute as it is.
 - Added and removed minutes compare an incident with its tickets as recorded, and not with an earlier
   review's result.
+- An incident that the findings leave with the same figures and minutes hasn't changed, even if they
+  name it.
 - A period with several mistakes is refused for the first of these: an unknown ticket, an `until` that
   isn't after `from`, an `until` after `as_of`, and a `from` before the incident's earliest report.
 - Tickets of different contracts can't be merged, since one customer's report would start another's

@@ -1,4 +1,6 @@
 # Reviews
+The owner has settled both of these reviews. The bug is fixed, the summary points out the overpayments in
+questions 1, 2 and 10, and question 9's `EST` is refused. For the rest, the program's answers stand.
 
 ## 2027-01-08, at 33ea55a
 One small bug, in the summary. No wrong amount, clock or right to leave was found.
