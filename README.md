@@ -124,6 +124,12 @@ Findings apply in order, and one that names a merged ticket applies to its whole
 `disregard_response`. A merge that lists the same id twice is refused, but it may name different tickets
 that are already one incident.
 
+Findings and contracts have these limits:
+- **No finding takes a ticket out of a merge.** You have to edit the merge itself.
+- **A run of bad months doesn't carry into another contract,** such as a renewal.
+- **A placeholder that this review replaces has to be listed in the contracts.** It needs no targets, so
+  for the severity `untriaged`, add `"untriaged": {}` to `severities`.
+
 | Finding's `type` | Fields |
 |-|-|
 | `regrade` | `ticket`, `severity` |
@@ -159,7 +165,9 @@ tickets is open at the end of that minute, so closing a duplicate isn't a respon
 is open. A ticket is open from its report until it's resolved, even while it waits on the customer, and
 again once it's reopened. A correction can stop a response or a resolution from counting.
 
-Three limits can surprise you:
+These limits can surprise you:
+- **A resolution can count as the response even if the ticket is at once reopened.**
+- **A missed target counts only in the month in which its incident started,** however long it's ignored.
 - **A wait stops the clocks even before any response.** A severe ticket that's marked as waiting on
   arrival, and resolved a week later, earns nothing. If the wait wasn't real, give a `vendor_time`.
 - **A merged incident waits only while all its open tickets do,** so a duplicate that nobody updated
@@ -237,6 +245,11 @@ Of what the review changes:
 - A right to leave is reported as arisen or already held in just the months that meet one of the
   contract's conditions, and as withdrawn in just those that no longer do. Each is listed once.
   Only a bad month can meet `bad_months_within`, however many bad months came just before it.
+- `changed_tickets` has, once each, the tickets of just the incidents that are on only one side of the
+  review, have different figures, or run in different minutes. If any of a month's figures differ before
+  and after the review, it has at least one.
+- A month's `unexplained_cents()` is above 0 just when it was issued more than it's due both before and
+  after the review. It's all that's taken back or kept, beyond what the review took off the amount due.
 - A month's additional credit is just the shortfall between what it's due and all that the case says
   was issued for it. Its change in penalty is the change in what the cap leaves of the penalty.
 - The customer ends up with no more than the cap for a month, unless more was already issued and can't
@@ -261,18 +274,21 @@ The proofs stop at these, which are only tested:
   lower it, and that none changes another incident's row. Drawn cases are run with one and without it.
 - That a credit never changes another contract's balance, and that running a settled case again gives a
   balance of 0. The step that isn't proved is that issued credits don't change what a month is due.
-- Which other cases are refused, including those whose events tie or whose corrections don't fit, and
-  that a valid one is answered. Nothing is proved of a call that fails, panics or never ends.
+- Which other cases are refused, including those whose events tie, whose corrections don't fit or whose
+  time zone has no `/`, and that a valid one is answered. A test tries every name in the time zone
+  database. Nothing is proved of a call that fails, panics or never ends.
 - When a month begins in a given time zone, which minutes are business hours, putting a ticket's events
   in order, and dropping seconds. The claims use the program's own functions for these, and take the
   time zone database on trust.
 - That reversing a ticket's events gives the same statements or a refusal. A test tries every history of
   up to five events, with every pattern of ties, and draws longer ones.
-- That a statement starts no earlier than it has to, and lists its incidents and rights in order.
-- Reading a case, with its defaults, and printing the statements.
+- That a statement starts no earlier than it has to, and lists its incidents, changed tickets and rights
+  in order.
+- Reading a case, with its defaults, and printing the statements. That includes the summary's check
+  lines, its Was and Now rows, and which of those say that they run at other times.
 
-Two tests compare generated cases, with two contracts and three time zones, with a separate
+Three tests compare generated cases, with two contracts and three time zones, with a separate
 hour-by-hour model. Two scripts each run 120,000 tickets, which takes about half a second and 250 MB.
-A third adds 10,000 corrections, and takes under a second and about 300 MB.
+A third adds 10,000 corrections, and takes about a second and 300 MB.
 
 Indexes and arithmetic that the compiler doesn't prove safe are checked at run time.
