@@ -12,6 +12,7 @@ fn top_lines(case: Case) -> List<Text> {
 test "a balance that was recorded as one credit is pointed out" {
   var case = example([february_outage()])
   case.issued_credits.push(credit(4, 400_000))
+  expect recalculate(case)[0].changed_tickets == ["T-201", "T-202", "T-203"]
   expect top_lines(case) == [
     "Balance: credit the customer 4,000.00",
     "Check the case: 2026-04 is overpaid by 4,000.00 with or without this review",
