@@ -1,8 +1,8 @@
 // A contract's balance, in the owner's worked cases and in drawn ones. Each changes the example.
 import ./contracts { Contract, ContractError }
-import ./example_case { credit, example, february_outage, minor_january }
+import ./example_case { example, february_outage, minor_january }
 import ./review { Case, IssuedCredit, recalculate }
-import ./samples { month, regrade, transfer }
+import ./samples { credit, month, regrade, transfer }
 import ./settlement { Settlement }
 
 fn balances(case: Case) -> List<Int> { recalculate(case).map(statement => statement.balance_cents) }

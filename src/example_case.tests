@@ -1,9 +1,9 @@
 // The example case, and the changes to it that the owner's worked cases share.
 import json
-import ./contracts { Cents }
 import ./incidents { Finding }
-import ./review { Case, IssuedCredit }
-import ./samples { merge, month, regrade }
+import ./review { Case }
+import ./samples { merge, regrade }
+import ./tickets { Ticket }
 
 const example_json: [u8] = embed "../examples/database-outage.json"
 
@@ -13,10 +13,11 @@ pub fn example(findings: [Finding], allows_clawback: Bool = false) -> Case {
   Case { ..case, findings }
 }
 
+// These tickets replace the example's. Clawback is allowed, and nothing was issued or found.
+pub fn example_with(listed: [Ticket]) -> Case {
+  Case { ..example([], allows_clawback: true), tickets: listed, issued_credits: [] }
+}
+
 pub fn february_outage() -> Finding { merge(["T-201", "T-202", "T-203"], "severe") }
 
 pub fn minor_january() -> Finding { regrade("T-100", "minor") }
-
-pub fn credit(number: Int, cents: Cents) -> IssuedCredit {
-  IssuedCredit { contract: "acme", month: month(number), cents }
-}

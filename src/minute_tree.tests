@@ -1,8 +1,8 @@
+import ./samples { between }
+
 type Small = Int where -20 <= it <= 20
 type Slot = Int where 0 <= it <= 2
 type Step = add(Slot, Small, Small) | remove(Slot, Small, Small) | union(Slot, Slot)
-
-fn between(a: Minute, b: Minute) -> Span { Span { start: min(a, b), end: max(a, b) } }
 
 fn minutes_in(spans: [Span]) -> Set<Int> {
   Set.of(spans.flat_map(span => List.filled_by(span.end - span.start, at => span.start + at)))

@@ -1,10 +1,6 @@
 import time
 import ./contracts { Run }
-import ./samples { acme, at, blame, merge, regrade, ticket, transfer }
-
-fn credit(month: Int, cents: Cents, contract: Str = "acme") -> IssuedCredit {
-  IssuedCredit { contract, month: samples.month(month), cents }
-}
+import ./samples { acme, at, blame, credit, merge, regrade, ticket, transfer }
 
 // January and March each had an hour's outage, which was paid for. February had three minor
 // tickets.

@@ -1,19 +1,23 @@
 // Builders that the tests share.
 import time
 import ./calendar { BusinessHours, Month, Weekday }
-import ./contracts { AvailabilityTier, Contract, PenaltyTier, ServiceLevel, Target }
+import ./contracts { AvailabilityTier, Cents, Contract, PenaltyTier, ServiceLevel, Target }
 import ./incidents { CorrectedPeriod, DisregardResponse, Finding, Merge, Reattribute, Regrade }
-import ./spans { Span, minute_of }
+import ./review { IssuedCredit }
+import ./spans { Minute, Span, minute_of }
 import ./tickets { Cause, Event, EventType, Ticket }
 
-// Reads a time in 2026 and in UTC, such as "03-02 09:00". March 2 is a Monday.
+// Reads a time in 2026 and in UTC, such as "03-02 09:00" or "03-02 09:00:30". March 2 is a Monday.
 pub fn at(when: Str) -> Moment {
-  time.parse("2026-{when.replace(" ", "T")}:00Z") else panic("a test's time is valid")
+  seconds = if when.count(":") == 1 { ":00" } else { "" }
+  time.parse("2026-{when.replace(" ", "T")}{seconds}Z") else panic("a test's time is valid")
 }
 
 pub fn span(start: Str, end: Str) -> Span {
   Span { start: minute_of(at(start)), end: minute_of(at(end)) }
 }
+
+pub fn between(a: Minute, b: Minute) -> Span { Span { start: min(a, b), end: max(a, b) } }
 
 pub fn ticket(id: Str, reported: Str, events: [(Str, EventType)] = []) -> Ticket {
   Ticket {
@@ -23,6 +27,10 @@ pub fn ticket(id: Str, reported: Str, events: [(Str, EventType)] = []) -> Ticket
     reported_at: at(reported),
     events: events.map(event => Event { at: at(event.0), type: event.1 }),
   }
+}
+
+pub fn severe(id: Str, reported: Str, events: [(Str, EventType)] = []) -> Ticket {
+  Ticket { ..ticket(id, reported, events), severity: "severe" }
 }
 
 pub fn regrade(id: Str, severity: Str) -> Finding { :regrade(Regrade { ticket: id, severity }) }
@@ -60,6 +68,10 @@ pub fn hours(days: [Weekday], opens: Str, closes: Str) -> BusinessHours {
 pub fn office_hours() -> BusinessHours { hours([:mon, :tue, :wed, :thu, :fri], "09:00", "17:00") }
 
 pub fn month(number: time.Month) -> Month { time.YearMonth { year: 2026, month: number } }
+
+pub fn credit(number: Int, cents: Cents, contract: Str = "acme") -> IssuedCredit {
+  IssuedCredit { contract, month: month(number), cents }
+}
 
 pub fn acme() -> Contract {
   minor = ServiceLevel {

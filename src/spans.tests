@@ -1,6 +1,6 @@
-type Small = Int where 0 <= it <= 20
+import ./samples { between }
 
-fn between(a: Small, b: Small) -> Span { Span { start: min(a, b), end: max(a, b) } }
+type Small = Int where 0 <= it <= 20
 
 test "spans that overlap, nest or touch are joined" {
   set = MinuteSet.of([between(12, 15), between(0, 5), between(3, 8), between(4, 5), between(8, 9)])

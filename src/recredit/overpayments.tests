@@ -1,6 +1,7 @@
 // The owner's worked cases for the summary's check lines. Each changes the example.
 import recredit { Case, recalculate }
-import ../example_case { credit, example, february_outage, minor_january }
+import ../example_case { example, february_outage, minor_january }
+import ../samples { credit }
 import ./summary { summarize }
 
 // The summary's fourth line, and the rest up to its first table.

@@ -1,7 +1,7 @@
-import recredit {
-  Case, Contract, Finding, IssuedCredit, OutageLimit, Run, Ticket, Window, recalculate,
+import recredit { Case, Contract, Finding, OutageLimit, Run, Window, recalculate }
+import ../samples {
+  acme, at, blame, credit, customer_time, merge, severe, ticket, transfer, vendor_time,
 }
-import ../samples { acme, at, blame, customer_time, merge, ticket, transfer, vendor_time }
 
 test "each kind of right is put in words" {
   month = samples.month(3)
@@ -27,7 +27,7 @@ test "a clawback, for an open ticket that turned out to be the customer's doing"
     as_of: at("03-02 15:00"),
     contracts: [Contract { ..acme(), allows_clawback: true }],
     tickets: [ticket("A", "03-02 09:00")],
-    issued_credits: [IssuedCredit { contract: "acme", month: samples.month(3), cents: 10 }],
+    issued_credits: [credit(3, 10)],
     findings: [blame("A", :customer)],
   }
 
@@ -46,12 +46,11 @@ fn moved_outage() -> List<Text> {
     termination: [:bad_months_in_a_row(Run { count: 2 })],
   }
 
-  outage = ticket("A", "01-31 00:00", [("03-02 00:00", :resolved)])
   recalculate(Case {
     as_of: at("03-31 00:00"),
     contracts: [contract, Contract { ..contract, id: "globex" }],
-    tickets: [Ticket { ..outage, severity: "severe" }],
-    issued_credits: [IssuedCredit { contract: "acme", month: samples.month(1), cents: 2300 }],
+    tickets: [severe("A", "01-31 00:00", [("03-02 00:00", :resolved)])],
+    issued_credits: [credit(1, 2300)],
     findings: [transfer("A", "globex")],
   }).map(summarize)
 }
