@@ -18,6 +18,10 @@ pub fn example_with(listed: [Ticket]) -> Case {
   Case { ..example([], allows_clawback: true), tickets: listed, issued_credits: [] }
 }
 
+pub fn merged(a: Ticket, b: Ticket) -> Case {
+  Case { ..example_with([a, b]), findings: [merge([a.id, b.id], "severe")] }
+}
+
 pub fn february_outage() -> Finding { merge(["T-201", "T-202", "T-203"], "severe") }
 
 pub fn minor_january() -> Finding { regrade("T-100", "minor") }

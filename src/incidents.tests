@@ -33,25 +33,6 @@ test "a merged incident starts at its earliest report, and is answered by its ea
   expect incidents[0].answered() == minute_of(at("03-02 10:20"))
 }
 
-fn answer_to(listed: [Ticket]) -> Minute? {
-  ids = listed.map(subject => subject.id)
-  findings: List<Finding> = if ids.size > 1 { [merge(ids, "severe")] } else { [] }
-  rebuild(listed, findings, at("04-01 00:00"))[0].answered()
-}
-
-test "a lone ticket's answer is its first response or resolution, however they're listed" {
-  (response, answer) = each(("03-02 10:00", "03-02 10:00"), ("03-02 13:00", "03-02 12:00"))
-  lone = ticket("A", "03-02 09:00", [("03-02 12:00", :resolved), (response, :responded)])
-  expect answer_to([lone]) == minute_of(at(answer))
-  expect answer_to([ticket("A", "03-02 09:00", [("03-02 10:00", :waiting_on_customer)])]) is none
-}
-
-test "a ticket that's resolved and at once reopened is open, for another's resolution" {
-  a = ticket("A", "03-02 09:00", [("03-02 10:00", :resolved), ("03-02 10:00", :reopened)])
-  expect answer_to([a]) == minute_of(at("03-02 10:00"))
-  expect answer_to([a, Ticket { ..a, id: "B" }]) is none
-}
-
 test "a merged incident waits on the customer only while all its open tickets do" {
   expect after([merge(["A", "B", "C"], "severe")])[0].with_vendor.spans == [
     span("03-02 09:00", "03-02 09:30"),

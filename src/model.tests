@@ -203,7 +203,7 @@ fn revise(edit listed: List<ModelTicket>, revision: Revision) -> List<Finding> {
   }
 }
 
-// Only corrections that fit are made. Refusing the others is tested in example.tests.
+// Only corrections that fit are made. Refusing the others is tested in corrections.tests.
 fn correct(edit listed: List<ModelTicket>, slot: Slot, correction: Correction) -> List<Finding> {
   match correction {
     :period(side, lead, gap) => {

@@ -1,7 +1,40 @@
 // Tries the ways in which a ticket's events can tie, listed oldest first and newest first.
+import ./example_case { example_with }
+import ./outcomes { Outcome, outcome, refusal }
 import ./review { Case, Statement, recalculate }
-import ./samples { acme, at, merge, ticket }
+import ./samples { acme, at, merge, severe, ticket }
 import ./tickets { Event, EventType, Ticket, TicketError }
+
+const unclear_order = "ticket A: the order of its events at 2026-02-10T16:00:00.000Z is unclear: list events that have the same time oldest first"
+
+test "a reopening and a resolution at the same time are refused if they're listed newest first" {
+  a = severe("A", "02-10 15:00", [
+    ("02-10 16:00", :resolved),
+    ("02-10 16:00", :reopened),
+    ("02-10 15:20", :resolved),
+  ])
+  expect refusal(example_with([a])) == unclear_order
+
+  events = each(a.events.reversed(), a.events.filter(event => event.type is not :reopened))
+  expect outcome(example_with([Ticket { ..a, events }])) == Outcome { response: 20, repair: 20 }
+}
+
+fn waited_twice(resumed: Str) -> Case {
+  example_with([
+    severe("A", "02-10 15:00", [
+      ("02-10 17:00", :resolved),
+      ("02-10 16:00", :waiting_on_customer),
+      (resumed, :resumed),
+      ("02-10 15:10", :waiting_on_customer),
+    ]),
+  ])
+}
+
+test "so are the end of one wait and the start of the next, unless they're a second apart" {
+  expect refusal(waited_twice("02-10 16:00")) == unclear_order
+  expect outcome(waited_twice("02-10 16:00:01"))
+    == Outcome { response: 70, is_late: true, repair: 70, added: 125_000 }
+}
 
 // Events that are 40 seconds apart are sometimes in the same minute, and sometimes not.
 table Gap | seconds: Int {
