@@ -4,6 +4,7 @@ import ./clocks { TimedIncident }
 import ./contracts { Condition, Contract, OutageLimit, Run, Window }
 import ./credits { Assessment }
 import ./incidents { Finding }
+import ./recredit/rows { row_ends }
 import ./recredit/summary { summarize }
 import ./review { Case, IssuedCredit, Statement, recalculate }
 import ./samples {
@@ -471,11 +472,7 @@ fn expect_changes(statement: Statement, before: ModelService, after: ModelServic
 
   expect statement.changed_tickets == named
   expect statement.months.all(month => month.before == month.after) or named.size > 0
-
-  // Each row's label and last column.
-  text = summarize(statement)
-  printed = text.lines().filter(line => line.starts_with("Was ") or line.starts_with("Now "))
-  expect printed.map(row => row[..4] + (row.split_text("  ").last() else "").trim()) == rows
+  expect row_ends(statement) == rows
 }
 
 fn compare(drafts: [Draft], earlier: [Revision], revisions: [Revision], terms: [Terms; 2]) {

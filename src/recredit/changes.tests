@@ -2,14 +2,8 @@
 import recredit { Contract, Statement, recalculate }
 import ../example_case { example, february_outage }
 import ../samples { at, customer_time, ticket, transfer, vendor_time }
+import ./rows { incident_rows }
 import ./summary { summarize }
-
-// The summary's Was and Now rows, with one space between their words.
-fn incident_rows(statement: Statement) -> List<Text> {
-  text = summarize(statement)
-  rows = text.lines().filter(line => line.starts_with("Was ") or line.starts_with("Now "))
-  rows.map(row => row.words().list().join(" "))
-}
 
 test "a merge names each of its tickets once, and a review that finds nothing names none" {
   expect recalculate(example([february_outage()]))[0].changed_tickets == ["T-201", "T-202", "T-203"]

@@ -2,6 +2,7 @@ import recredit { Case, Contract, Finding, OutageLimit, Run, Window, recalculate
 import ../samples {
   acme, at, blame, credit, customer_time, merge, severe, ticket, transfer, vendor_time,
 }
+import ./rows { row_ends }
 
 test "each kind of right is put in words" {
   month = samples.month(3)
@@ -92,8 +93,7 @@ test "a contract's id can't add a line to the summary" {
   expect not summarize(recalculate(case)[0]).contains("\nTaken back: 9.00")
 }
 
-// The label and the last column of each incident's row.
-fn row_ends(earlier_findings: [Finding], findings: [Finding]) -> List<Text> {
+fn three_short_tickets(earlier_findings: [Finding], findings: [Finding]) -> Statement {
   tickets = [
     ticket("A", "02-10 10:00", [("02-10 10:10", :resolved)]),
     ticket("B", "02-10 15:00", [("02-10 15:05", :responded), ("02-10 15:10", :resolved)]),
@@ -108,18 +108,16 @@ fn row_ends(earlier_findings: [Finding], findings: [Finding]) -> List<Text> {
     findings,
   }
 
-  text = summarize(recalculate(case)[0])
-  rows = text.lines().filter(line => line.starts_with("Was ") or line.starts_with("Now "))
-  rows.map(row => row[..4] + (row.split_text("  ").last() else "").trim())
+  recalculate(case)[0]
 }
 
 test "an incident's row says what rests on a review's word" {
   found = [merge(["A", "B", "C"], "severe"), vendor_time("C", at("02-10 10:10"), at("02-10 20:00"))]
-  expect row_ends([], found)
+  expect row_ends(three_short_tickets([], found))
     == ["Was A", "Was B", "Was C", "Now A, B, C (580 min added, 0 removed)"]
 
   wait = customer_time("A", at("02-10 10:00"), at("02-10 10:03"))
-  expect row_ends([], [wait]) == ["Was A", "Now A (0 min added, 3 removed)"]
-  expect row_ends(found, [wait])
+  expect row_ends(three_short_tickets([], [wait])) == ["Was A", "Now A (0 min added, 3 removed)"]
+  expect row_ends(three_short_tickets(found, [wait]))
     == ["Was A, B, C (580 min added, 0 removed)", "Now A, B, C (580 min added, 3 removed)"]
 }
