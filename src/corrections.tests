@@ -97,7 +97,7 @@ test "a resolution in vendor time isn't a response, even if its minute is overri
   expect outcome(case) == Outcome { response: 304, is_late: true, repair: 609, added: 275_000 }
 }
 
-test "nor is one on a ticket that's merged in later, and nor is the period's end" {
+test "vendor time covers a later-merged ticket's resolution, and its own end isn't a response" {
   case = example_with([
     severe("A", "02-10 15:00", [("02-10 15:10", :resolved)]),
     severe("B", "02-10 15:05", [
@@ -148,7 +148,7 @@ fn stale_duplicate(earlier: Finding, finding: Finding) -> Case {
   }
 }
 
-test "customer time stops a whole merged incident, and clawback applies as before" {
+test "customer time stops a whole merged incident, and only clawback takes its credit back" {
   var case = stale_duplicate(
     merge(["A", "B"], "severe"),
     customer_time("A", at("02-10 15:20"), at("02-10 20:00")),

@@ -30,7 +30,7 @@ fn waited_twice(resumed: Str) -> Case {
   ])
 }
 
-test "so are the end of one wait and the start of the next, unless they're a second apart" {
+test "a wait's end and the next one's start, newest first, are refused unless a second apart" {
   expect refusal(waited_twice("02-10 16:00")) == unclear_order
   expect outcome(waited_twice("02-10 16:00:01"))
     == Outcome { response: 70, is_late: true, repair: 70, added: 125_000 }
@@ -106,7 +106,9 @@ test "reversing any history of up to five events gives the same statements, or a
 
 type Steps = List<(Gap, EventType)> where it.size <= 30
 
-test "so does reversing a longer history" (steps: Steps) {
+test "reversing a drawn history of up to 30 events gives the same statements, or a refusal" (
+  steps: Steps,
+) {
   var history = History {}
   for (gap, type) in steps {
     history = history.followed_by(gap, type) else continue

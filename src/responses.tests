@@ -41,7 +41,7 @@ test "a duplicate that's closed without a word doesn't erase a late response" {
     == Outcome { response: 180, is_late: true, repair: 210 }
 }
 
-test "nor does a duplicate that an earlier review merged" {
+test "a closed duplicate that an earlier review merged doesn't erase a late response" {
   case = late_response([("02-10 15:06", :resolved)])
   statement = recalculate(Case { ..case, earlier_findings: case.findings, findings: [] })[0]
   expect statement.incidents_before.map(incident => incident.response.minutes) == [180]

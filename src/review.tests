@@ -229,7 +229,7 @@ test "records that don't fit their contracts are refused" {
   }
 }
 
-test "the earliest Moment is refused too, though its minute began before it" {
+test "the earliest Moment is refused as out of range, though its minute began before it" {
   earliest = Moment.from_seconds(-576_460_752_303)
   expect changed(case => case.tickets[0].reported_at = earliest) fails ContractError {
     problem: :year_out_of_range,

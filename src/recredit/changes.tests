@@ -55,7 +55,7 @@ test "an hour that's put back where it was changes nothing" {
   expect statement.changed_tickets.is_empty() and not summarize(statement).contains("Tickets")
 }
 
-test "nor does customer time over a ticket that ran for no whole minute" {
+test "customer time over a ticket that ran for no whole minute changes nothing" {
   var case = example([customer_time("A", at("02-10 10:00"), at("02-10 11:00"))])
   case.tickets.push(ticket("A", "02-10 10:00", [("02-10 10:00", :waiting_on_customer)]))
   expect recalculate(case)[0].changed_tickets.is_empty()

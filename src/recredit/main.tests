@@ -4,10 +4,10 @@ import server/scenarios { CommandResult, run_command, start_command }
 const example_bytes: [u8] = embed "../../examples/database-outage.json"
 const example_summary: [u8] = embed "../../examples/database-outage.txt"
 
-fn example() -> Text { example_bytes.utf8_lossy() }
+fn example_text() -> Text { example_bytes.utf8_lossy() }
 
 fn with_tool(scene: fn()) {
-  scenarios.run(main, autostart: false, files: [("case.json", example())], scene)
+  scenarios.run(main, autostart: false, files: [("case.json", example_text())], scene)
 }
 
 test "the example's summary" with scenarios {
@@ -19,7 +19,8 @@ test "the example's summary" with scenarios {
 test "the example's statement, in JSON" with scenarios {
   with_tool(() => {
     run = run_command("case.json --json")
-    expect run.exit_code == 0 and run == run_command(each("--json", "--json -"), input: example())
+    expect run.exit_code == 0
+      and run == run_command(each("--json", "--json -"), input: example_text())
     document = json.parse(run.stdout)
     statement = document.root().item(0)
     expect statement.at("additional_cents").int() == 400_000
@@ -36,27 +37,29 @@ test "the example's statement, in JSON" with scenarios {
 test "each contract gets a summary, in the order given" with scenarios {
   with_tool(() => {
     quiet = `"contracts": [{"id": "quiet", "severities": {}, "monthly_cap_cents": 0},`
-    run = run_command("", input: example().replace(`"contracts": [`, quiet))
+    run = run_command("", input: example_text().replace(`"contracts": [`, quiet))
     expect run.stdout.starts_with("Contract quiet\n")
     expect run.stdout.ends_with("\n\n{example_summary.utf8_lossy()}")
   })
 }
 
-fn refusal(replaced: Str, replacement: Str) -> Text {
-  run = run_command("", input: example().replace(replaced, replacement))
+fn printed_refusal(replaced: Str, replacement: Str) -> Text {
+  run = run_command("", input: example_text().replace(replaced, replacement))
   expect run.exit_code == 1 and run.stdout == ""
   run.stderr.trim_prefix("recredit: ").trim_end()
 }
 
 test "a mistake in the case is named, and nothing is printed" with scenarios {
   with_tool(() => {
-    expect refusal(`"is_outage"`, `"is_outtage"`).ends_with("Did you mean is_outage?")
-    expect refusal("300000", "-1") == `"contracts[0].monthly_cap_cents": must be at least 0`
-    expect refusal(`, "T-202", "T-203"]`, "]") == `"findings[0]": needs at least two tickets`
-    expect refusal(`"T-203"]`, `"T-999"]`) == "a finding names ticket T-999, which isn't listed"
-    expect refusal("waiting_on_customer", "responded")
+    expect printed_refusal(`"is_outage"`, `"is_outtage"`).ends_with("Did you mean is_outage?")
+    expect printed_refusal("300000", "-1") == `"contracts[0].monthly_cap_cents": must be at least 0`
+    expect printed_refusal(`, "T-202", "T-203"]`, "]")
+      == `"findings[0]": needs at least two tickets`
+    expect printed_refusal(`"T-203"]`, `"T-999"]`)
+      == "a finding names ticket T-999, which isn't listed"
+    expect printed_refusal("waiting_on_customer", "responded")
       == "ticket T-202: resumed at 2026-02-14T04:00:00.000Z can't happen while it's active"
-    expect refusal("New_York", "Gotham")
+    expect printed_refusal("New_York", "Gotham")
       == "contract acme: there's no time zone named America/Gotham"
   })
 }
@@ -64,30 +67,31 @@ test "a mistake in the case is named, and nothing is printed" with scenarios {
 test "a time zone that isn't a place is refused" with scenarios {
   with_tool(() => {
     name = each("EST", "MST", "GMT", "CET", "Japan")
-    expect refusal("America/New_York", name)
+    expect printed_refusal("America/New_York", name)
       == "contract acme: the time zone {name} isn't accepted: give a place such as America/New_York"
   })
 }
 
-test "an unknown time zone with no slash gets the same advice" with scenarios {
+test "an unknown time zone with no slash is refused with the advice to give a place"
+    with scenarios {
   with_tool(() => {
     name = each("PST", "utc")
-    expect refusal("America/New_York", name)
+    expect printed_refusal("America/New_York", name)
       == "contract acme: there's no time zone named {name}: give a place such as America/New_York"
   })
 }
 
 test "a place's old name is accepted" with scenarios {
   with_tool(() => {
-    expect run_command("", input: example().replace("America/New_York", "US/Eastern"))
+    expect run_command("", input: example_text().replace("America/New_York", "US/Eastern"))
       == CommandResult { stdout: example_summary.utf8_lossy() }
   })
 }
 
-test "so are UTC, a fixed offset and no time zone" with scenarios {
+test "UTC, a fixed offset and no time zone are accepted" with scenarios {
   with_tool(() => {
     field = each(`"time_zone": "UTC",`, `"time_zone": "Etc/GMT+5",`, "")
-    run = run_command("", input: example().replace(`"time_zone": "America/New_York",`, field))
+    run = run_command("", input: example_text().replace(`"time_zone": "America/New_York",`, field))
     expect run.exit_code == 0
       and run.stdout.lines()[3..6] == [
         "Balance: credit the customer 3,000.00",
@@ -101,16 +105,17 @@ test "a merge that names a ticket twice is refused, even in an earlier review" w
   with_tool(() => {
     typo = `{"type": "merge", "tickets": ["T-201", "T-202", "T-202"], "severity": "severe"}`
     message = "a merge names ticket T-202 twice"
-    expect refusal(`"T-203"]`, `"T-202"]`) == message
-    expect refusal(`"findings"`, `"earlier_findings": [` + typo + `], "findings"`) == message
+    expect printed_refusal(`"T-203"]`, `"T-202"]`) == message
+    expect printed_refusal(`"findings"`, `"earlier_findings": [` + typo + `], "findings"`)
+      == message
   })
 }
 
 test "merging tickets that are already one incident is allowed" with scenarios {
   with_tool(() => {
     again = `"severe"}, {"type": "merge", "tickets": ["T-201", "T-202"], "severity": "severe"}`
-    expect example().count(`"severe"}`) == 1
-    expect run_command("", input: example().replace(`"severe"}`, again))
+    expect example_text().count(`"severe"}`) == 1
+    expect run_command("", input: example_text().replace(`"severe"}`, again))
       == CommandResult { stdout: example_summary.utf8_lossy() }
   })
 }
@@ -139,7 +144,10 @@ fn earlier_review(findings: [List<Text>]) -> Text {
 
 test "corrections are read from JSON, and their minutes are written to it" with scenarios {
   with_tool(() => {
-    run = run_command("--json", input: example().replace(`"findings"`, earlier_review(corrections)))
+    run = run_command(
+      "--json",
+      input: example_text().replace(`"findings"`, earlier_review(corrections)),
+    )
     document = json.parse(run.stdout)
     incidents = document.root().item(0).at(each("incidents_before", "incidents_after"))
     expect incidents.item(0).at("response").at("minutes").int() == 95
@@ -154,7 +162,7 @@ test "a correction needs every field" with scenarios {
   with_tool(() => {
     var fields = copy corrections[each(0..3)]
     (name, _) = fields.remove(each(1..fields.size)).cut(':')
-    expect refusal(`"findings"`, earlier_review([fields]))
+    expect printed_refusal(`"findings"`, earlier_review([fields]))
       == `"earlier_findings[0].` + name[1..] + ": is needed"
   })
 }

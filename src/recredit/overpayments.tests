@@ -21,7 +21,7 @@ test "a balance that was recorded as one credit is pointed out" {
   ]
 }
 
-test "so are the credits for an earlier review that was left out, until it's put back" {
+test "the credits for an earlier review that was left out are pointed out, until it's put back" {
   var case = example([], allows_clawback: true)
   case.issued_credits += [credit(3, 100_000), credit(2, 300_000)]
   expect top_lines(case) == [
@@ -43,7 +43,7 @@ test "so are the credits for an earlier review that was left out, until it's put
   ]
 }
 
-test "so are credits that are listed twice" {
+test "credits that are listed twice are pointed out" {
   var case = example([], allows_clawback: true)
   case.issued_credits = case.issued_credits + case.issued_credits
   expect top_lines(case) == [
