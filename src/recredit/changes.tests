@@ -1,8 +1,9 @@
 // The owner's worked cases for the incidents that a review changed. Each changes the example.
-import recredit { Contract, Statement, recalculate }
+import recredit { Contract, ServiceLevel, Statement, recalculate }
 import ../example_case { example, february_outage }
-import ../samples { at, customer_time, ticket, transfer, vendor_time }
-import ./rows { incident_rows }
+import ../outcomes { refusal }
+import ../samples { at, customer_time, regrade, ticket, transfer, vendor_time }
+import ./rows { incident_rows, row_ends }
 import ./summary { summarize }
 
 test "a merge names each of its tickets once, and a review that finds nothing names none" {
@@ -59,4 +60,47 @@ test "customer time over a ticket that ran for no whole minute changes nothing" 
   var case = example([customer_time("A", at("02-10 10:00"), at("02-10 11:00"))])
   case.tickets.push(ticket("A", "02-10 10:00", [("02-10 10:00", :waiting_on_customer)]))
   expect recalculate(case)[0].changed_tickets.is_empty()
+}
+
+test "a regrade that's undone changes nothing" {
+  statement = recalculate(example([regrade("T-100", "minor"), regrade("T-100", "severe")]))[0]
+  expect statement.balance_cents == 0
+  expect statement.changed_tickets.is_empty() and not summarize(statement).contains("Tickets")
+}
+
+test "an incident runs at other times even if none of them is in its business hours" {
+  (from, until) = (at("03-14 10:00"), at("03-14 11:00"))
+  var case = example([
+    customer_time("T-300", from, until),
+    vendor_time("T-300", at("03-15 10:00"), at("03-15 11:00")),
+  ])
+  case.earlier_findings = [vendor_time("T-300", from, until)]
+  statement = recalculate(case)[0]
+  row =
+    "2026-03-10 13:00 minor vendor 300 of 240, missed 540 of 1440 T-300 (60 min added, 0 removed)"
+  expect incident_rows(statement) == ["Was {row}", "Now {row} (runs at other times)"]
+  expect statement.balance_cents == 0 and statement.changed_tickets == ["T-300"]
+}
+
+test "rows are in order of their starts, and a row's tickets are in the case's order" {
+  var case = example([february_outage()])
+  as_listed = recalculate(case)[0]
+  case.tickets.reverse()
+  var statement = copy recalculate(case)[0]
+  expect row_ends(statement) == ["Was T-201", "Was T-202", "Was T-203", "Now T-203, T-202, T-201"]
+  expect statement.changed_tickets == ["T-201", "T-202", "T-203"]
+
+  statement.incidents_after[1].tickets.reverse()
+  expect statement == as_listed
+}
+
+test "a placeholder severity has to be in the contract, and its row has no targets" {
+  var case = example([february_outage()])
+  case.tickets[1].severity = "untriaged"
+  expect refusal(case) == "contract acme: it has no severity untriaged, for ticket T-201"
+
+  case.contracts[0].severities["untriaged"] = ServiceLevel {}
+  statement = recalculate(case)[0]
+  expect statement.balance_cents == 400_000
+  expect incident_rows(statement)[0] == "Was 2026-02-13 21:00 untriaged vendor 50 240 T-201"
 }
