@@ -1,5 +1,7 @@
 // The terms of a support contract.
 import json { Json }
+import tzdata
+import zone { Zone }
 import ./calendar { BusinessHours, Month }
 import ./tickets { Cause }
 
@@ -63,14 +65,12 @@ pub type Problem =
   | amounts_too_large
   | unclear_time_zone(Text)
 
-const time_zone_advice: Str = "give a place such as America/New_York"
-
 pub ContractError is Shown {
   fn text(self) -> Text {
     reason = match @problem {
       :not_listed => "a ticket, a finding or a credit names it, but it isn't listed"
       :listed_twice => "it's listed twice"
-      :unknown_time_zone(name) if name.contains("/") => "there's no time zone named {name}"
+      :unknown_time_zone(name) if has_area(name) => "there's no time zone named {name}"
       :unknown_time_zone(name) => "there's no time zone named {name}: {time_zone_advice}"
       :unclear_time_zone(name) => "the time zone {name} isn't accepted: {time_zone_advice}"
       :no_business_hours => "a severity runs on business hours, but none are given"
@@ -87,6 +87,24 @@ pub ContractError is Shown {
 internal fn Contract.error(self, problem: Problem) -> ContractError {
   ContractError { contract: @id, problem }
 }
+
+// The database has names such as EST, which looks like New York's but has no summer time. So apart
+// from UTC, a name with no area is refused.
+internal fn Contract.load_time_zone(self) -> Zone {
+  claim if succeeds { identical(tzdata.load(@time_zone), some(result)) }
+
+  loaded = tzdata.load(@time_zone) else fail @error(:unknown_time_zone(@time_zone))
+  if @time_zone != "UTC" and not has_area(@time_zone) {
+    fail @error(:unclear_time_zone(@time_zone))
+  }
+
+  loaded
+}
+
+// In America/New_York, the area is America.
+fn has_area(time_zone: Str) -> Bool { time_zone.contains("/") }
+
+const time_zone_advice: Str = "give a place such as America/New_York"
 
 internal fn Contract.add_up(self, amounts: [Cents]) -> Cents {
   claim fails == (amounts.sum() > Int.max_value())

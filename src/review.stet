@@ -4,6 +4,7 @@ part promises, proofs/review
 
 import json { Json }
 import tzdata
+import zone { Zone }
 import ./calendar { Month, are_consecutive, has_minute, month_of, month_span }
 import ./changes { changed_tickets, find_unmoved, is_unmoved }
 import ./clocks { TimedIncident, counts_as_outage, minutes_run }
@@ -246,7 +247,8 @@ fn statement_for(case: Case, contract: Contract, records: Records) -> Statement 
     changes_have_tickets(case, contract, result)
   }
 
-  period = period_of(contract, records, case.as_of)
+  time_zone = contract.load_time_zone()
+  period = period_of(contract, time_zone, records, case.as_of)
   service_before = measure(contract, records.before, period)
   service_after = measure(contract, records.after, period)
   before = assess(contract, service_before.months)
@@ -334,7 +336,8 @@ fn settle_months(
 }
 
 // The period runs from the first month that has an incident or a credit, through that of `as_of`.
-fn period_of(contract: Contract, records: Records, as_of: Moment) -> Period {
+fn period_of(contract: Contract, time_zone: Zone, records: Records, as_of: Moment) -> Period {
+  proved require identical(tzdata.load(contract.time_zone), some(time_zone))
   proved require every incident in records.before + records.after {
     incident.start() <= minute_of(as_of)
   }
@@ -346,14 +349,6 @@ fn period_of(contract: Contract, records: Records, as_of: Moment) -> Period {
 
   claim if succeeds {
     every credit in records.issued { result.months.has(credit.month) }
-  }
-
-  time_zone =
-    tzdata.load(contract.time_zone) else fail contract.error(:unknown_time_zone(contract.time_zone))
-
-  // The database has names such as EST, which looks like New York's but has no summer time.
-  if contract.time_zone != "UTC" and not contract.time_zone.contains("/") {
-    fail contract.error(:unclear_time_zone(contract.time_zone))
   }
 
   now = minute_of(as_of)

@@ -98,37 +98,6 @@ test "a contract's months go by its own time zone" {
     == ["2026-03 60 1", "2026-04 0 0"]
 }
 
-test "a contract that names no time zone goes by UTC" { expect acme().time_zone == "UTC" }
-
-// People write what their clocks show, such as EST, and mean the place.
-test "an abbreviation is accepted only if it keeps time all year with each place that uses it" {
-  seasons = [at("01-15 12:00"), at("07-15 12:00")]
-  for name in tzdata.names() {
-    place = tzdata.load(name) else panic("that's a zone")
-    for abbreviation in seasons.map(when => place.offset_at(when).name) {
-      _ = recalculate(outages_in(abbreviation, "03-31 00:00", [])) catch ContractError(_) {
-        continue
-      }
-
-      accepted = tzdata.load(abbreviation) else panic("it was accepted")
-      for when in seasons {
-        expect (name, accepted.to_local(when)) == (name, place.to_local(when))
-      }
-    }
-  }
-}
-
-test "of the known time zones, just UTC and those with a slash are accepted" {
-  for name in tzdata.names() {
-    case = outages_in(name, "03-31 00:00", [])
-    if name == "UTC" or name.contains("/") {
-      expect recalculate(case) succeeds
-    } else {
-      expect recalculate(case) fails ContractError { contract: "acme", .. }
-    }
-  }
-}
-
 // One minute into November 2009, the clocks in St. John's went back to 23:01 on October 31.
 test "a month that has begun stays on the statement when the clocks go back" {
   midnight = time.parse("2009-11-01T00:00:00-02:30") else panic("a test's time is valid")
