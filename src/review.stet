@@ -16,7 +16,7 @@ import ./incidents {
   is_as_found, name_no_ticket_twice, rebuild, times_listed,
 }
 import ./service {
-  Period, Service, are_all_timed, are_timings_of, is_business_minute, measure, minutes_down_in,
+  Service, Timeframe, are_all_timed, are_timings_of, is_business_minute, measure, minutes_down_in,
   outages_among, times_shown,
 }
 import ./settlement { Settlement, settle }
@@ -248,20 +248,20 @@ fn statement_for(case: Case, contract: Contract, records: Records) -> Statement 
   }
 
   time_zone = contract.load_time_zone()
-  period = period_of(contract, time_zone, records, case.as_of)
-  service_before = measure(contract, records.before, period)
-  service_after = measure(contract, records.after, period)
+  timeframe = timeframe_of(contract, time_zone, records, case.as_of)
+  service_before = measure(contract, records.before, timeframe)
+  service_after = measure(contract, records.after, timeframe)
   before = assess(contract, service_before.months)
   after = assess(contract, service_after.months)
 
   proof service_follows_case(
-    case, contract, case.earlier_findings, period, records.before, service_before,
+    case, contract, case.earlier_findings, timeframe, records.before, service_before,
   )
   proof service_follows_case(
     case,
     contract,
     case.all_findings(),
-    period,
+    timeframe,
     records.after,
     service_after,
   )
@@ -271,11 +271,11 @@ fn statement_for(case: Case, contract: Contract, records: Records) -> Statement 
   prove are_the_changed_tickets(
     changed, case, service_before.incidents, service_after.incidents,
   ) by {
-    unmoved_runs_as_before(case, contract, period, records, service_before, service_after)
+    unmoved_runs_as_before(case, contract, timeframe, records, service_before, service_after)
   }
 
-  months = settle_months(contract, period.months, before, after, records.issued)
-  prove months.map(change => change.month) == period.months
+  months = settle_months(contract, timeframe.months, before, after, records.issued)
+  prove months.map(change => change.month) == timeframe.months
   prove months.map(change => change.before) == before, months.map(change => change.after) == after
   proof settlements_add_up(contract, months)
 
@@ -287,7 +287,7 @@ fn statement_for(case: Case, contract: Contract, records: Records) -> Statement 
     clawback_cents,
     // This isn't simply due less issued, which would take back what the customer may keep.
     balance_cents: additional_cents - clawback_cents,
-    termination_rights: rights(contract.termination, period.months, before, after),
+    termination_rights: rights(contract.termination, timeframe.months, before, after),
     months,
     incidents_before: service_before.incidents,
     incidents_after: service_after.incidents,
@@ -335,8 +335,9 @@ fn settle_months(
   changes
 }
 
-// The period runs from the first month that has an incident or a credit, through that of `as_of`.
-fn period_of(contract: Contract, time_zone: Zone, records: Records, as_of: Moment) -> Period {
+// The timeframe runs from the first month that has an incident or a credit, through that of
+// `as_of`.
+fn timeframe_of(contract: Contract, time_zone: Zone, records: Records, as_of: Moment) -> Timeframe {
   proved require identical(tzdata.load(contract.time_zone), some(time_zone))
   proved require every incident in records.before + records.after {
     incident.start() <= minute_of(as_of)
@@ -367,5 +368,5 @@ fn period_of(contract: Contract, time_zone: Zone, records: Records, as_of: Momen
   }
 
   proof calendar.months_fit_together(time_zone, first, first_with_incident)
-  Period.new(contract, time_zone, first, last, now)
+  Timeframe.new(contract, time_zone, first, last, now)
 }

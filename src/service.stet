@@ -8,7 +8,7 @@ import ./incidents { Incident, times_listed }
 import ./spans { Minute, MinuteSet, Span, covers, minute_of }
 
 // The months that a review covers for one contract, and the business hours in them.
-pub data Period { time_zone: Zone, months: List<Month>, shifts: MinuteSet, now: Minute }
+pub data Timeframe { time_zone: Zone, months: List<Month>, shifts: MinuteSet, now: Minute }
 
 // Returns none if the contract has no business hours.
 fn shifts_under(contract: Contract, time_zone: Zone, first: Month, last: Month) -> MinuteSet? {
@@ -24,7 +24,7 @@ pub spec fn is_business_minute(contract: Contract, months: [Month], minute: Int)
     and covers(shifts.spans, minute)
 }
 
-pub spec fn Period.is_under(self, contract: Contract) -> Bool {
+pub spec fn Timeframe.is_under(self, contract: Contract) -> Bool {
   identical(tzdata.load(contract.time_zone), some(@time_zone))
     and @months.size > 0
     and are_consecutive(@months)
@@ -33,13 +33,13 @@ pub spec fn Period.is_under(self, contract: Contract) -> Bool {
     }
 }
 
-pub fn Period.new(
+pub fn Timeframe.new(
   contract: Contract,
   time_zone: Zone,
   first: Month,
   last: Month,
   now: Minute,
-) -> Period {
+) -> Timeframe {
   proved require first <= last, identical(tzdata.load(contract.time_zone), some(time_zone))
   claim if succeeds { result.is_under(contract) and result.now == now }
   claim if succeeds { result.months == months_through(first, last) }
@@ -51,7 +51,7 @@ pub fn Period.new(
     none => MinuteSet.of([])
   }
 
-  Period { time_zone, months: months_through(first, last), shifts, now }
+  Timeframe { time_zone, months: months_through(first, last), shifts, now }
 }
 
 pub data Service { incidents: List<TimedIncident>, months: List<MonthlyService> }
@@ -65,12 +65,12 @@ pub data MonthlyService {
 
 // A missed target counts in the month in which its incident started, and an outage minute counts in
 // the month that it falls in.
-pub fn measure(contract: Contract, incidents: [Incident], period: Period) -> Service {
-  claim if succeeds { result.has_timings_of(incidents, contract, period) }
-  claim if succeeds { result.months.size == period.months.size }
+pub fn measure(contract: Contract, incidents: [Incident], timeframe: Timeframe) -> Service {
+  claim if succeeds { result.has_timings_of(incidents, contract, timeframe) }
+  claim if succeeds { result.months.size == timeframe.months.size }
   claim if succeeds {
-    every at, month in period.months {
-      window = month_span(period.time_zone, month)
+    every at, month in timeframe.months {
+      window = month_span(timeframe.time_zone, month)
       result.months[at].counts_misses(result.incidents, window)
         and result.months[at].outage_minutes
           == minutes_down_in(outages_among(contract, incidents), window)
@@ -79,15 +79,15 @@ pub fn measure(contract: Contract, incidents: [Incident], period: Period) -> Ser
 
   var timed = List<TimedIncident>(), outages = List<Incident>()
   for at, incident in incidents {
-    invariant are_all_timed(incidents[..at], timed, contract, period)
+    invariant are_all_timed(incidents[..at], timed, contract, timeframe)
     invariant every id: Text {
       times_shown(timed, id) == incidents[..at].sum(done => times_listed(done.timelines, id))
     }
 
     invariant outages == outages_among(contract, incidents[..at])
-    invariant are_timings_of(timed, incidents, contract, period)
+    invariant are_timings_of(timed, incidents, contract, timeframe)
 
-    clocked = time_incident(incident, contract, period.shifts, period.now)
+    clocked = time_incident(incident, contract, timeframe.shifts, timeframe.now)
     prove clocked.tickets == incident.timelines.map(timeline => timeline.ticket)
 
     if clocked.is_outage { outages.push(incident) }
@@ -95,11 +95,11 @@ pub fn measure(contract: Contract, incidents: [Incident], period: Period) -> Ser
   }
 
   timed.sort_by(incident => incident.started_at)
-  started_in = group_by_month(contract, period.time_zone, timed)
-  windows = period.months.map(month => month_span(period.time_zone, month))
+  started_in = group_by_month(contract, timeframe.time_zone, timed)
+  windows = timeframe.months.map(month => month_span(timeframe.time_zone, month))
   minutes_down = outage_minutes(outages, windows)
   var months = List<MonthlyService>()
-  for at, month in period.months {
+  for at, month in timeframe.months {
     invariant every i, done in months { done.outage_minutes == minutes_down[i] }
     invariant every i, done in months { done.counts_misses(timed, windows[i]) }
 
@@ -185,11 +185,11 @@ pub spec fn are_timings_of(
   timed: [TimedIncident],
   incidents: [Incident],
   contract: Contract,
-  period: Period,
+  timeframe: Timeframe,
 ) -> Bool {
   every clocked in timed {
     any incident in incidents {
-      clocked.is_timing_of(incident, contract, period.shifts, period.now)
+      clocked.is_timing_of(incident, contract, timeframe.shifts, timeframe.now)
     }
   }
 }
@@ -198,11 +198,11 @@ pub spec fn are_all_timed(
   incidents: [Incident],
   timed: [TimedIncident],
   contract: Contract,
-  period: Period,
+  timeframe: Timeframe,
 ) -> Bool {
   every incident in incidents {
     any clocked in timed {
-      clocked.is_timing_of(incident, contract, period.shifts, period.now)
+      clocked.is_timing_of(incident, contract, timeframe.shifts, timeframe.now)
     }
   }
 }
@@ -247,7 +247,7 @@ pub spec fn Service.has_timings_of(
   self,
   incidents: [Incident],
   contract: Contract,
-  period: Period,
+  timeframe: Timeframe,
 ) -> Bool {
   opaque
 
@@ -256,8 +256,8 @@ pub spec fn Service.has_timings_of(
   }
 
   has_each_ticket
-    and are_timings_of(@incidents, incidents, contract, period)
-    and are_all_timed(incidents, @incidents, contract, period)
+    and are_timings_of(@incidents, incidents, contract, timeframe)
+    and are_all_timed(incidents, @incidents, contract, timeframe)
 }
 
 proof fn misses_add_up(incidents: [TimedIncident]) {

@@ -8,9 +8,9 @@ fn march_and_april(
   contract: Contract = acme(),
 ) -> List<MonthlyService> {
   as_of = at("04-20 00:00")
-  period =
-    Period.new(contract, Zone.new_utc(), samples.month(3), samples.month(4), minute_of(as_of))
-  measure(contract, rebuild(listed, findings, as_of), period).months
+  timeframe =
+    Timeframe.new(contract, Zone.new_utc(), samples.month(3), samples.month(4), minute_of(as_of))
+  measure(contract, rebuild(listed, findings, as_of), timeframe).months
 }
 
 fn around_midnight() -> List<Ticket> {

@@ -11,19 +11,19 @@ proof fn service_follows_case(
   case: Case,
   contract: Contract,
   findings: [Finding],
-  period: Period,
+  timeframe: Timeframe,
   incidents: [Incident],
   served: Service,
 ) {
   require are_true_to(incidents, case, findings), are_under(contract.id, incidents, case, findings)
-  require period.is_under(contract),
-    period.now == minute_of(case.as_of),
-    takes_in(period, incidents)
-  require served.has_timings_of(incidents, contract, period)
+  require timeframe.is_under(contract),
+    timeframe.now == minute_of(case.as_of),
+    takes_in(timeframe, incidents)
+  require served.has_timings_of(incidents, contract, timeframe)
   claim lists_its_tickets(case, contract, findings, served.incidents)
-  claim times_each_incident(case, contract, findings, period.months, served.incidents)
+  claim times_each_incident(case, contract, findings, timeframe.months, served.incidents)
   claim every timed in served.incidents {
-    has_minute(period.months, period.time_zone, minute_of(timed.started_at))
+    has_minute(timeframe.months, timeframe.time_zone, minute_of(timed.started_at))
   }
 
   claim every window: Span {
@@ -32,10 +32,10 @@ proof fn service_follows_case(
   }
 
   // There's one lemma for each claim, in the same order.
-  timings_keep_tickets(case, contract, findings, period, incidents, served.incidents)
-  incidents_follow_tickets(case, contract, findings, period, incidents, served)
-  incidents_have_months(case, contract, findings, period, incidents, served.incidents)
-  outage_follows_tickets(case, contract, findings, period, incidents, served.incidents)
+  timings_keep_tickets(case, contract, findings, timeframe, incidents, served.incidents)
+  incidents_follow_tickets(case, contract, findings, timeframe, incidents, served)
+  incidents_have_months(case, contract, findings, timeframe, incidents, served.incidents)
+  outage_follows_tickets(case, contract, findings, timeframe, incidents, served.incidents)
 }
 
 // Each ticket that `timed` lists has a timeline in `incident`, and the other way round.
@@ -199,26 +199,26 @@ proof fn clocks_follow_tickets(
   case: Case,
   contract: Contract,
   findings: [Finding],
-  period: Period,
+  timeframe: Timeframe,
   incident: Incident,
   timed: TimedIncident,
 ) {
   require incident.is_true_to(case.tickets, case.as_of),
-    period.is_under(contract),
-    period.now == minute_of(case.as_of)
+    timeframe.is_under(contract),
+    timeframe.now == minute_of(case.as_of)
   require incident.is_corrected_by(findings)
-  require timed.is_timing_of(incident, contract, period.shifts, period.now)
-  claim clocks_leave_out_waits(case, contract, findings, period.months, timed)
+  require timed.is_timing_of(incident, contract, timeframe.shifts, timeframe.now)
+  claim clocks_leave_out_waits(case, contract, findings, timeframe.months, timed)
 
   tickets_pair_up(case, incident, timed)
   start_before_review(case, findings, [incident])
   ignored_is_unanswered(case, findings, incident, timed)
   if contract.severities.get(timed.severity) is some(terms) {
     prove every answer: Minute? {
-      stop = answer else period.now
+      stop = answer else timeframe.now
       if incident.is_first_answer(answer)
-          and timed.response.minutes == minutes_run(incident, terms.clock, period.shifts, stop) {
-        clocks_leave_out_waits(case, contract, findings, period.months, timed)
+          and timed.response.minutes == minutes_run(incident, terms.clock, timeframe.shifts, stop) {
+        clocks_leave_out_waits(case, contract, findings, timeframe.months, timed)
       }
     } by {
       if incident.is_first_answer(answer) {
@@ -228,12 +228,12 @@ proof fn clocks_follow_tickets(
           case,
           contract,
           findings,
-          period,
+          timeframe,
           incident,
           timed,
           terms.clock,
-          answer else period.now,
-          period.now,
+          answer else timeframe.now,
+          timeframe.now,
         )
       }
     }
@@ -244,16 +244,16 @@ proof fn counts_agree(
   case: Case,
   contract: Contract,
   findings: [Finding],
-  period: Period,
+  timeframe: Timeframe,
   incident: Incident,
   timed: TimedIncident,
   coverage: Coverage,
   stop: Int,
   end: Int,
 ) {
-  require incident.start() <= end <= period.now, incident.start() <= stop
+  require incident.start() <= end <= timeframe.now, incident.start() <= stop
   require every minute: Int {
-    covers(period.shifts.spans, minute) == is_business_minute(contract, period.months, minute)
+    covers(timeframe.shifts.spans, minute) == is_business_minute(contract, timeframe.months, minute)
   }
 
   require every minute: Int {
@@ -261,23 +261,23 @@ proof fn counts_agree(
   }
 
   require every minute: Int {
-    if minute < period.now {
+    if minute < timeframe.now {
       is_answered(case, findings, timed, minute) == (stop <= minute)
     }
   }
 
   spec running = range_list(incident.start(), end).filter(
     minute => is_with_vendor(case, findings, timed, minute)
-      and (coverage is :around_the_clock or is_business_minute(contract, period.months, minute))
+      and (coverage is :around_the_clock or is_business_minute(contract, timeframe.months, minute))
   )
-  claim running.size == minutes_run(incident, coverage, period.shifts, end)
+  claim running.size == minutes_run(incident, coverage, timeframe.shifts, end)
   claim running.count(minute => not is_answered(case, findings, timed, minute))
-    == minutes_run(incident, coverage, period.shifts, min(stop, end))
+    == minutes_run(incident, coverage, timeframe.shifts, min(stop, end))
 
   decreases end - incident.start()
 
   if incident.start() < end {
-    counts_agree(case, contract, findings, period, incident, timed, coverage, stop, end - 1)
+    counts_agree(case, contract, findings, timeframe, incident, timed, coverage, stop, end - 1)
   }
 }
 
@@ -300,26 +300,26 @@ proof fn incidents_follow_tickets(
   case: Case,
   contract: Contract,
   findings: [Finding],
-  period: Period,
+  timeframe: Timeframe,
   incidents: [Incident],
   service: Service,
 ) {
   require are_true_to(incidents, case, findings),
-    are_timings_of(service.incidents, incidents, contract, period)
-  require period.is_under(contract), period.now == minute_of(case.as_of)
+    are_timings_of(service.incidents, incidents, contract, timeframe)
+  require timeframe.is_under(contract), timeframe.now == minute_of(case.as_of)
   claim every timed in service.incidents {
     starts_at_earliest_report(case, timed)
       and is_open_with_its_tickets(case, timed)
-      and clocks_leave_out_waits(case, contract, findings, period.months, timed)
+      and clocks_leave_out_waits(case, contract, findings, timeframe.months, timed)
       and shows_corrections(case, findings, timed)
   } by {
     if incidents.first_where(
-      incident => timed.is_timing_of(incident, contract, period.shifts, period.now)
+      incident => timed.is_timing_of(incident, contract, timeframe.shifts, timeframe.now)
     ) is some(incident) {
       tickets_pair_up(case, incident, timed)
       start_follows_tickets(case, incident, timed)
       openness_follows_tickets(case, incident, timed)
-      clocks_follow_tickets(case, contract, findings, period, incident, timed)
+      clocks_follow_tickets(case, contract, findings, timeframe, incident, timed)
       corrections_follow_tickets(case, findings, incident, timed)
     }
   }
@@ -333,10 +333,10 @@ proof fn start_before_review(case: Case, findings: [Finding], incidents: [Incide
   }
 }
 
-spec fn takes_in(period: Period, incidents: [Incident]) -> Bool {
-  last = period.months.last() else return false
-  start = month_span(period.time_zone, period.months[0]).start
-  month_span(period.time_zone, last).has(period.now)
+spec fn takes_in(timeframe: Timeframe, incidents: [Incident]) -> Bool {
+  last = timeframe.months.last() else return false
+  start = month_span(timeframe.time_zone, timeframe.months[0]).start
+  month_span(timeframe.time_zone, last).has(timeframe.now)
     and every incident in incidents { start <= incident.start() }
 }
 
@@ -344,22 +344,23 @@ proof fn incidents_have_months(
   case: Case,
   contract: Contract,
   findings: [Finding],
-  period: Period,
+  timeframe: Timeframe,
   incidents: [Incident],
   timed: [TimedIncident],
 ) {
-  require are_true_to(incidents, case, findings), are_timings_of(timed, incidents, contract, period)
-  require period.is_under(contract),
-    period.now == minute_of(case.as_of),
-    takes_in(period, incidents)
+  require are_true_to(incidents, case, findings),
+    are_timings_of(timed, incidents, contract, timeframe)
+  require timeframe.is_under(contract),
+    timeframe.now == minute_of(case.as_of),
+    takes_in(timeframe, incidents)
   claim every clocked in timed {
-    has_minute(period.months, period.time_zone, minute_of(clocked.started_at))
+    has_minute(timeframe.months, timeframe.time_zone, minute_of(clocked.started_at))
   } by {
     start_before_review(case, findings, incidents)
     calendar.months_leave_no_gap(
-      period.time_zone,
-      period.months,
-      period.months.size - 1,
+      timeframe.time_zone,
+      timeframe.months,
+      timeframe.months.size - 1,
       minute_of(clocked.started_at),
     )
   }
@@ -369,13 +370,13 @@ proof fn outage_follows_tickets(
   case: Case,
   contract: Contract,
   findings: [Finding],
-  period: Period,
+  timeframe: Timeframe,
   incidents: [Incident],
   timed: [TimedIncident],
 ) {
   require are_true_to(incidents, case, findings)
-  require are_timings_of(timed, incidents, contract, period),
-    are_all_timed(incidents, timed, contract, period)
+  require are_timings_of(timed, incidents, contract, timeframe),
+    are_all_timed(incidents, timed, contract, timeframe)
 
   spec outages = outages_among(contract, incidents)
   claim every window: Span {
@@ -386,7 +387,7 @@ proof fn outage_follows_tickets(
     is_down(case, contract, findings, timed, minute)
       == outages.any(outage => covers(outage.with_vendor.spans, minute))
   } by {
-    minute_is_down(case, contract, findings, period, incidents, timed, minute)
+    minute_is_down(case, contract, findings, timeframe, incidents, timed, minute)
   }
 }
 
@@ -394,21 +395,21 @@ proof fn minute_is_down(
   case: Case,
   contract: Contract,
   findings: [Finding],
-  period: Period,
+  timeframe: Timeframe,
   incidents: [Incident],
   timed: [TimedIncident],
   minute: Int,
 ) {
   require Int.min_value() <= minute <= Int.max_value()
   require are_true_to(incidents, case, findings)
-  require are_timings_of(timed, incidents, contract, period),
-    are_all_timed(incidents, timed, contract, period)
+  require are_timings_of(timed, incidents, contract, timeframe),
+    are_all_timed(incidents, timed, contract, timeframe)
   claim is_down(case, contract, findings, timed, minute)
     == outages_among(contract, incidents).any(outage => covers(outage.with_vendor.spans, minute))
 
   prove every incident in incidents {
     every clocked in timed {
-      if clocked.is_timing_of(incident, contract, period.shifts, period.now) {
+      if clocked.is_timing_of(incident, contract, timeframe.shifts, timeframe.now) {
         is_with_vendor(case, findings, clocked, minute)
             == covers(incident.with_vendor.spans, minute)
           and clocked.severity == incident.classification.severity
@@ -416,7 +417,7 @@ proof fn minute_is_down(
       }
     }
   } by {
-    if clocked.is_timing_of(incident, contract, period.shifts, period.now) {
+    if clocked.is_timing_of(incident, contract, timeframe.shifts, timeframe.now) {
       tickets_pair_up(case, incident, clocked)
       minutes_follow_tickets(case, findings, incident, clocked)
     }
@@ -467,12 +468,12 @@ proof fn timings_keep_tickets(
   case: Case,
   contract: Contract,
   findings: [Finding],
-  period: Period,
+  timeframe: Timeframe,
   incidents: [Incident],
   timed: [TimedIncident],
 ) {
   require are_under(contract.id, incidents, case, findings),
-    are_timings_of(timed, incidents, contract, period)
+    are_timings_of(timed, incidents, contract, timeframe)
   require every id: Text {
     times_shown(timed, id) == incidents.sum(incident => times_listed(incident.timelines, id))
   }
@@ -483,15 +484,15 @@ proof fn timings_keep_tickets(
 proof fn unmoved_runs_as_before(
   case: Case,
   contract: Contract,
-  period: Period,
+  timeframe: Timeframe,
   records: Records,
   before: Service,
   after: Service,
 ) {
   require are_true_to(records.before, case, case.earlier_findings)
   require are_true_to(records.after, case, case.all_findings())
-  require before.has_timings_of(records.before, contract, period)
-  require after.has_timings_of(records.after, contract, period)
+  require before.has_timings_of(records.before, contract, timeframe)
+  require after.has_timings_of(records.after, contract, timeframe)
   claim every timed in before.incidents {
     if after.incidents.has(timed) {
       is_unmoved(timed.tickets, records.before, records.after) == runs_as_before(case, timed)
