@@ -20,13 +20,13 @@ pub fn find_unmoved(before: [Incident], after: [Incident]) -> Set<List<Text>> {
 }
 
 fn tickets_and_minutes(incident: Incident) -> (List<Text>, [Span]) {
-  (incident.ticket_ids(), incident.with_vendor.spans[..])
+  (incident.ticket_ids(), incident.running.spans[..])
 }
 
 pub spec fn is_unmoved(ids: [Text], before: [Incident], after: [Incident]) -> Bool {
   any was in before {
     ids_of(was.timelines) == ids and any now in after {
-      ids_of(now.timelines) == ids and was.with_vendor.spans == now.with_vendor.spans
+      ids_of(now.timelines) == ids and was.running.spans == now.running.spans
     }
   }
 }

@@ -28,8 +28,7 @@ pub data Reading {
   credit_cents: Cents,
 }
 
-// Counts the minutes before `stop` in which the incident was with the vendor, and the clock was
-// running.
+// Counts the minutes before `stop` in which the incident runs, and which its clock covers.
 pub spec fn minutes_run(
   incident: Incident,
   coverage: Coverage,
@@ -37,7 +36,7 @@ pub spec fn minutes_run(
   stop: Int,
 ) -> Int {
   range_list(incident.start(), stop).count(
-    minute => covers(incident.with_vendor.spans, minute)
+    minute => covers(incident.running.spans, minute)
       and (coverage is :around_the_clock or covers(shifts.spans, minute))
   )
 }
@@ -69,12 +68,12 @@ internal spec fn TimedIncident.counts_corrections(self, incident: Incident, now:
 
   minutes = range_list(incident.start(), now)
   added = minutes.count(
-    minute => covers(incident.with_vendor.spans, minute)
+    minute => covers(incident.running.spans, minute)
       and not incident.is_recorded_with_vendor(minute)
   )
   removed = minutes.count(
     minute => incident.is_recorded_with_vendor(minute)
-      and not covers(incident.with_vendor.spans, minute)
+      and not covers(incident.running.spans, minute)
   )
   @added_minutes == added and @removed_minutes == removed
 }
@@ -136,8 +135,8 @@ pub fn time_incident(
     is_outage: level.is_outage and not is_excused,
     response: judge(response, level.response, is_excused),
     repair: judge(repair, level.repair, is_excused),
-    added_minutes: incident.with_vendor.count_missing_from(recorded, since_start),
-    removed_minutes: recorded.count_missing_from(incident.with_vendor, since_start),
+    added_minutes: incident.running.count_missing_from(recorded, since_start),
+    removed_minutes: recorded.count_missing_from(incident.running, since_start),
   }
 }
 
@@ -146,8 +145,8 @@ fn run_clock(incident: Incident, coverage: Coverage, shifts: MinuteSet, stop: Mi
 
   window = Span { start: incident.start(), end: stop }
   match coverage {
-    :around_the_clock => incident.with_vendor.count_within(window)
-    :business_hours => incident.with_vendor.intersection(shifts).count_within(window)
+    :around_the_clock => incident.running.count_within(window)
+    :business_hours => incident.running.intersection(shifts).count_within(window)
   }
 }
 

@@ -73,7 +73,7 @@ pub FindingError is Shown {
   }
 }
 
-// All that a finding can revise about an incident, apart from which tickets are in it.
+// What decides the terms that an incident is judged by.
 pub data Classification { contract: Text, severity: Text, cause: Cause }
 
 // Whether the findings make these two tickets one incident.
@@ -166,12 +166,13 @@ spec fn Finding.revised(self, was: Classification) -> Classification {
   }
 }
 
+// "With the vendor" is always as the tickets were recorded, and "running" is always as corrected.
 pub data Incident {
   classification: Classification,
   timelines: List<Timeline>,   // As they were recorded.
   responses: List<Minute>,     // Those that aren't disregarded.
   vendor_periods: List<Span>,  // Even those that were overridden.
-  with_vendor: MinuteSet,      // The minutes in which it runs, as corrected.
+  running: MinuteSet,
 } where timelines.size > 0
 
 fn Incident.of(
@@ -185,7 +186,7 @@ fn Incident.of(
     timelines,
     responses: false_answers.responses_left(timelines),
     vendor_periods: false_answers.vendor_periods_on(timelines),
-    with_vendor: running.to_set(),
+    running: running.to_set(),
   }
 }
 
@@ -280,7 +281,7 @@ pub spec fn Incident.is_corrected_by(self, findings: [Finding]) -> Bool {
   opaque
 
   (every minute: Int {
-    covers(@with_vendor.spans, minute)
+    covers(@running.spans, minute)
       == any timeline in @timelines { is_running(timeline, findings, minute) }
   })
     and (every minute: Int {

@@ -34,7 +34,7 @@ test "a merged incident starts at its earliest report, and is answered by its ea
 }
 
 test "a merged incident waits on the customer only while all its open tickets do" {
-  expect after([merge(["A", "B", "C"], "severe")])[0].with_vendor.spans == [
+  expect after([merge(["A", "B", "C"], "severe")])[0].running.spans == [
     span("03-02 09:00", "03-02 09:30"),
     span("03-02 10:00", "03-02 11:00"),
     span("03-02 12:00", "03-02 15:00"),

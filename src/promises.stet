@@ -64,12 +64,7 @@ spec fn is_open_with_its_tickets(case: Case, incident: TimedIncident) -> Bool {
   incident.is_open == case.tickets.any(ticket => incident.has(ticket) and ticket.is_open())
 }
 
-spec fn is_with_vendor(
-  case: Case,
-  findings: [Finding],
-  incident: TimedIncident,
-  minute: Int,
-) -> Bool {
+spec fn is_running(case: Case, findings: [Finding], incident: TimedIncident, minute: Int) -> Bool {
   any ticket in case.tickets {
     incident.has(ticket)
       and runs(findings, ticket.id, minute, ticket.is_with_vendor(minute, case.as_of))
@@ -87,12 +82,12 @@ spec fn shows_corrections(case: Case, findings: [Finding], incident: TimedIncide
 
   minutes = range_list(minute_of(incident.started_at), minute_of(case.as_of))
   added = minutes.count(
-    minute => is_with_vendor(case, findings, incident, minute)
+    minute => is_running(case, findings, incident, minute)
       and not is_recorded_with_vendor(case, incident, minute)
   )
   removed = minutes.count(
     minute => is_recorded_with_vendor(case, incident, minute)
-      and not is_with_vendor(case, findings, incident, minute)
+      and not is_running(case, findings, incident, minute)
   )
   incident.added_minutes == added and incident.removed_minutes == removed
 }
@@ -153,7 +148,9 @@ spec fn is_ignored(case: Case, findings: [Finding], incident: TimedIncident, min
   }
 }
 
-spec fn clocks_leave_out_waits(
+// Both clocks count the minutes in which the incident runs, so they leave out waits. The response
+// clock stops once it's answered.
+spec fn times_response_and_repair(
   case: Case,
   contract: Contract,
   findings: [Finding],
@@ -163,16 +160,16 @@ spec fn clocks_leave_out_waits(
   opaque
 
   terms = contract.severities.get(incident.severity) else return false
-  running = range_list(minute_of(incident.started_at), minute_of(case.as_of)).filter(
-    minute => is_with_vendor(case, findings, incident, minute)
+  counted = range_list(minute_of(incident.started_at), minute_of(case.as_of)).filter(
+    minute => is_running(case, findings, incident, minute)
       and (terms.clock is :around_the_clock or is_business_minute(contract, months, minute))
   )
-  incident.repair.minutes == running.size
+  incident.repair.minutes == counted.size
     and incident.response.minutes
-      == running.count(minute => not is_answered(case, findings, incident, minute))
+      == counted.count(minute => not is_answered(case, findings, incident, minute))
     // Closing other tickets can't hide any of the time for which the customer was ignored.
     and incident.response.minutes
-      >= running.count(minute => is_ignored(case, findings, incident, minute))
+      >= counted.count(minute => is_ignored(case, findings, incident, minute))
 }
 
 spec fn times_each_incident(
@@ -185,7 +182,7 @@ spec fn times_each_incident(
   every incident in incidents {
     starts_at_earliest_report(case, incident)
       and is_open_with_its_tickets(case, incident)
-      and clocks_leave_out_waits(case, contract, findings, months, incident)
+      and times_response_and_repair(case, contract, findings, months, incident)
       and shows_corrections(case, findings, incident)
   }
 }
@@ -208,8 +205,8 @@ pub proof fn a_correction_keeps_to_its_period(
 ) {
   require is_correction(added)
 
-  spec ran = is_with_vendor(case, earlier + later, incident, minute)
-  claim if is_with_vendor(case, earlier + [added] + later, incident, minute) != ran {
+  spec ran = is_running(case, earlier + later, incident, minute)
+  claim if is_running(case, earlier + [added] + later, incident, minute) != ran {
     match added {
       :vendor_time(period) | :customer_time(period) => period.has(minute)
         and ran == (added is :customer_time(_))
@@ -269,7 +266,7 @@ pub proof fn customer_time_stops_its_incident(
   require every id in incident.tickets { are_merged(earlier, wait.ticket, id) }
 
   spec findings = earlier + [Finding.customer_time(wait)] + later
-  claim not is_with_vendor(case, findings, incident, minute)
+  claim not is_running(case, findings, incident, minute)
 
   if later.size > 0 {
     rest = later[..later.size - 1]
@@ -286,7 +283,7 @@ pub proof fn only_vendor_time_adds_minutes(
 ) {
   require not is_recorded_with_vendor(case, incident, minute)
   require not any finding in findings { finding is :vendor_time(period) and period.has(minute) }
-  claim not is_with_vendor(case, findings, incident, minute)
+  claim not is_running(case, findings, incident, minute)
 
   if findings.size > 0 {
     only_vendor_time_adds_minutes(case, findings[..findings.size - 1], incident, minute)
@@ -297,8 +294,8 @@ spec fn runs_as_before(case: Case, incident: TimedIncident) -> Bool {
   opaque
 
   every minute: Int {
-    is_with_vendor(case, case.earlier_findings, incident, minute)
-      == is_with_vendor(case, case.all_findings(), incident, minute)
+    is_running(case, case.earlier_findings, incident, minute)
+      == is_running(case, case.all_findings(), incident, minute)
   }
 }
 
@@ -362,7 +359,7 @@ spec fn is_down(
 ) -> Bool {
   any incident in incidents {
     counts_as_outage(contract, incident.severity, incident.cause)
-      and is_with_vendor(case, findings, incident, minute)
+      and is_running(case, findings, incident, minute)
   }
 }
 
@@ -462,7 +459,7 @@ spec fn is_settled(contract: Contract, change: MonthlyChange) -> Bool {
       == penalty_paid(contract, change.after) - penalty_paid(contract, change.before)
 }
 
-spec fn is_sound(contract: Contract, statement: Statement) -> Bool {
+spec fn pays_what_is_due(contract: Contract, statement: Statement) -> Bool {
   statement.contract == contract.id
     and statement.additional_cents
       == statement.months.sum(month => month.settlement.additional_cents)
@@ -499,7 +496,7 @@ spec fn has_fair_balance(contract: Contract, statement: Statement) -> Bool {
 
 // Once a statement's settlements are recorded, one whose months are due the same has no balance.
 pub proof fn settling_clears_the_balance(contract: Contract, first: Statement, next: Statement) {
-  require is_sound(contract, first), has_fair_balance(contract, next)
+  require pays_what_is_due(contract, first), has_fair_balance(contract, next)
   require every month in next.months {
     any settled in first.months {
       month.after.due_cents == settled.after.due_cents

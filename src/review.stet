@@ -1,5 +1,5 @@
-// The library's entry point. It works a case out twice, without the review's findings and with
-// them, and settles the second result against the credits that were issued.
+// Works a case out twice, without the review's findings and with them, and settles the second
+// result against the credits that were issued.
 part promises, proofs/review
 
 import json { Json }
@@ -77,7 +77,7 @@ pub fn recalculate(case: Case) -> List<Statement> {
   // A month gets what it's due, once and within the cap. Only a contract's clawback takes any back.
   claim if succeeds {
     result.size == case.contracts.size
-      and every at, contract in case.contracts { is_sound(contract, result[at]) }
+      and every at, contract in case.contracts { pays_what_is_due(contract, result[at]) }
   }
 
   // Each month is settled against all that the case says was issued for it.
@@ -115,7 +115,7 @@ pub fn recalculate(case: Case) -> List<Statement> {
   claim if succeeds { name_no_ticket_twice(case.all_findings()) }
 
   // An incident starts at its earliest report, and is open while any of its tickets is. Its clocks
-  // count just the minutes that the findings leave with the vendor, and it says how many of them
+  // count just the minutes in which the findings leave it running, and it says how many of them
   // were corrected. Closing a ticket isn't a response while another is open, or in vendor time.
   claim if succeeds {
     every at, contract in case.contracts { times_its_incidents(case, contract, result[at]) }
@@ -231,7 +231,7 @@ fn statement_for(case: Case, contract: Contract, records: Records) -> Statement 
   proved require records.issued
     == case.issued_credits.filter(credit => credit.contract == contract.id)
   claim if succeeds {
-    is_sound(contract, result) and counts_issued(result.months, records.issued)
+    pays_what_is_due(contract, result) and counts_issued(result.months, records.issued)
   }
 
   claim if succeeds { has_fair_balance(contract, result) }

@@ -166,7 +166,7 @@ pub spec fn minutes_down_in(outages: [Incident], window: Span) -> Int {
   opaque
 
   range_list(window.start, window.end)
-    .count(minute => outages.any(outage => covers(outage.with_vendor.spans, minute)))
+    .count(minute => outages.any(outage => covers(outage.running.spans, minute)))
 }
 
 fn outage_minutes(outages: [Incident], windows: [Span]) -> List<Int> {
@@ -177,7 +177,7 @@ fn outage_minutes(outages: [Incident], windows: [Span]) -> List<Int> {
   // No month is down for longer than it lasts.
   claim every at, window in windows { 0 <= result[at] <= window.end - window.start }
 
-  down = MinuteSet.of(outages.flat_map(outage => outage.with_vendor.spans))
+  down = MinuteSet.of(outages.flat_map(outage => outage.running.spans))
   windows.map(window => down.count_within(window))
 }
 

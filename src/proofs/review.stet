@@ -86,7 +86,7 @@ proof fn minutes_follow_tickets(
   }
 
   claim every minute: Int {
-    is_with_vendor(case, findings, timed, minute) == covers(incident.with_vendor.spans, minute)
+    is_running(case, findings, timed, minute) == covers(incident.running.spans, minute)
   }
 }
 
@@ -208,7 +208,7 @@ proof fn clocks_follow_tickets(
     timeframe.now == minute_of(case.as_of)
   require incident.is_corrected_by(findings)
   require timed.is_timing_of(incident, contract, timeframe.shifts, timeframe.now)
-  claim clocks_leave_out_waits(case, contract, findings, timeframe.months, timed)
+  claim times_response_and_repair(case, contract, findings, timeframe.months, timed)
 
   tickets_pair_up(case, incident, timed)
   start_before_review(case, findings, [incident])
@@ -218,7 +218,7 @@ proof fn clocks_follow_tickets(
       stop = answer else timeframe.now
       if incident.is_first_answer(answer)
           and timed.response.minutes == minutes_run(incident, terms.clock, timeframe.shifts, stop) {
-        clocks_leave_out_waits(case, contract, findings, timeframe.months, timed)
+        times_response_and_repair(case, contract, findings, timeframe.months, timed)
       }
     } by {
       if incident.is_first_answer(answer) {
@@ -257,7 +257,7 @@ proof fn counts_agree(
   }
 
   require every minute: Int {
-    is_with_vendor(case, findings, timed, minute) == covers(incident.with_vendor.spans, minute)
+    is_running(case, findings, timed, minute) == covers(incident.running.spans, minute)
   }
 
   require every minute: Int {
@@ -266,12 +266,12 @@ proof fn counts_agree(
     }
   }
 
-  spec running = range_list(incident.start(), end).filter(
-    minute => is_with_vendor(case, findings, timed, minute)
+  spec counted = range_list(incident.start(), end).filter(
+    minute => is_running(case, findings, timed, minute)
       and (coverage is :around_the_clock or is_business_minute(contract, timeframe.months, minute))
   )
-  claim running.size == minutes_run(incident, coverage, timeframe.shifts, end)
-  claim running.count(minute => not is_answered(case, findings, timed, minute))
+  claim counted.size == minutes_run(incident, coverage, timeframe.shifts, end)
+  claim counted.count(minute => not is_answered(case, findings, timed, minute))
     == minutes_run(incident, coverage, timeframe.shifts, min(stop, end))
 
   decreases end - incident.start()
@@ -310,7 +310,7 @@ proof fn incidents_follow_tickets(
   claim every timed in service.incidents {
     starts_at_earliest_report(case, timed)
       and is_open_with_its_tickets(case, timed)
-      and clocks_leave_out_waits(case, contract, findings, timeframe.months, timed)
+      and times_response_and_repair(case, contract, findings, timeframe.months, timed)
       and shows_corrections(case, findings, timed)
   } by {
     if incidents.first_where(
@@ -385,7 +385,7 @@ proof fn outage_follows_tickets(
 
   prove every minute: Int {
     is_down(case, contract, findings, timed, minute)
-      == outages.any(outage => covers(outage.with_vendor.spans, minute))
+      == outages.any(outage => covers(outage.running.spans, minute))
   } by {
     minute_is_down(case, contract, findings, timeframe, incidents, timed, minute)
   }
@@ -405,13 +405,12 @@ proof fn minute_is_down(
   require are_timings_of(timed, incidents, contract, timeframe),
     are_all_timed(incidents, timed, contract, timeframe)
   claim is_down(case, contract, findings, timed, minute)
-    == outages_among(contract, incidents).any(outage => covers(outage.with_vendor.spans, minute))
+    == outages_among(contract, incidents).any(outage => covers(outage.running.spans, minute))
 
   prove every incident in incidents {
     every clocked in timed {
       if clocked.is_timing_of(incident, contract, timeframe.shifts, timeframe.now) {
-        is_with_vendor(case, findings, clocked, minute)
-            == covers(incident.with_vendor.spans, minute)
+        is_running(case, findings, clocked, minute) == covers(incident.running.spans, minute)
           and clocked.severity == incident.classification.severity
           and clocked.cause == incident.classification.cause
       }
@@ -503,7 +502,7 @@ proof fn unmoved_runs_as_before(
     if runs_as_before(case, timed)
         and records.before.first_where(one => ids_of(one.timelines) == timed.tickets) is some(was)
         and records.after.first_where(one => ids_of(one.timelines) == timed.tickets) is some(now) {
-      spans.minutes_decide_spans(was.with_vendor, now.with_vendor)
+      spans.minutes_decide_spans(was.running, now.running)
     }
   }
 }
@@ -518,7 +517,7 @@ proof fn tickets_decide_minutes(
   claim every incident in incidents {
     if ids_of(incident.timelines) == timed.tickets {
       every minute: Int {
-        is_with_vendor(case, findings, timed, minute) == covers(incident.with_vendor.spans, minute)
+        is_running(case, findings, timed, minute) == covers(incident.running.spans, minute)
       }
     }
   } by {
@@ -530,7 +529,7 @@ proof fn changes_have_tickets(case: Case, contract: Contract, statement: Stateme
   require names_what_changed(case, statement), follows_findings(case, contract, statement)
   require times_its_incidents(case, contract, statement),
     counts_outage_once(case, contract, statement)
-  require follows_contract(contract, statement), is_sound(contract, statement)
+  require follows_contract(contract, statement), pays_what_is_due(contract, statement)
   claim explains_its_months(statement)
 
   // With no ticket named, each side lists the same incidents once, so each month adds up the same.
@@ -609,7 +608,7 @@ proof fn same_service_same_months(
   }
 
   require counts_outage_once(case, contract, statement)
-  require follows_contract(contract, statement), is_sound(contract, statement)
+  require follows_contract(contract, statement), pays_what_is_due(contract, statement)
   claim every at in 0..count { statement.months[at].before == statement.months[at].after }
   decreases count
 
