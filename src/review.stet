@@ -6,7 +6,7 @@ import json { Json }
 import tzdata
 import zone { Zone }
 import ./calendar { Month, are_consecutive, has_minute, month_of, month_span }
-import ./changes { changed_tickets, find_unmoved, is_unmoved }
+import ./changes { Side, changed_tickets, has_same_minutes }
 import ./clocks { TimedIncident, counts_as_outage, minutes_run }
 import ./contracts { Cents, Contract, ContractError, Coverage }
 import ./corrections { is_correction, is_disregarded, is_in_vendor_time, overrides, runs }
@@ -266,12 +266,14 @@ fn statement_for(case: Case, contract: Contract, records: Records) -> Statement 
     service_after,
   )
 
-  unmoved = find_unmoved(records.before, records.after)
-  changed = changed_tickets(service_before.incidents, service_after.incidents, unmoved)
+  changed = changed_tickets(
+    Side { rebuilt: records.before, timed: service_before.incidents },
+    Side { rebuilt: records.after, timed: service_after.incidents },
+  )
   prove are_the_changed_tickets(
     changed, case, service_before.incidents, service_after.incidents,
   ) by {
-    unmoved_runs_as_before(case, contract, timeframe, records, service_before, service_after)
+    same_minutes_run_as_before(case, contract, timeframe, records, service_before, service_after)
   }
 
   months = settle_months(contract, timeframe.months, before, after, records.issued)

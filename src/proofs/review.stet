@@ -480,7 +480,7 @@ proof fn timings_keep_tickets(
   claim lists_its_tickets(case, contract, findings, timed)
 }
 
-proof fn unmoved_runs_as_before(
+proof fn same_minutes_run_as_before(
   case: Case,
   contract: Contract,
   timeframe: Timeframe,
@@ -494,7 +494,7 @@ proof fn unmoved_runs_as_before(
   require after.has_timings_of(records.after, contract, timeframe)
   claim every timed in before.incidents {
     if after.incidents.has(timed) {
-      is_unmoved(timed.tickets, records.before, records.after) == runs_as_before(case, timed)
+      has_same_minutes(timed.tickets, records.before, records.after) == runs_as_before(case, timed)
     }
   } by {
     tickets_decide_minutes(case, case.earlier_findings, records.before, timed)

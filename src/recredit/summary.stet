@@ -20,10 +20,17 @@ pub fn summarize(statement: Statement) -> Text {
 
   text += "\n{month_table(statement.months)}"
   changed = Set.of(statement.changed_tickets)
-  was = statement.incidents_before.filter(incident => changed.has(incident.tickets[0]))
-  now = statement.incidents_after.filter(incident => changed.has(incident.tickets[0]))
+  was = statement.incidents_before.filter(incident => is_among(incident, changed))
+  now = statement.incidents_after.filter(incident => is_among(incident, changed))
   if was.size + now.size > 0 { text += "\n{incident_table(was, now)}" }
   text
+}
+
+// Whether the incident's tickets are among the changed ones. They all are or none is, so the first
+// is enough: a changed incident has all its tickets named, and an unchanged one is the only
+// incident that has its tickets, on either side of the review.
+fn is_among(incident: TimedIncident, changed_tickets: Set<Text>) -> Bool {
+  changed_tickets.has(incident.tickets[0])
 }
 
 fn money(cents: Int) -> Text { Money.units(cents).text().with_commas() }
