@@ -190,10 +190,10 @@ fn revise(edit listed: List<ModelTicket>, revision: Revision) -> List<Finding> {
     :blame(slot, cause) => [blame("{slot}", cause)]
     :transfer(slot, party) => [transfer("{slot}", party.name)]
     :correct(slot, correction) => correct(edit listed, slot, correction)
-    // Refusing a merge that names a ticket twice is tested in incidents.tests.
+    // Refusing a merge that names a ticket twice is tested in grouping.tests.
     :merge(a, b, severity, cause) if a == b => [regrade("{a}", severity.name), blame("{a}", cause)]
     :merge(a, b, severity, cause) => {
-      // Refusing a merge across contracts is tested in incidents.tests.
+      // Refusing a merge across contracts is tested in grouping.tests.
       merged = merge(["{a}", "{b}"], severity.name, cause)
       if was[a].party == was[b].party {
         [merged]

@@ -11,9 +11,10 @@ import ./clocks { TimedIncident, counts_as_outage, minutes_run }
 import ./contracts { Cents, Contract, ContractError, Coverage }
 import ./corrections { is_correction, is_disregarded, is_in_vendor_time, overrides, runs }
 import ./credits { Assessment, assess, counts_runs, is_capped }
+import ./grouping { rebuild }
 import ./incidents {
   Classification, CorrectedPeriod, Finding, Incident, are_distinct, are_merged, classified, ids_of,
-  is_as_found, name_no_ticket_twice, rebuild, times_listed,
+  is_as_found, name_no_ticket_twice, times_listed,
 }
 import ./service {
   Service, Timeframe, are_all_timed, are_timings_of, is_business_minute, measure, minutes_down_in,

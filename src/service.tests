@@ -1,4 +1,5 @@
-import ./incidents { Finding, rebuild }
+import ./grouping { rebuild }
+import ./incidents { Finding }
 import ./samples { acme, at, merge, regrade, ticket }
 import ./tickets { Ticket }
 

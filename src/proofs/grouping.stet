@@ -1,6 +1,5 @@
-// Shows that the groups in the union-find are the ones that the findings describe, and that
-// counting open spans tells whether another ticket is open.
-part of incidents
+// Shows that the groups in the union-find are the ones that the findings describe.
+part of grouping
 
 spec fn Groups.leader_at(self, position: Size) -> Size {
   var merged = @merged
@@ -224,20 +223,4 @@ proof fn listed_once_is_distinct(timelines: [Timeline]) {
   claim are_distinct(ids_of(timelines))
 
   if timelines.size > 0 { listed_once_is_distinct(timelines[..timelines.size - 1]) }
-}
-
-proof fn others_add_to_the_count(timelines: [Timeline], position: Size, minute: Int) {
-  spec all = timelines.flat_map(timeline => timeline.open).count(span => span.has(minute))
-  spec own = if timelines.get(position) is some(timeline) {
-    timeline.open.count(span => span.has(minute))
-  } else {
-    0
-  }
-
-  claim all >= own
-  claim (all != own) == any at, other in timelines { at != position and covers(other.open, minute) }
-
-  if timelines.size > 0 {
-    others_add_to_the_count(timelines[..timelines.size - 1], position, minute)
-  }
 }
