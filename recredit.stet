@@ -7,7 +7,8 @@ import ./src/calendar
 import ./src/clocks
 import ./src/contracts
 import ./src/credits
-import ./src/incidents
+import ./src/finding_errors
+import ./src/findings
 import ./src/review
 import ./src/settlement
 import ./src/termination
@@ -31,12 +32,12 @@ pub type Event = tickets.Event
 pub type EventType = tickets.EventType
 pub type Cause = tickets.Cause
 
-pub type Finding = incidents.Finding
-pub type Regrade = incidents.Regrade
-pub type Merge = incidents.Merge
-pub type Reattribute = incidents.Reattribute
-pub type CorrectedPeriod = incidents.CorrectedPeriod
-pub type DisregardResponse = incidents.DisregardResponse
+pub type Finding = findings.Finding
+pub type Regrade = findings.Regrade
+pub type Merge = findings.Merge
+pub type Reattribute = findings.Reattribute
+pub type CorrectedPeriod = findings.CorrectedPeriod
+pub type DisregardResponse = findings.DisregardResponse
 
 // A contract's terms.
 pub type Contract = contracts.Contract
@@ -69,6 +70,6 @@ pub type RightStatus = termination.Status
 // Why a case is refused.
 pub type TicketError = tickets.TicketError
 pub type TicketStatus = tickets.Status
-pub type FindingError = incidents.FindingError
+pub type FindingError = finding_errors.FindingError
 pub type ContractError = contracts.ContractError
 pub type ContractProblem = contracts.Problem

@@ -1,7 +1,8 @@
 // Finds the incidents that a review changed.
 import ./clocks { TimedIncident }
-import ./incidents { Incident, are_distinct, ids_of }
+import ./incidents { Incident, ids_of }
 import ./spans { Span }
+import ./tickets { are_distinct }
 
 // A contract's incidents, either before or after the review. The rebuilt ones have the minutes in
 // which they run, and the timed ones have their figures, in another order.

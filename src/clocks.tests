@@ -1,6 +1,6 @@
 import zone
+import ./findings { Finding }
 import ./grouping { rebuild }
-import ./incidents { Finding }
 import ./samples { acme, at, blame, month, office_hours, regrade, ticket }
 import ./spans { minute_of }
 import ./tickets { Ticket }

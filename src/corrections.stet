@@ -1,5 +1,5 @@
 // What the findings that correct a timeline make of each incident.
-import ./incidents { Finding, are_merged }
+import ./findings { Finding, are_merged }
 import ./minute_tree { MinuteTree }
 import ./spans { Minute, Span, covers, minute_of }
 import ./tickets { Timeline }

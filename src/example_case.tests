@@ -1,6 +1,6 @@
 // The example case, and the changes to it that the owner's worked cases share.
 import json
-import ./incidents { Finding }
+import ./findings { Finding }
 import ./review { Case }
 import ./samples { merge, regrade }
 import ./tickets { Ticket }

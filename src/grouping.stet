@@ -3,13 +3,15 @@ part proofs/grouping
 
 import graph { UnionFind }
 import ./corrections { FalseAnswers, are_corrected, correct, corrected }
-import ./incidents {
-  Classification, CorrectedPeriod, Finding, FindingError, Incident, Merge, are_distinct, are_merged,
-  classified, ids_of, is_as_found, is_from, is_running, name_no_ticket_twice, times_listed,
+import ./finding_errors { FindingError }
+import ./findings {
+  Classification, CorrectedPeriod, Finding, Merge, are_merged, classified, is_as_found,
+  name_no_ticket_twice,
 }
+import ./incidents { Incident, ids_of, is_from, is_running, times_listed }
 import ./minute_tree { MinuteTree }
 import ./spans { Minute, minute_of }
-import ./tickets { Ticket, Timeline }
+import ./tickets { Ticket, Timeline, are_distinct }
 
 // Findings apply in order, and one that names a merged ticket applies to its whole incident.
 pub fn rebuild(tickets: [Ticket], findings: [Finding], as_of: Moment) -> List<Incident> {

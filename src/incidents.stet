@@ -1,165 +1,9 @@
 // An incident as the findings leave it, and the rule for when it was answered.
-import json { Json }
 import ./corrections { FalseAnswers, is_disregarded, is_in_vendor_time, runs }
+import ./findings { Classification, Finding }
 import ./minute_tree { MinuteTree }
 import ./spans { Minute, MinuteSet, Span, Tally, covers, minute_of }
-import ./tickets { Cause, Ticket, Timeline }
-
-pub type Finding =
-  | regrade(Regrade)
-  | merge(Merge)
-  | reattribute(Reattribute)
-  | vendor_time(CorrectedPeriod)
-  | customer_time(CorrectedPeriod)
-  | disregard_response(DisregardResponse)
-
-pub Finding is Json { tag = :member("type") }
-
-pub data Regrade { ticket: Text, severity: Text }
-
-// The cause may be left out if the tickets agree on it.
-pub data Merge { tickets: List<Text>, severity: Text, cause: Cause? = none }
-  where tickets.size >= 2, "needs at least two tickets"
-
-pub data Reattribute { ticket: Text, cause: Cause? = none, contract: Text? = none }
-  where cause is not none or contract is not none, "needs a cause or a contract"
-
-// Once seconds are dropped, it includes `from` and excludes `until`.
-pub data CorrectedPeriod { ticket: Text, from: Moment, until: Moment }
-
-internal spec fn CorrectedPeriod.has(self, minute: Int) -> Bool {
-  minute_of(@from) <= minute < minute_of(@until)
-}
-
-internal fn CorrectedPeriod.span(self) -> Span {
-  Span { start: minute_of(@from), end: minute_of(@until) }
-}
-
-pub data DisregardResponse { ticket: Text, at: Moment }
-
-pub type FindingError =
-  | duplicate_ticket(Text)
-  | unknown_ticket(Text)
-  | different_contracts(Text, Text)
-  | different_causes(Text, Text)
-  | named_twice(Text)
-  | empty_period(ticket: Text, from: Moment, until: Moment)
-  | period_after_review(ticket: Text, until: Moment)
-  | period_before_report(ticket: Text, from: Moment)
-  | no_such_response(ticket: Text, at: Moment)
-
-pub FindingError is Shown {
-  fn text(self) -> Text {
-    match self {
-      :duplicate_ticket(id) => "ticket {id} is listed twice"
-      :unknown_ticket(id) => "a finding names ticket {id}, which isn't listed"
-      :different_contracts(a, b) => "can't merge {a} and {b}, which are under different contracts"
-      :different_causes(a, b) => "the merge of {a} and {b} needs a cause, since theirs differ"
-      :named_twice(id) => "a merge names ticket {id} twice"
-      :empty_period(id, from, until) =>
-        "a period on ticket {id} is empty: until {until} isn't in a later minute than from {from}"
-      :period_after_review(id, until) =>
-        "a period on ticket {id} runs until {until}, which is after as_of"
-      :period_before_report(id, from) =>
-        "a period on ticket {id} runs from {from}, which is before its incident's earliest report"
-      :no_such_response(id, at) =>
-        "ticket {id} has no responded event to disregard in the minute of {at}"
-    }
-  }
-}
-
-// What decides the terms that an incident is judged by.
-pub data Classification { contract: Text, severity: Text, cause: Cause }
-
-// Whether the findings make these two tickets one incident.
-pub spec fn are_merged(findings: [Finding], a: Text, b: Text) -> Bool {
-  last = findings.last() else return a == b
-  earlier = findings[..findings.size - 1]
-  are_merged(earlier, a, b)
-    or (last is :merge(merge)
-      and merge.tickets.any(named => are_merged(earlier, named, a))
-      and merge.tickets.any(named => are_merged(earlier, named, b)))
-}
-
-// What the findings make of this ticket.
-pub spec fn classified(findings: [Finding], ticket: Ticket) -> Classification {
-  last = findings.last() else return Classification {
-    contract: ticket.contract,
-    severity: ticket.severity,
-    cause: ticket.cause,
-  }
-
-  earlier = findings[..findings.size - 1]
-  was = classified(earlier, ticket)
-  if last.named().any(named => are_merged(earlier, named, ticket.id)) {
-    last.revised(was)
-  } else {
-    was
-  }
-}
-
-// These are just the tickets of one incident, and this is what the findings make of each.
-pub spec fn is_as_found(
-  ids: [Text],
-  classification: Classification,
-  tickets: [Ticket],
-  findings: [Finding],
-) -> Bool {
-  opaque
-
-  every ticket in tickets {
-    if ids.has(ticket.id) {
-      classification == classified(findings, ticket) and every other in tickets {
-        ids.has(other.id) == are_merged(findings, ticket.id, other.id)
-      }
-    }
-  }
-}
-
-internal spec fn Finding.named(self) -> [Text] {
-  match self {
-    :regrade(regrade) => [regrade.ticket]
-    :reattribute(reattribute) => [reattribute.ticket]
-    :merge(merge) => merge.tickets
-    :vendor_time(period) | :customer_time(period) => [period.ticket]
-    :disregard_response(response) => [response.ticket]
-  }
-}
-
-internal fn Finding.ticket_ids(self) -> List<Text> {
-  claim result == @named()
-
-  match self {
-    :regrade(regrade) => [regrade.ticket]
-    :reattribute(reattribute) => [reattribute.ticket]
-    :merge(merge) => merge.tickets
-    :vendor_time(period) | :customer_time(period) => [period.ticket]
-    :disregard_response(response) => [response.ticket]
-  }
-}
-
-pub spec fn name_no_ticket_twice(findings: [Finding]) -> Bool {
-  opaque
-
-  every finding in findings { are_distinct(finding.named()) }
-}
-
-internal spec fn Finding.revised(self, was: Classification) -> Classification {
-  match self {
-    :regrade(regrade) => Classification { ..was, severity: regrade.severity }
-    :reattribute(to) => Classification {
-      ..was,
-      contract: to.contract else was.contract,
-      cause: to.cause else was.cause,
-    }
-    :merge(merge) => Classification {
-      ..was,
-      severity: merge.severity,
-      cause: merge.cause else was.cause,
-    }
-    :vendor_time(_) | :customer_time(_) | :disregard_response(_) => was
-  }
-}
+import ./tickets { Cause, Ticket, Timeline, are_distinct }
 
 // "With the vendor" is always as the tickets were recorded, and "running" is always as corrected.
 pub data Incident {
@@ -292,14 +136,6 @@ pub spec fn Incident.is_corrected_by(self, findings: [Finding]) -> Bool {
 
 pub spec fn is_running(timeline: Timeline, findings: [Finding], minute: Int) -> Bool {
   runs(findings, timeline.ticket, minute, covers(timeline.with_vendor, minute))
-}
-
-pub spec fn are_distinct(ids: [Text]) -> Bool {
-  opaque
-
-  every j in 0..ids.size {
-    every i in 0..j { ids[i] != ids[j] }
-  }
 }
 
 pub spec fn is_from(timeline: Timeline, tickets: [Ticket], as_of: Moment) -> Bool {

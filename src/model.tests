@@ -3,7 +3,7 @@
 import ./clocks { TimedIncident }
 import ./contracts { Condition, Contract, OutageLimit, Run, Window }
 import ./credits { Assessment }
-import ./incidents { Finding }
+import ./findings { Finding }
 import ./recredit/rows { row_ends }
 import ./recredit/summary { summarize }
 import ./review { Case, IssuedCredit, Statement, recalculate }

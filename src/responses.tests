@@ -1,7 +1,7 @@
 // Which response or resolution stops an incident's response clock.
 import ./example_case { example_with, merged }
+import ./findings { Finding }
 import ./grouping { rebuild }
-import ./incidents { Finding }
 import ./outcomes { Outcome, outcome }
 import ./review { Case, recalculate }
 import ./samples { at, credit, merge, severe, ticket }

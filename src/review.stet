@@ -11,11 +11,12 @@ import ./clocks { TimedIncident, counts_as_outage, minutes_run }
 import ./contracts { Cents, Contract, ContractError, Coverage }
 import ./corrections { is_correction, is_disregarded, is_in_vendor_time, overrides, runs }
 import ./credits { Assessment, assess, counts_runs, is_capped }
-import ./grouping { rebuild }
-import ./incidents {
-  Classification, CorrectedPeriod, Finding, Incident, are_distinct, are_merged, classified, ids_of,
-  is_as_found, name_no_ticket_twice, times_listed,
+import ./findings {
+  Classification, CorrectedPeriod, Finding, are_merged, classified, is_as_found,
+  name_no_ticket_twice,
 }
+import ./grouping { rebuild }
+import ./incidents { Incident, ids_of, times_listed }
 import ./service {
   Service, Timeframe, are_all_timed, are_timings_of, is_business_minute, measure, minutes_down_in,
   outages_among, times_shown,
@@ -23,7 +24,7 @@ import ./service {
 import ./settlement { Settlement, settle }
 import ./spans { Minute, Span, covers, minute_of, moment_of }
 import ./termination { Right, rights }
-import ./tickets { Ticket }
+import ./tickets { Ticket, are_distinct }
 
 pub data Case is Json {
   as_of: Moment,

@@ -2,7 +2,7 @@
 import time
 import ./calendar { BusinessHours, Month, Weekday }
 import ./contracts { AvailabilityTier, Cents, Contract, PenaltyTier, ServiceLevel, Target }
-import ./incidents { CorrectedPeriod, DisregardResponse, Finding, Merge, Reattribute, Regrade }
+import ./findings { CorrectedPeriod, DisregardResponse, Finding, Merge, Reattribute, Regrade }
 import ./review { IssuedCredit }
 import ./spans { Minute, Span, minute_of }
 import ./tickets { Cause, Event, EventType, Ticket }

@@ -1,5 +1,5 @@
+import ./findings { Finding }
 import ./grouping { rebuild }
-import ./incidents { Finding }
 import ./samples { acme, at, merge, regrade, ticket }
 import ./tickets { Ticket }
 

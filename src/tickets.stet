@@ -16,6 +16,14 @@ pub data Ticket is Json {
 pub data Event { at: Moment, type: EventType }
 pub type EventType = responded | waiting_on_customer | resumed | resolved | reopened
 
+pub spec fn are_distinct(ids: [Text]) -> Bool {
+  opaque
+
+  every j in 0..ids.size {
+    every i in 0..j { ids[i] != ids[j] }
+  }
+}
+
 pub data Timeline {
   ticket: Text,
   reported: Minute,
