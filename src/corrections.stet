@@ -1,6 +1,5 @@
 // What the findings that correct a timeline make of each incident.
-import ./findings { Finding, are_merged }
-import ./minute_tree { MinuteTree }
+import ./findings { CorrectedPeriod, DisregardResponse, Finding, are_merged }
 import ./spans { Minute, Span, covers, minute_of }
 import ./tickets { Timeline }
 
@@ -42,63 +41,6 @@ pub spec fn is_in_vendor_time(findings: [Finding], id: Text, minute: Int) -> Boo
   }
 }
 
-pub spec fn corrected(finding: Finding, minute: Int, was_running: Bool) -> Bool {
-  match finding {
-    :vendor_time(period) => was_running or period.has(minute)
-    :customer_time(period) => was_running and not period.has(minute)
-    else => was_running
-  }
-}
-
-// The parts' minutes move to the leader, with the finding's period applied. No others change.
-pub spec fn are_corrected(
-  was: [MinuteTree],
-  now: [MinuteTree],
-  parts: [Size],
-  leader: Size,
-  finding: Finding,
-) -> Bool {
-  opaque
-
-  now.size == was.size and every at, minutes in now {
-    every minute: Int {
-      minutes.has(minute)
-        == if at != leader {
-          not parts.has(at) and was[at].has(minute)
-        } else {
-          corrected(finding, minute, parts.any(part => part < was.size and was[part].has(minute)))
-        }
-    }
-  }
-}
-
-// `running` has the minutes in which each incident runs, at its leader's position. The finding
-// names the incidents that `parts` led, which are now the one that `leader` leads.
-pub fn correct(edit running: List<MinuteTree>, parts: [Size], leader: Size, finding: Finding) {
-  claim are_corrected(old running, running, parts, leader, finding)
-
-  spec was = running
-  var whole = MinuteTree.of([])
-  for done, part in parts {
-    invariant running.size == was.size
-    invariant every minute: Int {
-      whole.has(minute) == any at in parts[..done] { at < was.size and was[at].has(minute) }
-    }
-
-    invariant every at, minutes in running {
-      every minute: Int {
-        minutes.has(minute) == (not parts[..done].has(at) and was[at].has(minute))
-      }
-    }
-
-    whole = whole.union(replace(edit running[part], MinuteTree.of([])))
-  }
-
-  if finding is :vendor_time(period) { whole.add(period.span()) }
-  if finding is :customer_time(period) { whole.remove(period.span()) }
-  running[leader] = whole
-}
-
 // What the findings say answered nobody, by the ticket that they name. Their order doesn't matter.
 pub type FalseAnswers { disregarded: Map<Text, Set<Minute>>, vendor_periods: Map<Text, List<Span>> }
 
@@ -106,36 +48,16 @@ pub spec fn FalseAnswers.has_vendor_time(self, id: Text, minute: Int) -> Bool {
   @vendor_periods.get(id) is some(periods) and covers(periods, minute)
 }
 
-pub spec fn FalseAnswers.follow(self, findings: [Finding]) -> Bool {
-  opaque
-
-  every id: Text {
-    (every minute: Minute {
-      @has_response(id, minute) == is_disregarded(findings, id, minute)
-    })
-      and every minute: Int {
-        @has_vendor_time(id, minute) == is_in_vendor_time(findings, id, minute)
-      }
-  }
+pub fn FalseAnswers.new() -> FalseAnswers {
+  FalseAnswers { disregarded: Map(), vendor_periods: Map() }
 }
 
-pub fn FalseAnswers.of(findings: [Finding]) -> FalseAnswers {
-  claim result.follow(findings)
+pub fn FalseAnswers.add_response(edit self, response: DisregardResponse) {
+  @disregarded.get_or_insert(response.ticket, Set()).add(minute_of(response.at))
+}
 
-  var found = FalseAnswers { disregarded: Map(), vendor_periods: Map() }
-  for at, finding in findings {
-    invariant found.follow(findings[..at])
-
-    if finding is :disregard_response(response) {
-      found.disregarded.get_or_insert(response.ticket, Set()).add(minute_of(response.at))
-    }
-
-    if finding is :vendor_time(period) {
-      found.vendor_periods.get_or_insert(period.ticket, []).push(period.span())
-    }
-  }
-
-  found
+pub fn FalseAnswers.add_vendor_time(edit self, period: CorrectedPeriod) {
+  @vendor_periods.get_or_insert(period.ticket, []).push(period.span())
 }
 
 pub fn FalseAnswers.has_response(self, ticket: Str, minute: Minute) -> Bool {

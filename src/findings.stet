@@ -94,18 +94,6 @@ internal spec fn Finding.named(self) -> [Text] {
   }
 }
 
-internal fn Finding.ticket_ids(self) -> List<Text> {
-  claim result == @named()
-
-  match self {
-    :regrade(regrade) => [regrade.ticket]
-    :reattribute(reattribute) => [reattribute.ticket]
-    :merge(merge) => merge.tickets
-    :vendor_time(period) | :customer_time(period) => [period.ticket]
-    :disregard_response(response) => [response.ticket]
-  }
-}
-
 pub spec fn name_no_ticket_twice(findings: [Finding]) -> Bool {
   opaque
 

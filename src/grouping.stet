@@ -2,7 +2,7 @@
 part proofs/grouping
 
 import graph { UnionFind }
-import ./corrections { FalseAnswers, are_corrected, correct, corrected }
+import ./corrections { FalseAnswers, is_disregarded, is_in_vendor_time }
 import ./finding_errors { FindingError }
 import ./findings {
   Classification, CorrectedPeriod, Finding, Merge, are_merged, classified, is_as_found,
@@ -11,7 +11,7 @@ import ./findings {
 import ./incidents { Incident, ids_of, is_from, is_running, times_listed }
 import ./minute_tree { MinuteTree }
 import ./spans { Minute, minute_of }
-import ./tickets { Ticket, Timeline, are_distinct }
+import ./tickets { Ticket, TicketError, Timeline, are_distinct }
 
 // Findings apply in order, and one that names a merged ticket applies to its whole incident.
 pub fn rebuild(tickets: [Ticket], findings: [Finding], as_of: Moment) -> List<Incident> {
@@ -42,44 +42,12 @@ pub fn rebuild(tickets: [Ticket], findings: [Finding], as_of: Moment) -> List<In
     every incident in result { incident.is_corrected_by(findings) }
   }
 
-  var groups = Groups.of(tickets)
-  recorded = tickets.map(ticket => ticket.timeline(as_of)) catch mistake {
-    // A mistake in the findings is reported ahead of one in a ticket's events.
-    for finding in findings { groups.apply(finding, tickets, as_of) }
-    fail mistake
-  }
-
-  var running = recorded.map(timeline => MinuteTree.of(timeline.with_vendor))
-  for at, finding in findings {
-    invariant every position, ticket in tickets { groups.positions.get(ticket.id) == position }
-    invariant every id, _ in groups.positions {
-      any timeline in recorded { timeline.ticket == id }
-    }
-
-    invariant groups.follow(tickets, findings[..at])
-    invariant name_no_ticket_twice(findings[..at])
-    invariant groups.run_in(running, recorded, findings[..at])
-
-    spec was = groups
-    spec ran = running
-    named = finding.ticket_ids()
-    parts = groups.leaders(named)
-    groups.apply(finding, tickets, as_of)
-    correct(edit running, parts, groups.leader(named[0]), finding)
-    prove identical(groups.positions, was.positions)
-    proof one_more_finding(was, groups, tickets, findings[..at], finding)
-    proof one_more_correction(
-      was,
-      groups,
-      ran,
-      running,
-      tickets,
-      recorded,
-      parts,
-      findings[..at],
-      finding,
-    )
-  }
+  // A case is refused for its earlier findings ahead of its events (NOTES.md), so a mistake in the
+  // events waits until the findings are checked. It still comes ahead of one in this review's own
+  // findings, since `recalculate` first rebuilds the incidents without those.
+  (recorded, mistake) = read_timelines(tickets, as_of)
+  var groups = Groups.after(findings, tickets, recorded, as_of)
+  if mistake is some(error) { fail error }
 
   spec found = groups
   spec all = recorded
@@ -94,7 +62,6 @@ pub fn rebuild(tickets: [Ticket], findings: [Finding], as_of: Moment) -> List<In
       every done in timelines { is_from(done, tickets, as_of) }
     }
 
-    invariant groups.classifications == found.classifications
     invariant every position: Size { groups.leader_at(position) == found.leader_at(position) }
     invariant every leader, timelines in led_by {
       every done in timelines { found.leader_of(done.ticket) == leader }
@@ -116,7 +83,6 @@ pub fn rebuild(tickets: [Ticket], findings: [Finding], as_of: Moment) -> List<In
   }
 
   prove every ticket in tickets { tickets.count(other => other.id == ticket.id) == 1 }
-  false_answers = FalseAnswers.of(findings)
   var incidents = List<Incident>()
   for leader, timelines in led_by {
     invariant every id: Text {
@@ -133,7 +99,7 @@ pub fn rebuild(tickets: [Ticket], findings: [Finding], as_of: Moment) -> List<In
     invariant every incident in incidents { incident.is_corrected_by(findings) }
 
     if timelines.is_empty() { continue }
-    classification = groups.classifications[leader]
+    classification = groups.by_leader[leader].classification
     proof group_follows_findings(
       found,
       tickets,
@@ -147,8 +113,9 @@ pub fn rebuild(tickets: [Ticket], findings: [Finding], as_of: Moment) -> List<In
     }
 
     proof listed_once_is_distinct(timelines)
-    proof group_is_corrected(found, running, all, findings, leader, timelines)
-    rebuilt = Incident.of(classification, timelines, running[leader], false_answers)
+    proof group_is_corrected(found, all, findings, leader, timelines)
+    rebuilt =
+      Incident.of(classification, timelines, groups.by_leader[leader].running, groups.false_answers)
     prove rebuilt.is_corrected_by(findings)
     incidents.push(rebuilt)
   }
@@ -156,25 +123,83 @@ pub fn rebuild(tickets: [Ticket], findings: [Finding], as_of: Moment) -> List<In
   incidents
 }
 
-// Tickets are known here by their positions. The first ticket of a group is its leader, and the
-// leader's classification and start are the group's.
+// Stops at the first ticket that has a mistake, and gives that too.
+fn read_timelines(tickets: [Ticket], as_of: Moment) -> (List<Timeline>, TicketError?) {
+  claim are_read_from(result.0, tickets, as_of)
+  claim if result.1 is none { result.0.size == tickets.size }
+
+  var recorded = List<Timeline>()
+  recorded.reserve(tickets.size)
+  for ticket in tickets {
+    timeline = ticket.timeline(as_of) catch mistake { return (recorded, mistake) }
+    recorded.push(timeline)
+  }
+
+  (recorded, none)
+}
+
+// What the findings so far make of some tickets that are one incident.
+type Group { classification: Classification, start: Minute, running: MinuteTree }
+
+fn Group.of(ticket: Ticket) -> Group {
+  Ticket { contract, severity, cause, .. } = ticket
+  Group {
+    classification: Classification { contract, severity, cause },
+    start: minute_of(ticket.reported_at),
+    running: MinuteTree.of([]),
+  }
+}
+
+// Copying a large group's minutes for each merge would take quadratic time.
+fn Group.take_running(edit self) -> MinuteTree { replace(edit @running, MinuteTree.of([])) }
+
+// Tickets are known here by their positions. The first ticket of a group is its leader.
 type Groups {
   positions: Map<Text, Size>,
   merged: UnionFind,
-  classifications: List<Classification>,
-  starts: List<Minute>,
+  by_leader: List<Group>,  // The entries of tickets that no longer lead are unused.
+  false_answers: FalseAnswers,
 }
 
-fn Groups.of(tickets: [Ticket]) -> Groups {
+// `recorded` may stop short, since no finding is refused for the minutes in which a ticket runs.
+fn Groups.after(
+  findings: [Finding],
+  tickets: [Ticket],
+  recorded: [Timeline],
+  as_of: Moment,
+) -> Groups {
+  proved require are_read_from(recorded, tickets, as_of)
+  claim if succeeds { result.index(tickets) and result.follow(tickets, findings) }
   claim if succeeds {
-    every at, ticket in tickets { result.positions.get(ticket.id) == at }
+    name_no_ticket_twice(findings) and result.know_false_answers(findings)
   }
 
-  claim if succeeds {
-    every id, at in result.positions { at < tickets.size and tickets[at].id == id }
+  claim if succeeds and recorded.size == tickets.size { result.run_as_found(recorded, findings) }
+
+  var groups = Groups.of(tickets, recorded)
+  for at, finding in findings {
+    invariant groups.index(tickets) and groups.follow(tickets, findings[..at])
+    invariant name_no_ticket_twice(findings[..at]) and groups.know_false_answers(findings[..at])
+    invariant if recorded.size == tickets.size { groups.run_as_found(recorded, findings[..at]) }
+
+    spec was = groups
+    groups.apply(finding, tickets, as_of)
+    proof one_more_finding(was, groups, tickets, findings[..at], finding)
+    proof if recorded.size == tickets.size {
+      one_more_correction(was, groups, tickets, recorded, findings[..at], finding)
+    }
   }
 
-  claim if succeeds { result.follow(tickets, []) }
+  groups
+}
+
+// Each ticket is a group of its own.
+fn Groups.of(tickets: [Ticket], recorded: [Timeline]) -> Groups {
+  proved require have_ids_of(recorded, tickets)
+  claim if succeeds { result.index(tickets) and result.follow(tickets, []) }
+  claim if succeeds {
+    result.know_false_answers([]) and result.run_as_found(recorded, [])
+  }
 
   var positions = Map<Text, Size>()
   for at, ticket in tickets {
@@ -184,14 +209,9 @@ fn Groups.of(tickets: [Ticket]) -> Groups {
     positions[ticket.id] = at
   }
 
-  classifications = tickets.map(ticket => Classification {
-    contract: ticket.contract,
-    severity: ticket.severity,
-    cause: ticket.cause,
-  })
-
-  starts = tickets.map(ticket => minute_of(ticket.reported_at))
-  Groups { positions, merged: UnionFind.new(), classifications, starts }
+  var by_leader = tickets.map(Group.of)
+  for at, timeline in recorded { by_leader[at].running = MinuteTree.of(timeline.with_vendor) }
+  Groups { positions, merged: UnionFind.new(), by_leader, false_answers: FalseAnswers.new() }
 }
 
 fn Groups.position(self, ticket: Str) -> Size {
@@ -199,7 +219,7 @@ fn Groups.position(self, ticket: Str) -> Size {
 }
 
 fn Groups.leader(edit self, ticket: Str) -> Size {
-  claim identical(@positions, old @positions) and @classifications == old @classifications
+  claim identical(@positions, old @positions)
   claim every position: Size { @leader_at(position) == (old self).leader_at(position) }
   claim if succeeds {
     @positions.has(ticket) and result == @leader_of(ticket) and @leader_at(result) == result
@@ -208,53 +228,44 @@ fn Groups.leader(edit self, ticket: Str) -> Size {
   @merged.find(@position(ticket))
 }
 
-// An unknown ticket is left for `apply` to refuse.
-fn Groups.leaders(edit self, ids: [Text]) -> List<Size> {
-  claim identical(@positions, old @positions) and @classifications == old @classifications
-  claim every position: Size { @leader_at(position) == (old self).leader_at(position) }
-  claim every leader: Size {
-    result.has(leader) == ids.any(id => @positions.has(id) and (old self).leader_of(id) == leader)
-  }
-
-  spec was = self
-  var leaders = List<Size>()
-  for at, id in ids {
-    invariant every position: Size { @leader_at(position) == was.leader_at(position) }
-    invariant every leader: Size {
-      leaders.has(leader)
-        == ids[..at].any(done => @positions.has(done) and was.leader_of(done) == leader)
-    }
-
-    if @positions.get(id) is some(position) { leaders.push(@merged.find(position)) }
-  }
-
-  leaders
-}
-
 fn Groups.apply(edit self, finding: Finding, tickets: [Ticket], as_of: Moment) {
   claim if succeeds {
     @result_from(old self, finding) and are_distinct(finding.named())
   }
 
+  claim if succeeds {
+    @have_minutes_from(old self, finding) and @have_false_answers_from(old self, finding)
+  }
+
   match finding {
     :regrade(regrade) => {
       leader = @leader(regrade.ticket)
-      @classifications[leader].severity = regrade.severity
+      @by_leader[leader].classification.severity = regrade.severity
     }
     :reattribute(reattribute) => {
       leader = @leader(reattribute.ticket)
-      if reattribute.cause is some(cause) { @classifications[leader].cause = cause }
-      if reattribute.contract is some(contract) { @classifications[leader].contract = contract }
+      edit classification = @by_leader[leader].classification
+      if reattribute.cause is some(cause) { classification.cause = cause }
+      if reattribute.contract is some(contract) { classification.contract = contract }
     }
     :merge(merge) => @merge(merge)
-    :vendor_time(period) | :customer_time(period) => {
+    :vendor_time(period) => {
       leader = @leader(period.ticket)
-      check_period(period, @starts[leader], minute_of(as_of))
+      check_period(period, @by_leader[leader].start, minute_of(as_of))
+      @by_leader[leader].running.add(period.span())
+      @false_answers.add_vendor_time(period)
+    }
+    :customer_time(period) => {
+      leader = @leader(period.ticket)
+      check_period(period, @by_leader[leader].start, minute_of(as_of))
+      @by_leader[leader].running.remove(period.span())
     }
     :disregard_response(response) => {
       if not tickets[@position(response.ticket)].has_response_in(minute_of(response.at)) {
         fail FindingError.no_such_response(response.ticket, response.at)
       }
+
+      @false_answers.add_response(response)
     }
   }
 }
@@ -264,11 +275,13 @@ fn Groups.merge(edit self, merge: Merge) {
     @result_from(old self, :merge(merge)) and are_distinct(merge.tickets)
   }
 
+  claim if succeeds { @have_minutes_from(old self, :merge(merge)) }
+
   check_named_once(merge.tickets)
   first = merge.tickets[0]
   first_leader = @leader(first)
-  Classification { contract, cause, .. } = copy @classifications[first_leader]
-  var start = @starts[first_leader]
+  Classification { contract, cause, .. } = copy @by_leader[first_leader].classification
+  var start = @by_leader[first_leader].start, running = @by_leader[first_leader].take_running()
   spec was = old self
   for at, other in merge.tickets[1..] {
     spec done = merge.tickets[..at + 1]
@@ -286,24 +299,31 @@ fn Groups.merge(edit self, merge: Merge) {
       @leader_of(id) == if was.is_with(done, id) { @leader_of(first) } else { was.leader_of(id) }
     }
 
+    invariant @gave_up_minutes(was, done)
+    invariant every minute: Int {
+      running.has(minute) == done.any(id => was.run_in(id, minute))
+    }
+
     other_leader = @leader(other)
-    theirs = @classifications[other_leader]
+    theirs = @by_leader[other_leader].classification
     if theirs.contract != contract { fail FindingError.different_contracts(first, other) }
     if theirs.cause != cause and merge.cause is none {
       fail FindingError.different_causes(first, other)
     }
 
-    start = min(start, @starts[other_leader])
+    start = min(start, @by_leader[other_leader].start)
+    running = running.union(@by_leader[other_leader].take_running())
     _ = @merged.union(first_leader, other_leader)
   }
 
   leader = @leader(first)
-  @starts[leader] = start
-  @classifications[leader] = Classification {
+  classification = Classification {
     contract,
     severity: merge.severity,
     cause: merge.cause else cause,
   }
+
+  @by_leader[leader] = Group { classification, start, running }
 }
 
 fn check_period(period: CorrectedPeriod, start: Minute, now: Minute) {

@@ -92,7 +92,7 @@ test "a merge is refused just when it repeats an id, even of tickets that are al
   }
 }
 
-test "a mistake in the findings is reported ahead of one in a ticket's events" {
+test "one rebuild reports a mistake in its findings ahead of one in a ticket's events" {
   mistaken = [ticket("A", "03-02 09:00", [("03-02 10:00", :resumed)])]
   expect rebuild(mistaken, [regrade("Z", "severe")], at("04-01 00:00")) fails :unknown_ticket("Z")
 }

@@ -3,7 +3,7 @@ import ./corrections { FalseAnswers, is_disregarded, is_in_vendor_time, runs }
 import ./findings { Classification, Finding }
 import ./minute_tree { MinuteTree }
 import ./spans { Minute, MinuteSet, Span, Tally, covers, minute_of }
-import ./tickets { Cause, Ticket, Timeline, are_distinct }
+import ./tickets { Ticket, Timeline, are_distinct }
 
 // "With the vendor" is always as the tickets were recorded, and "running" is always as corrected.
 pub data Incident {

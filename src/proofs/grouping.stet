@@ -1,6 +1,22 @@
 // Shows that the groups in the union-find are the ones that the findings describe.
 part of grouping
 
+// There may be fewer timelines than tickets.
+spec fn have_ids_of(timelines: [Timeline], tickets: [Ticket]) -> Bool {
+  timelines.size <= tickets.size
+    and every at, timeline in timelines { timeline.ticket == tickets[at].id }
+}
+
+spec fn are_read_from(timelines: [Timeline], tickets: [Ticket], as_of: Moment) -> Bool {
+  have_ids_of(timelines, tickets)
+    and every at, timeline in timelines { timeline.is_true_to(tickets[at], as_of) }
+}
+
+spec fn Groups.index(self, tickets: [Ticket]) -> Bool {
+  (every at, ticket in tickets { @positions.get(ticket.id) == at })
+    and every id, at in @positions { at < tickets.size and tickets[at].id == id }
+}
+
 spec fn Groups.leader_at(self, position: Size) -> Size {
   var merged = @merged
   merged.find(position)
@@ -9,7 +25,11 @@ spec fn Groups.leader_at(self, position: Size) -> Size {
 spec fn Groups.leader_of(self, ticket: Text) -> Size { @leader_at(@positions.get(ticket) else 0) }
 
 spec fn Groups.classification_of(self, ticket: Text) -> Classification? {
-  @classifications.get(@leader_of(ticket))
+  @by_leader.get(@leader_of(ticket))?.classification
+}
+
+spec fn Groups.run_in(self, ticket: Text, minute: Int) -> Bool {
+  @by_leader.get(@leader_of(ticket)) is some(group) and group.running.has(minute)
 }
 
 spec fn Groups.is_with(self, named: [Text], ticket: Text) -> Bool {
@@ -84,22 +104,49 @@ spec fn Groups.has_running(
   }
 }
 
-// Each leader has the minutes in which the findings leave a ticket of its group running.
-spec fn Groups.run_in(
-  self,
-  running: [MinuteTree],
-  timelines: [Timeline],
-  findings: [Finding],
-) -> Bool {
+// Each group has the minutes in which the findings leave one of its tickets running.
+spec fn Groups.run_as_found(self, timelines: [Timeline], findings: [Finding]) -> Bool {
   opaque
 
-  have_places = every timeline in timelines {
-    @positions.has(timeline.ticket) and @leader_of(timeline.ticket) < running.size
-  }
-
-  have_places and every leader, minutes in running {
+  every timeline in timelines {
     every minute: Int {
-      minutes.has(minute) == @has_running(leader, timelines, findings, minute)
+      @run_in(timeline.ticket, minute)
+        == @has_running(@leader_of(timeline.ticket), timelines, findings, minute)
+    }
+  }
+}
+
+spec fn corrected(finding: Finding, minute: Int, was_running: Bool) -> Bool {
+  match finding {
+    :vendor_time(period) => was_running or period.has(minute)
+    :customer_time(period) => was_running and not period.has(minute)
+    else => was_running
+  }
+}
+
+// A finding pools and corrects the minutes of the groups that it names, and no others change.
+spec fn Groups.have_minutes_from(self, was: Groups, finding: Finding) -> Bool {
+  opaque
+
+  named = finding.named()
+  every id: Text {
+    every minute: Int {
+      @run_in(id, minute)
+        == if was.is_with(named, id) {
+          corrected(finding, minute, named.any(part => was.run_in(part, minute)))
+        } else {
+          was.run_in(id, minute)
+        }
+    }
+  }
+}
+
+// Partway through a merge, these tickets' groups have lost their minutes, and that's all.
+spec fn Groups.gave_up_minutes(self, was: Groups, ids: [Text]) -> Bool {
+  @by_leader.size == was.by_leader.size and every at, group in @by_leader {
+    group.classification == was.by_leader[at].classification and every minute: Int {
+      group.running.has(minute)
+        == (was.by_leader[at].running.has(minute) and not ids.any(id => was.leader_of(id) == at))
     }
   }
 }
@@ -107,42 +154,42 @@ spec fn Groups.run_in(
 proof fn one_more_correction(
   was: Groups,
   now: Groups,
-  ran: [MinuteTree],
-  running: [MinuteTree],
   tickets: [Ticket],
   timelines: [Timeline],
-  parts: [Size],
   findings: [Finding],
   finding: Finding,
 ) {
+  require was.index(tickets), have_ids_of(timelines, tickets), timelines.size == tickets.size
   require was.follow(tickets, findings), now.result_from(was, finding)
-  require every id, _ in was.positions {
+  require was.run_as_found(timelines, findings), now.have_minutes_from(was, finding)
+  claim now.run_as_found(timelines, findings + [finding])
+
+  spec named = finding.named()
+  prove (findings + [finding])[..findings.size] == findings
+  prove every id in named {
     any timeline in timelines { timeline.ticket == id }
   }
 
-  require was.run_in(ran, timelines, findings)
-  require every part: Size {
-    parts.has(part) == finding.named().any(id => was.leader_of(id) == part)
+  prove every timeline in timelines {
+    was.is_with(named, timeline.ticket)
+      == named.any(id => are_merged(findings, id, timeline.ticket))
   }
 
-  require now.leader_of(finding.named()[0]) < running.size
-  require are_corrected(ran, running, parts, now.leader_of(finding.named()[0]), finding)
-  claim now.run_in(running, timelines, findings + [finding])
-
-  spec named = finding.named()
-  spec leader = now.leader_of(named[0])
-  prove any timeline in timelines { timeline.ticket == named[0] }
-  prove parts.has(leader) and running.size == ran.size
-  prove every id: Text {
-    now.leader_of(id) == if parts.has(was.leader_of(id)) { leader } else { was.leader_of(id) }
-  }
-
-  prove every at, minutes in running {
+  prove every timeline in timelines {
     every minute: Int {
-      minutes.has(minute) == now.has_running(at, timelines, findings + [finding], minute)
+      ran = is_running(timeline, findings, minute)
+      is_running(timeline, findings + [finding], minute)
+        == if was.is_with(named, timeline.ticket) { corrected(finding, minute, ran) } else { ran }
+    }
+  }
+
+  prove every timeline in timelines {
+    every minute: Int {
+      now.run_in(timeline.ticket, minute)
+        == now.has_running(now.leader_of(timeline.ticket), timelines, findings + [finding], minute)
     }
   } by {
-    parts_add_up(was, now, timelines, parts, leader, findings, finding, at, minute)
+    parts_add_up(was, now, timelines, findings, finding, timeline, minute)
   }
 }
 
@@ -150,36 +197,59 @@ proof fn parts_add_up(
   was: Groups,
   now: Groups,
   timelines: [Timeline],
-  parts: [Size],
-  leader: Size,
   findings: [Finding],
   finding: Finding,
-  at: Int,
+  member: Timeline,
   minute: Int,
 ) {
-  require parts.has(leader), any timeline in timelines { parts.has(was.leader_of(timeline.ticket)) }
+  spec named = finding.named()
+
+  require timelines.has(member), now.result_from(was, finding)
   require every timeline in timelines {
-    id = timeline.ticket
     ran = is_running(timeline, findings, minute)
-    if parts.has(was.leader_of(id)) {
-      now.leader_of(id) == leader
-        and is_running(timeline, findings + [finding], minute) == corrected(finding, minute, ran)
-    } else {
-      now.leader_of(id) == was.leader_of(id)
-        and is_running(timeline, findings + [finding], minute) == ran
-    }
+    is_running(timeline, findings + [finding], minute)
+      == if was.is_with(named, timeline.ticket) { corrected(finding, minute, ran) } else { ran }
   }
 
-  claim now.has_running(at, timelines, findings + [finding], minute)
-    == if at == leader {
+  claim now.has_running(now.leader_of(member.ticket), timelines, findings + [finding], minute)
+    == if was.is_with(named, member.ticket) {
       corrected(
         finding,
         minute,
-        parts.any(part => was.has_running(part, timelines, findings, minute)),
+        named.any(part => was.has_running(was.leader_of(part), timelines, findings, minute)),
       )
     } else {
-      not parts.any(part => part == at) and was.has_running(at, timelines, findings, minute)
+      was.has_running(was.leader_of(member.ticket), timelines, findings, minute)
     }
+}
+
+spec fn Groups.know_false_answers(self, findings: [Finding]) -> Bool {
+  opaque
+
+  every id: Text {
+    (every minute: Minute {
+      @false_answers.has_response(id, minute) == is_disregarded(findings, id, minute)
+    })
+      and every minute: Int {
+        @false_answers.has_vendor_time(id, minute) == is_in_vendor_time(findings, id, minute)
+      }
+  }
+}
+
+spec fn Groups.have_false_answers_from(self, was: Groups, finding: Finding) -> Bool {
+  opaque
+
+  every id: Text {
+    (every minute: Minute {
+      @false_answers.has_response(id, minute)
+        == (was.false_answers.has_response(id, minute) or is_disregarded([finding], id, minute))
+    })
+      and every minute: Int {
+        @false_answers.has_vendor_time(id, minute)
+          == (was.false_answers.has_vendor_time(id, minute)
+            or is_in_vendor_time([finding], id, minute))
+      }
+  }
 }
 
 proof fn group_follows_findings(
@@ -190,7 +260,8 @@ proof fn group_follows_findings(
   leader: Size,
   classification: Classification,
 ) {
-  require groups.follow(tickets, findings), groups.classifications.get(leader) == classification
+  require groups.follow(tickets, findings),
+    groups.by_leader.get(leader)?.classification == classification
   require every ticket in tickets {
     ids.has(ticket.id) == (groups.leader_of(ticket.id) == leader)
   }
@@ -200,20 +271,19 @@ proof fn group_follows_findings(
 
 proof fn group_is_corrected(
   groups: Groups,
-  running: [MinuteTree],
   recorded: [Timeline],
   findings: [Finding],
   leader: Size,
   members: [Timeline],
 ) {
-  require groups.run_in(running, recorded, findings), leader < running.size
+  require groups.run_as_found(recorded, findings), leader < groups.by_leader.size, members.size > 0
   require every timeline: Timeline {
     members.has(timeline)
       == (recorded.has(timeline) and groups.leader_of(timeline.ticket) == leader)
   }
 
   claim every minute: Int {
-    running[leader].has(minute)
+    groups.by_leader[leader].running.has(minute)
       == any timeline in members { is_running(timeline, findings, minute) }
   }
 }
