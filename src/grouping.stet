@@ -10,7 +10,7 @@ import ./findings {
 }
 import ./incidents { Incident, ids_of, is_from, is_running, times_listed }
 import ./minute_tree { MinuteTree }
-import ./spans { Minute, minute_of }
+import ./spans { Minute, covers, minute_of }
 import ./tickets { Ticket, TicketError, Timeline, are_distinct }
 
 // Findings apply in order, and one that names a merged ticket applies to its whole incident.
@@ -46,78 +46,15 @@ pub fn rebuild(tickets: [Ticket], findings: [Finding], as_of: Moment) -> List<In
   // events waits until the findings are checked. It still comes ahead of one in this review's own
   // findings, since `recalculate` first rebuilds the incidents without those.
   (recorded, mistake) = read_timelines(tickets, as_of)
-  var groups = Groups.after(findings, tickets, recorded, as_of)
+  groups = Groups.after(findings, tickets, recorded, as_of)
   if mistake is some(error) { fail error }
 
   spec found = groups
   spec all = recorded
-  var led_by = List.filled(tickets.size, List<Timeline>())
-  for at, timeline in take recorded {
-    invariant every id: Text {
-      led_by.sum(timelines => times_listed(timelines, id))
-        == tickets[..at].count(done => done.id == id)
-    }
-
-    invariant every timelines in led_by {
-      every done in timelines { is_from(done, tickets, as_of) }
-    }
-
-    invariant every position: Size { groups.leader_at(position) == found.leader_at(position) }
-    invariant every leader, timelines in led_by {
-      every done in timelines { found.leader_of(done.ticket) == leader }
-    }
-
-    invariant every done in tickets[..at] {
-      led_by.get(found.leader_of(done.id)) is some(timelines) and ids_of(timelines).has(done.id)
-    }
-
-    invariant every leader, timelines in led_by {
-      every done: Timeline {
-        timelines.has(done) == (all[..at].has(done) and found.leader_of(done.ticket) == leader)
-      }
-    }
-
-    prove timeline.ticket == tickets[at].id
-    prove is_from(timeline, tickets, as_of)
-    led_by[groups.merged.find(at)].push(timeline)
-  }
-
-  prove every ticket in tickets { tickets.count(other => other.id == ticket.id) == 1 }
-  var incidents = List<Incident>()
-  for leader, timelines in led_by {
-    invariant every id: Text {
-      incidents.sum(incident => times_listed(incident.timelines, id))
-        == led_by[..leader].sum(done => times_listed(done, id))
-    }
-
-    invariant every incident in incidents { incident.is_true_to(tickets, as_of) }
-
-    invariant every incident in incidents {
-      is_as_found(ids_of(incident.timelines), incident.classification, tickets, findings)
-    }
-
-    invariant every incident in incidents { incident.is_corrected_by(findings) }
-
-    if timelines.is_empty() { continue }
-    classification = groups.by_leader[leader].classification
-    proof group_follows_findings(
-      found,
-      tickets,
-      findings,
-      ids_of(timelines),
-      leader,
-      classification,
-    )
-    prove every id: Text {
-      times_listed(timelines, id) <= led_by.sum(group => times_listed(group, id))
-    }
-
-    proof listed_once_is_distinct(timelines)
-    proof group_is_corrected(found, all, findings, leader, timelines)
-    rebuilt =
-      Incident.of(classification, timelines, groups.by_leader[leader].running, groups.false_answers)
-    prove rebuilt.is_corrected_by(findings)
-    incidents.push(rebuilt)
+  proof each_ticket_is_listed_once(found, tickets, all)
+  incidents = groups.into_incidents(recorded)
+  prove every incident in incidents { is_rebuilt(incident, tickets, findings, as_of) } by {
+    incident_follows_findings(found, tickets, all, findings, as_of, incident)
   }
 
   incidents
@@ -324,6 +261,59 @@ fn Groups.merge(edit self, merge: Merge) {
   }
 
   @by_leader[leader] = Group { classification, start, running }
+}
+
+// The incidents, and the tickets of each, are in the order in which the tickets were listed.
+fn Groups.into_incidents(take self, take recorded: List<Timeline>) -> List<Incident> {
+  proved require every at, timeline in recorded { @positions.get(timeline.ticket) == at }
+  claim every incident in result { (old self).give(incident, old recorded) }
+  claim every id: Text {
+    result.sum(incident => times_listed(incident.timelines, id)) == times_listed(old recorded, id)
+  }
+
+  spec found = self
+  spec all = recorded
+  members = @members_by_leader(recorded)
+  var incidents = List<Incident>()
+  for leader, timelines in members {
+    invariant every incident in incidents { found.give(incident, all) }
+    invariant every id: Text {
+      incidents.sum(incident => times_listed(incident.timelines, id))
+        == members[..leader].sum(done => times_listed(done, id))
+    }
+
+    if timelines.is_empty() { continue }
+    group = @by_leader[leader]
+    rebuilt = Incident.of(group.classification, timelines, group.running, @false_answers)
+    prove found.give(rebuilt, all)
+    incidents.push(rebuilt)
+  }
+
+  incidents
+}
+
+// Puts each ticket's timeline in the list at its leader's position.
+fn Groups.members_by_leader(edit self, take recorded: List<Timeline>) -> List<List<Timeline>> {
+  proved require every at, timeline in recorded { @positions.get(timeline.ticket) == at }
+  claim every leader, timelines in result { timelines == (old self).led_by(leader, old recorded) }
+  claim every id: Text {
+    result.sum(timelines => times_listed(timelines, id)) == times_listed(old recorded, id)
+  }
+
+  spec was = self
+  spec all = recorded
+  var members = List.filled(recorded.size, List<Timeline>())
+  for at, timeline in take recorded {
+    invariant every position: Size { @leader_at(position) == was.leader_at(position) }
+    invariant every leader, timelines in members { timelines == was.led_by(leader, all[..at]) }
+    invariant every id: Text {
+      members.sum(timelines => times_listed(timelines, id)) == times_listed(all[..at], id)
+    }
+
+    members[@merged.find(at)].push(timeline)
+  }
+
+  members
 }
 
 fn check_period(period: CorrectedPeriod, start: Minute, now: Minute) {

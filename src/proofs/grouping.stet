@@ -252,40 +252,136 @@ spec fn Groups.have_false_answers_from(self, was: Groups, finding: Finding) -> B
   }
 }
 
+spec fn Groups.led_by(self, leader: Int, timelines: [Timeline]) -> [Timeline] {
+  timelines.filter(timeline => @leader_of(timeline.ticket) == leader)
+}
+
+// The incident has just one group's timelines, and what the groups hold for them.
+spec fn Groups.give(self, incident: Incident, recorded: [Timeline]) -> Bool {
+  opaque
+
+  leader = @leader_of(incident.timelines[0].ticket)
+  group = @by_leader.get(leader) else return false
+  incident.timelines == @led_by(leader, recorded)
+    and incident.classification == group.classification
+    and (every minute: Int {
+      covers(incident.running.spans, minute) == group.running.has(minute)
+    })
+    and (every minute: Int {
+      covers(incident.vendor_periods, minute) == any timeline in incident.timelines {
+        @false_answers.has_vendor_time(timeline.ticket, minute)
+      }
+    })
+    and every minute: Minute {
+      incident.responses.has(minute) == any timeline in incident.timelines {
+        timeline.responses.has(minute) and not @false_answers.has_response(timeline.ticket, minute)
+      }
+    }
+}
+
+// All that `rebuild` claims of each incident.
+spec fn is_rebuilt(
+  incident: Incident,
+  tickets: [Ticket],
+  findings: [Finding],
+  as_of: Moment,
+) -> Bool {
+  incident.is_true_to(tickets, as_of)
+    and is_as_found(ids_of(incident.timelines), incident.classification, tickets, findings)
+    and incident.is_corrected_by(findings)
+}
+
+proof fn incident_follows_findings(
+  groups: Groups,
+  tickets: [Ticket],
+  recorded: [Timeline],
+  findings: [Finding],
+  as_of: Moment,
+  incident: Incident,
+) {
+  require are_read_from(recorded, tickets, as_of), recorded.size == tickets.size
+  require groups.index(tickets), groups.follow(tickets, findings)
+  require groups.run_as_found(recorded, findings), groups.know_false_answers(findings)
+  require groups.give(incident, recorded)
+  claim is_rebuilt(incident, tickets, findings, as_of)
+
+  group_is_true_to_tickets(groups, tickets, recorded, as_of, incident)
+  group_follows_findings(groups, tickets, recorded, findings, incident)
+  group_is_corrected(groups, recorded, findings, incident)
+}
+
+proof fn group_is_true_to_tickets(
+  groups: Groups,
+  tickets: [Ticket],
+  recorded: [Timeline],
+  as_of: Moment,
+  incident: Incident,
+) {
+  require are_read_from(recorded, tickets, as_of), recorded.size == tickets.size
+  require groups.index(tickets), groups.give(incident, recorded)
+  claim incident.is_true_to(tickets, as_of)
+
+  each_ticket_is_listed_once(groups, tickets, recorded)
+  prove every id: Text {
+    times_listed(incident.timelines, id) <= times_listed(recorded, id)
+  }
+
+  listed_once_is_distinct(incident.timelines)
+}
+
 proof fn group_follows_findings(
   groups: Groups,
   tickets: [Ticket],
+  recorded: [Timeline],
   findings: [Finding],
-  ids: [Text],
-  leader: Size,
-  classification: Classification,
+  incident: Incident,
 ) {
-  require groups.follow(tickets, findings),
-    groups.by_leader.get(leader)?.classification == classification
-  require every ticket in tickets {
-    ids.has(ticket.id) == (groups.leader_of(ticket.id) == leader)
-  }
+  require have_ids_of(recorded, tickets), recorded.size == tickets.size
+  require groups.follow(tickets, findings), groups.give(incident, recorded)
+  claim is_as_found(ids_of(incident.timelines), incident.classification, tickets, findings)
 
-  claim is_as_found(ids, classification, tickets, findings)
+  prove every at, ticket in tickets {
+    recorded[at].ticket == ticket.id
+      and ids_of(incident.timelines).has(ticket.id)
+        == (groups.leader_of(ticket.id) == groups.leader_of(incident.timelines[0].ticket))
+  }
 }
 
 proof fn group_is_corrected(
   groups: Groups,
   recorded: [Timeline],
   findings: [Finding],
-  leader: Size,
-  members: [Timeline],
+  incident: Incident,
 ) {
-  require groups.run_as_found(recorded, findings), leader < groups.by_leader.size, members.size > 0
-  require every timeline: Timeline {
-    members.has(timeline)
+  require groups.run_as_found(recorded, findings), groups.know_false_answers(findings)
+  require groups.give(incident, recorded)
+  claim incident.is_corrected_by(findings)
+
+  spec first = incident.timelines[0]
+  spec leader = groups.leader_of(first.ticket)
+  prove every timeline: Timeline {
+    incident.timelines.has(timeline)
       == (recorded.has(timeline) and groups.leader_of(timeline.ticket) == leader)
   }
 
-  claim every minute: Int {
-    groups.by_leader[leader].running.has(minute)
-      == any timeline in members { is_running(timeline, findings, minute) }
+  prove recorded.has(first)
+  prove every minute: Int {
+    covers(incident.running.spans, minute) == groups.run_in(first.ticket, minute)
   }
+
+  prove every minute: Int {
+    groups.has_running(leader, recorded, findings, minute)
+      == any timeline in incident.timelines { is_running(timeline, findings, minute) }
+  }
+}
+
+proof fn each_ticket_is_listed_once(groups: Groups, tickets: [Ticket], recorded: [Timeline]) {
+  require groups.index(tickets), have_ids_of(recorded, tickets), recorded.size == tickets.size
+  claim every id: Text {
+    times_listed(recorded, id) == tickets.count(ticket => ticket.id == id)
+  }
+
+  claim every ticket in tickets { tickets.count(other => other.id == ticket.id) == 1 }
 }
 
 proof fn listed_once_is_distinct(timelines: [Timeline]) {
