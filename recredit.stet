@@ -6,6 +6,7 @@ pub module
 import ./src/calendar
 import ./src/clocks
 import ./src/contracts
+import ./src/corrections
 import ./src/credits
 import ./src/finding_errors
 import ./src/findings
@@ -36,8 +37,8 @@ pub type Finding = findings.Finding
 pub type Regrade = findings.Regrade
 pub type Merge = findings.Merge
 pub type Reattribute = findings.Reattribute
-pub type CorrectedPeriod = findings.CorrectedPeriod
-pub type DisregardResponse = findings.DisregardResponse
+pub type CorrectedPeriod = corrections.CorrectedPeriod
+pub type DisregardResponse = corrections.DisregardResponse
 
 // A contract's terms.
 pub type Contract = contracts.Contract

@@ -1,43 +1,32 @@
-// What the findings that correct a timeline make of each incident.
-import ./findings { CorrectedPeriod, DisregardResponse, Finding, are_merged }
+// The findings that correct a timeline, and when one fits its incident.
+import ./finding_errors { FindingError }
 import ./spans { Minute, Span, covers, minute_of }
-import ./tickets { Timeline }
+import ./tickets { Ticket, Timeline }
 
-// Whether the findings leave this ticket running in this minute. A period overrides each ticket
-// that's then in its incident, and an incident runs whenever one of its tickets does.
-pub spec fn runs(findings: [Finding], id: Text, minute: Int, as_recorded: Bool) -> Bool {
-  last = findings.last() else return as_recorded
-  earlier = findings[..findings.size - 1]
-  if overrides(last, earlier, id, minute) {
-    last is :vendor_time(_)
-  } else {
-    runs(earlier, id, minute, as_recorded)
-  }
+// Once seconds are dropped, it includes `from` and excludes `until`.
+pub data CorrectedPeriod { ticket: Text, from: Moment, until: Moment }
+
+internal spec fn CorrectedPeriod.has(self, minute: Int) -> Bool {
+  minute_of(@from) <= minute < minute_of(@until)
 }
 
-pub spec fn is_correction(finding: Finding) -> Bool {
-  finding is :vendor_time(_) | :customer_time(_) | :disregard_response(_)
+internal fn CorrectedPeriod.span(self) -> Span {
+  Span { start: minute_of(@from), end: minute_of(@until) }
 }
 
-pub spec fn overrides(finding: Finding, earlier: [Finding], id: Text, minute: Int) -> Bool {
-  match finding {
-    :vendor_time(period) | :customer_time(period) =>
-      period.has(minute) and are_merged(earlier, period.ticket, id)
-    else => false
-  }
+// `start` is the incident's earliest report, as it stands at this finding.
+pub fn check_period(period: CorrectedPeriod, start: Minute, now: Minute) {
+  CorrectedPeriod { ticket, from, until } = period
+  if minute_of(until) <= minute_of(from) { fail FindingError.empty_period(ticket, from, until) }
+  if minute_of(until) > now { fail FindingError.period_after_review(ticket, until) }
+  if minute_of(from) < start { fail FindingError.period_before_report(ticket, from) }
 }
 
-pub spec fn is_disregarded(findings: [Finding], id: Text, minute: Int) -> Bool {
-  any finding in findings {
-    finding is :disregard_response(response)
-      and response.ticket == id
-      and minute_of(response.at) == minute
-  }
-}
+pub data DisregardResponse { ticket: Text, at: Moment }
 
-pub spec fn is_in_vendor_time(findings: [Finding], id: Text, minute: Int) -> Bool {
-  any finding in findings {
-    finding is :vendor_time(period) and period.ticket == id and period.has(minute)
+pub fn check_response(response: DisregardResponse, named: Ticket) {
+  if not named.has_response_in(minute_of(response.at)) {
+    fail FindingError.no_such_response(response.ticket, response.at)
   }
 }
 
@@ -83,30 +72,4 @@ pub fn FalseAnswers.vendor_periods_on(self, timelines: [Timeline]) -> List<Span>
   }
 
   timelines.flat_map(timeline => @vendor_periods.get(timeline.ticket) else [])
-}
-
-pub proof fn changes_only_what_it_overrides(
-  earlier: [Finding],
-  added: Finding,
-  later: [Finding],
-  id: Text,
-  minute: Int,
-  as_recorded: Bool,
-) {
-  require is_correction(added)
-
-  spec without = earlier + later
-  spec all = earlier + [added] + later
-  spec now_runs = runs(all, id, minute, as_recorded)
-  claim every a: Text {
-    every b: Text { are_merged(all, a, b) == are_merged(without, a, b) }
-  }
-
-  claim now_runs == runs(without, id, minute, as_recorded)
-    or (overrides(added, earlier, id, minute) and now_runs == (added is :vendor_time(_)))
-
-  if later.size > 0 {
-    rest = later[..later.size - 1]
-    changes_only_what_it_overrides(earlier, added, rest, id, minute, as_recorded)
-  }
 }

@@ -7,6 +7,7 @@ import ./samples {
   vendor_time,
 }
 import ./tickets { Cause, Event, EventType, Ticket }
+import ./findings { Finding }
 
 fn Case.followed_by(self, findings: [Finding]) -> Case {
   Case { ..self, findings: @findings + findings }

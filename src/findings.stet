@@ -1,7 +1,9 @@
 // What a review can find, and what a list of findings has to make of each ticket. The code that
 // applies them is in grouping.stet.
 import json { Json }
-import ./spans { Span, minute_of }
+import ./corrections { CorrectedPeriod, DisregardResponse }
+import ./finding_errors { FindingError }
+import ./spans { minute_of }
 import ./tickets { Cause, Ticket, are_distinct }
 
 pub type Finding =
@@ -20,21 +22,20 @@ pub data Regrade { ticket: Text, severity: Text }
 pub data Merge { tickets: List<Text>, severity: Text, cause: Cause? = none }
   where tickets.size >= 2, "needs at least two tickets"
 
+pub fn check_named_once(ids: [Text]) {
+  claim succeeds == are_distinct(ids)
+
+  var seen = Set<Text>()
+  for at, id in ids {
+    invariant every other: Text { seen.has(other) == ids[..at].has(other) }
+
+    if seen.has(id) { fail FindingError.named_twice(id) }
+    seen.add(id)
+  }
+}
+
 pub data Reattribute { ticket: Text, cause: Cause? = none, contract: Text? = none }
   where cause is not none or contract is not none, "needs a cause or a contract"
-
-// Once seconds are dropped, it includes `from` and excludes `until`.
-pub data CorrectedPeriod { ticket: Text, from: Moment, until: Moment }
-
-internal spec fn CorrectedPeriod.has(self, minute: Int) -> Bool {
-  minute_of(@from) <= minute < minute_of(@until)
-}
-
-internal fn CorrectedPeriod.span(self) -> Span {
-  Span { start: minute_of(@from), end: minute_of(@until) }
-}
-
-pub data DisregardResponse { ticket: Text, at: Moment }
 
 // What decides the terms that an incident is judged by.
 pub data Classification { contract: Text, severity: Text, cause: Cause }
@@ -114,5 +115,70 @@ internal spec fn Finding.revised(self, was: Classification) -> Classification {
       cause: merge.cause else was.cause,
     }
     :vendor_time(_) | :customer_time(_) | :disregard_response(_) => was
+  }
+}
+
+// Whether the findings leave this ticket running in this minute. A period overrides each ticket
+// that's then in its incident, and an incident runs whenever one of its tickets does.
+pub spec fn runs(findings: [Finding], id: Text, minute: Int, as_recorded: Bool) -> Bool {
+  last = findings.last() else return as_recorded
+  earlier = findings[..findings.size - 1]
+  if overrides(last, earlier, id, minute) {
+    last is :vendor_time(_)
+  } else {
+    runs(earlier, id, minute, as_recorded)
+  }
+}
+
+pub spec fn is_correction(finding: Finding) -> Bool {
+  finding is :vendor_time(_) | :customer_time(_) | :disregard_response(_)
+}
+
+pub spec fn overrides(finding: Finding, earlier: [Finding], id: Text, minute: Int) -> Bool {
+  match finding {
+    :vendor_time(period) | :customer_time(period) =>
+      period.has(minute) and are_merged(earlier, period.ticket, id)
+    else => false
+  }
+}
+
+pub spec fn is_disregarded(findings: [Finding], id: Text, minute: Int) -> Bool {
+  any finding in findings {
+    finding is :disregard_response(response)
+      and response.ticket == id
+      and minute_of(response.at) == minute
+  }
+}
+
+pub spec fn is_in_vendor_time(findings: [Finding], id: Text, minute: Int) -> Bool {
+  any finding in findings {
+    finding is :vendor_time(period) and period.ticket == id and period.has(minute)
+  }
+}
+
+// Wherever it goes among the findings, a correction changes no merge, and no other minutes.
+pub proof fn changes_only_what_it_overrides(
+  earlier: [Finding],
+  added: Finding,
+  later: [Finding],
+  id: Text,
+  minute: Int,
+  as_recorded: Bool,
+) {
+  require is_correction(added)
+
+  spec without = earlier + later
+  spec all = earlier + [added] + later
+  spec now_runs = runs(all, id, minute, as_recorded)
+  claim every a: Text {
+    every b: Text { are_merged(all, a, b) == are_merged(without, a, b) }
+  }
+
+  claim now_runs == runs(without, id, minute, as_recorded)
+    or (overrides(added, earlier, id, minute) and now_runs == (added is :vendor_time(_)))
+
+  if later.size > 0 {
+    rest = later[..later.size - 1]
+    changes_only_what_it_overrides(earlier, added, rest, id, minute, as_recorded)
   }
 }

@@ -2,11 +2,11 @@
 part proofs/grouping
 
 import graph { UnionFind }
-import ./corrections { FalseAnswers, is_disregarded, is_in_vendor_time }
+import ./corrections { FalseAnswers, check_period, check_response }
 import ./finding_errors { FindingError }
 import ./findings {
-  Classification, CorrectedPeriod, Finding, Merge, are_merged, classified, is_as_found,
-  name_no_ticket_twice,
+  Classification, Finding, Merge, are_merged, check_named_once, classified, is_as_found,
+  is_disregarded, is_in_vendor_time, name_no_ticket_twice,
 }
 import ./incidents { Incident, ids_of, is_from, is_running, times_listed }
 import ./minute_tree { MinuteTree }
@@ -198,10 +198,7 @@ fn Groups.apply(edit self, finding: Finding, tickets: [Ticket], as_of: Moment) {
       @by_leader[leader].running.remove(period.span())
     }
     :disregard_response(response) => {
-      if not tickets[@position(response.ticket)].has_response_in(minute_of(response.at)) {
-        fail FindingError.no_such_response(response.ticket, response.at)
-      }
-
+      check_response(response, tickets[@position(response.ticket)])
       @false_answers.add_response(response)
     }
   }
@@ -314,23 +311,4 @@ fn Groups.members_by_leader(edit self, take recorded: List<Timeline>) -> List<Li
   }
 
   members
-}
-
-fn check_period(period: CorrectedPeriod, start: Minute, now: Minute) {
-  CorrectedPeriod { ticket, from, until } = period
-  if minute_of(until) <= minute_of(from) { fail FindingError.empty_period(ticket, from, until) }
-  if minute_of(until) > now { fail FindingError.period_after_review(ticket, until) }
-  if minute_of(from) < start { fail FindingError.period_before_report(ticket, from) }
-}
-
-fn check_named_once(ids: [Text]) {
-  claim succeeds == are_distinct(ids)
-
-  var seen = Set<Text>()
-  for at, id in ids {
-    invariant every other: Text { seen.has(other) == ids[..at].has(other) }
-
-    if seen.has(id) { fail FindingError.named_twice(id) }
-    seen.add(id)
-  }
 }

@@ -1,6 +1,6 @@
 // An incident as the findings leave it, and the rule for when it was answered.
-import ./corrections { FalseAnswers, is_disregarded, is_in_vendor_time, runs }
-import ./findings { Classification, Finding }
+import ./corrections { FalseAnswers }
+import ./findings { Classification, Finding, is_disregarded, is_in_vendor_time, runs }
 import ./minute_tree { MinuteTree }
 import ./spans { Minute, MinuteSet, Span, Tally, covers, minute_of }
 import ./tickets { Ticket, Timeline, are_distinct }

@@ -223,7 +223,7 @@ pub proof fn a_correction_keeps_to_its_period(
     now_runs == runs(earlier + later, ticket.id, minute, as_recorded)
       or (overrides(added, earlier, ticket.id, minute) and now_runs == (added is :vendor_time(_)))
   } by {
-    corrections.changes_only_what_it_overrides(
+    changes_only_what_it_overrides(
       earlier,
       added,
       later,

@@ -9,11 +9,11 @@ import ./calendar { Month, are_consecutive, has_minute, month_of, month_span }
 import ./changes { Side, changed_tickets, has_same_minutes }
 import ./clocks { TimedIncident, counts_as_outage, minutes_run }
 import ./contracts { Cents, Contract, ContractError, Coverage }
-import ./corrections { is_correction, is_disregarded, is_in_vendor_time, overrides, runs }
+import ./corrections { CorrectedPeriod }
 import ./credits { Assessment, assess, counts_runs, is_capped }
 import ./findings {
-  Classification, CorrectedPeriod, Finding, are_merged, classified, is_as_found,
-  name_no_ticket_twice,
+  Classification, Finding, are_merged, changes_only_what_it_overrides, classified, is_as_found,
+  is_correction, is_disregarded, is_in_vendor_time, name_no_ticket_twice, overrides, runs,
 }
 import ./grouping { rebuild }
 import ./incidents { Incident, ids_of, times_listed }

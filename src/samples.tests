@@ -2,7 +2,8 @@
 import time
 import ./calendar { BusinessHours, Month, Weekday }
 import ./contracts { AvailabilityTier, Cents, Contract, PenaltyTier, ServiceLevel, Target }
-import ./findings { CorrectedPeriod, DisregardResponse, Finding, Merge, Reattribute, Regrade }
+import ./corrections { CorrectedPeriod, DisregardResponse }
+import ./findings { Finding, Merge, Reattribute, Regrade }
 import ./review { IssuedCredit }
 import ./spans { Minute, Span, minute_of }
 import ./tickets { Cause, Event, EventType, Ticket }
