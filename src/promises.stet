@@ -12,6 +12,8 @@ spec fn Statement.months_before(self) -> [Assessment] { @months.map(change => ch
 
 spec fn Statement.months_after(self) -> [Assessment] { @months.map(change => change.after) }
 
+// Tickets: each is in one incident, as the findings say.
+
 spec fn lists_its_tickets(
   case: Case,
   contract: Contract,
@@ -45,6 +47,8 @@ spec fn follows_findings(case: Case, contract: Contract, statement: Statement) -
 spec fn has_one_statement(case: Case, id: Text) -> Bool {
   case.contracts.count(contract => contract.id == id) == 1
 }
+
+// Clocks: an incident's figures follow from its tickets and their corrections.
 
 spec fn starts_at_earliest_report(case: Case, incident: TimedIncident) -> Bool {
   opaque
@@ -193,102 +197,7 @@ spec fn times_its_incidents(case: Case, contract: Contract, statement: Statement
     and times_each_incident(case, contract, case.all_findings(), months, statement.incidents_after)
 }
 
-// Wherever it goes among the findings, a correction changes whether an incident runs only within
-// its own period, in its own direction, and if the incident has a ticket that it corrected.
-pub proof fn a_correction_keeps_to_its_period(
-  case: Case,
-  earlier: [Finding],
-  added: Finding,
-  later: [Finding],
-  incident: TimedIncident,
-  minute: Int,
-) {
-  require is_correction(added)
-
-  spec ran = is_running(case, earlier + later, incident, minute)
-  claim if is_running(case, earlier + [added] + later, incident, minute) != ran {
-    match added {
-      :vendor_time(period) | :customer_time(period) => period.has(minute)
-        and ran == (added is :customer_time(_))
-        and any ticket in case.tickets {
-          incident.has(ticket) and are_merged(earlier, period.ticket, ticket.id)
-        }
-      else => false
-    }
-  }
-
-  prove every ticket in case.tickets {
-    as_recorded = ticket.is_with_vendor(minute, case.as_of)
-    now_runs = runs(earlier + [added] + later, ticket.id, minute, as_recorded)
-    now_runs == runs(earlier + later, ticket.id, minute, as_recorded)
-      or (overrides(added, earlier, ticket.id, minute) and now_runs == (added is :vendor_time(_)))
-  } by {
-    changes_only_what_it_overrides(
-      earlier,
-      added,
-      later,
-      ticket.id,
-      minute,
-      ticket.is_with_vendor(minute, case.as_of),
-    )
-  }
-}
-
-// No correction brings a response forward, and customer time doesn't put one back.
-pub proof fn a_correction_is_no_answer(
-  case: Case,
-  earlier: [Finding],
-  added: Finding,
-  later: [Finding],
-  incident: TimedIncident,
-  minute: Int,
-) {
-  require is_correction(added)
-
-  spec was_answered = is_answered(case, earlier + later, incident, minute)
-  spec is_now_answered = is_answered(case, earlier + [added] + later, incident, minute)
-  claim if is_now_answered { was_answered }
-  claim if added is :customer_time(_) { is_now_answered == was_answered }
-}
-
-// A minute of customer time isn't held against the vendor, unless later vendor time takes it back,
-// or another ticket is merged in.
-pub proof fn customer_time_stops_its_incident(
-  case: Case,
-  earlier: [Finding],
-  wait: CorrectedPeriod,
-  later: [Finding],
-  incident: TimedIncident,
-  minute: Int,
-) {
-  require wait.has(minute)
-  require not any finding in later { finding is :vendor_time(period) and period.has(minute) }
-  require every id in incident.tickets { are_merged(earlier, wait.ticket, id) }
-
-  spec findings = earlier + [Finding.customer_time(wait)] + later
-  claim not is_running(case, findings, incident, minute)
-
-  if later.size > 0 {
-    rest = later[..later.size - 1]
-    customer_time_stops_its_incident(case, earlier, wait, rest, incident, minute)
-  }
-}
-
-// Nor is a wait that's on record, unless vendor time covers it.
-pub proof fn only_vendor_time_adds_minutes(
-  case: Case,
-  findings: [Finding],
-  incident: TimedIncident,
-  minute: Int,
-) {
-  require not is_recorded_with_vendor(case, incident, minute)
-  require not any finding in findings { finding is :vendor_time(period) and period.has(minute) }
-  claim not is_running(case, findings, incident, minute)
-
-  if findings.size > 0 {
-    only_vendor_time_adds_minutes(case, findings[..findings.size - 1], incident, minute)
-  }
-}
+// Changes: a statement names just the incidents that the review changed.
 
 spec fn runs_as_before(case: Case, incident: TimedIncident) -> Bool {
   opaque
@@ -330,6 +239,8 @@ spec fn explains_its_months(statement: Statement) -> Bool {
     or every change in statement.months { change.before == change.after }
 }
 
+// Months: a statement leaves none out.
+
 spec fn leaves_no_month_out(case: Case, contract: Contract, statement: Statement) -> Bool {
   opaque
 
@@ -349,6 +260,8 @@ spec fn leaves_no_month_out(case: Case, contract: Contract, statement: Statement
     and has_incidents
     and has_credits
 }
+
+// Outages: each minute counts once.
 
 spec fn is_down(
   case: Case,
@@ -388,6 +301,8 @@ spec fn counts_outage_once(case: Case, contract: Contract, statement: Statement)
         == minutes_down(case, contract, case.all_findings(), statement.incidents_after, window)
   }
 }
+
+// The contract: credits, penalties and rights to leave follow its terms.
 
 spec fn is_assessed(
   contract: Contract,
@@ -431,7 +346,9 @@ spec fn reports_rights(contract: Contract, statement: Statement) -> Bool {
   )
 }
 
-// The promises about money, in the words of the people who rely on them.
+// Money: a month gets what it's due, and the balance adds up the months.
+
+// This is in the words of the people who rely on it.
 spec fn does_no_harm(contract: Contract, change: MonthlyChange) -> Bool {
   issued = change.settlement.issued_cents
   held = change.settlement.held_cents()

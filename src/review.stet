@@ -1,6 +1,6 @@
 // Works a case out twice, without the review's findings and with them, and settles the second
 // result against the credits that were issued.
-part promises, proofs/review
+part promises, correction_promises, proofs/review
 
 import json { Json }
 import tzdata
