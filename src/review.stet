@@ -1,6 +1,8 @@
 // Works a case out twice, without the review's findings and with them, and settles the second
 // result against the credits that were issued.
 part promises, correction_promises, proofs/review
+part proofs/review/tickets, proofs/review/clocks, proofs/review/changes
+part proofs/review/months, proofs/review/outages, proofs/review/money
 
 import json { Json }
 import tzdata
