@@ -51,7 +51,6 @@ pub fn rebuild(tickets: [Ticket], findings: [Finding], as_of: Moment) -> List<In
 
   spec found = groups
   spec all = recorded
-  proof each_ticket_is_listed_once(found, tickets, all)
   incidents = groups.into_incidents(recorded)
   prove every incident in incidents { is_rebuilt(incident, tickets, findings, as_of) } by {
     incident_follows_findings(found, tickets, all, findings, as_of, incident)
@@ -115,8 +114,11 @@ fn Groups.after(
 
   var groups = Groups.of(tickets, recorded)
   for at, finding in findings {
+    // The groups have the tickets and classifications that the findings so far give them.
     invariant groups.index(tickets) and groups.follow(tickets, findings[..at])
     invariant name_no_ticket_twice(findings[..at]) and groups.know_false_answers(findings[..at])
+
+    // Their minutes are right only if every ticket was read.
     invariant if recorded.size == tickets.size { groups.run_as_found(recorded, findings[..at]) }
 
     spec was = groups
@@ -273,7 +275,6 @@ fn Groups.into_incidents(take self, take recorded: List<Timeline>) -> List<Incid
   members = @members_by_leader(recorded)
   var incidents = List<Incident>()
   for leader, timelines in members {
-    invariant every incident in incidents { found.give(incident, all) }
     invariant every id: Text {
       incidents.sum(incident => times_listed(incident.timelines, id))
         == members[..leader].sum(done => times_listed(done, id))

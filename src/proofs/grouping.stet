@@ -165,22 +165,8 @@ proof fn one_more_correction(
   claim now.run_as_found(timelines, findings + [finding])
 
   spec named = finding.named()
-  prove (findings + [finding])[..findings.size] == findings
   prove every id in named {
     any timeline in timelines { timeline.ticket == id }
-  }
-
-  prove every timeline in timelines {
-    was.is_with(named, timeline.ticket)
-      == named.any(id => are_merged(findings, id, timeline.ticket))
-  }
-
-  prove every timeline in timelines {
-    every minute: Int {
-      ran = is_running(timeline, findings, minute)
-      is_running(timeline, findings + [finding], minute)
-        == if was.is_with(named, timeline.ticket) { corrected(finding, minute, ran) } else { ran }
-    }
   }
 
   prove every timeline in timelines {
@@ -357,18 +343,7 @@ proof fn group_is_corrected(
   require groups.give(incident, recorded)
   claim incident.is_corrected_by(findings)
 
-  spec first = incident.timelines[0]
-  spec leader = groups.leader_of(first.ticket)
-  prove every timeline: Timeline {
-    incident.timelines.has(timeline)
-      == (recorded.has(timeline) and groups.leader_of(timeline.ticket) == leader)
-  }
-
-  prove recorded.has(first)
-  prove every minute: Int {
-    covers(incident.running.spans, minute) == groups.run_in(first.ticket, minute)
-  }
-
+  spec leader = groups.leader_of(incident.timelines[0].ticket)
   prove every minute: Int {
     groups.has_running(leader, recorded, findings, minute)
       == any timeline in incident.timelines { is_running(timeline, findings, minute) }
