@@ -42,11 +42,13 @@ pub fn rebuild(tickets: [Ticket], findings: [Finding], as_of: Moment) -> List<In
     every incident in result { incident.is_corrected_by(findings) }
   }
 
+  positions = find_positions(tickets)
+
   // A case is refused for its earlier findings ahead of its events (NOTES.md), so a mistake in the
   // events waits until the findings are checked. It still comes ahead of one in this review's own
   // findings, since `recalculate` first rebuilds the incidents without those.
   (recorded, mistake) = read_timelines(tickets, as_of)
-  groups = Groups.after(findings, tickets, recorded, as_of)
+  groups = Groups.after(findings, tickets, positions, recorded, as_of)
   if mistake is some(error) { fail error }
 
   spec found = groups
@@ -57,6 +59,20 @@ pub fn rebuild(tickets: [Ticket], findings: [Finding], as_of: Moment) -> List<In
   }
 
   incidents
+}
+
+fn find_positions(tickets: [Ticket]) -> Map<Text, Size> {
+  claim if succeeds { are_positions_of(result, tickets) }
+
+  var positions = Map<Text, Size>()
+  for at, ticket in tickets {
+    invariant every id, position in positions { position < at and tickets[position].id == id }
+
+    if positions.has(ticket.id) { fail FindingError.duplicate_ticket(ticket.id) }
+    positions[ticket.id] = at
+  }
+
+  positions
 }
 
 // Stops at the first ticket that has a mistake, and gives that too.
@@ -101,10 +117,11 @@ type Groups {
 fn Groups.after(
   findings: [Finding],
   tickets: [Ticket],
+  take positions: Map<Text, Size>,
   recorded: [Timeline],
   as_of: Moment,
 ) -> Groups {
-  proved require are_read_from(recorded, tickets, as_of)
+  proved require are_positions_of(positions, tickets), are_read_from(recorded, tickets, as_of)
   claim if succeeds { result.index(tickets) and result.follow(tickets, findings) }
   claim if succeeds {
     name_no_ticket_twice(findings) and result.know_false_answers(findings)
@@ -112,7 +129,7 @@ fn Groups.after(
 
   claim if succeeds and recorded.size == tickets.size { result.run_as_found(recorded, findings) }
 
-  var groups = Groups.of(tickets, recorded)
+  var groups = Groups.of(tickets, positions, recorded)
   for at, finding in findings {
     // The groups have the tickets and classifications that the findings so far give them.
     invariant groups.index(tickets) and groups.follow(tickets, findings[..at])
@@ -133,20 +150,10 @@ fn Groups.after(
 }
 
 // Each ticket is a group of its own.
-fn Groups.of(tickets: [Ticket], recorded: [Timeline]) -> Groups {
-  proved require have_ids_of(recorded, tickets)
-  claim if succeeds { result.index(tickets) and result.follow(tickets, []) }
-  claim if succeeds {
-    result.know_false_answers([]) and result.run_as_found(recorded, [])
-  }
-
-  var positions = Map<Text, Size>()
-  for at, ticket in tickets {
-    invariant every id, position in positions { position < at and tickets[position].id == id }
-
-    if positions.has(ticket.id) { fail FindingError.duplicate_ticket(ticket.id) }
-    positions[ticket.id] = at
-  }
+fn Groups.of(tickets: [Ticket], take positions: Map<Text, Size>, recorded: [Timeline]) -> Groups {
+  proved require are_positions_of(positions, tickets), have_ids_of(recorded, tickets)
+  claim result.index(tickets) and result.follow(tickets, [])
+  claim result.know_false_answers([]) and result.run_as_found(recorded, [])
 
   var by_leader = tickets.map(Group.of)
   for at, timeline in recorded { by_leader[at].running = MinuteTree.of(timeline.with_vendor) }
@@ -273,11 +280,12 @@ fn Groups.into_incidents(take self, take recorded: List<Timeline>) -> List<Incid
   spec found = self
   spec all = recorded
   members = @members_by_leader(recorded)
+  spec gathered = members
   var incidents = List<Incident>()
-  for leader, timelines in members {
+  for leader, timelines in take members {
     invariant every id: Text {
       incidents.sum(incident => times_listed(incident.timelines, id))
-        == members[..leader].sum(done => times_listed(done, id))
+        == gathered[..leader].sum(done => times_listed(done, id))
     }
 
     if timelines.is_empty() { continue }

@@ -16,16 +16,16 @@ pub data Incident {
 
 pub fn Incident.of(
   classification: Classification,
-  timelines: [Timeline],
+  take timelines: List<Timeline>,
   running: MinuteTree,
   false_answers: FalseAnswers,
 ) -> Incident {
   Incident {
     classification,
-    timelines,
     responses: false_answers.responses_left(timelines),
     vendor_periods: false_answers.vendor_periods_on(timelines),
     running: running.to_set(),
+    timelines,  // It comes last, so that it's moved and not copied.
   }
 }
 

@@ -12,10 +12,12 @@ spec fn are_read_from(timelines: [Timeline], tickets: [Ticket], as_of: Moment) -
     and every at, timeline in timelines { timeline.is_true_to(tickets[at], as_of) }
 }
 
-spec fn Groups.index(self, tickets: [Ticket]) -> Bool {
-  (every at, ticket in tickets { @positions.get(ticket.id) == at })
-    and every id, at in @positions { at < tickets.size and tickets[at].id == id }
+spec fn are_positions_of(positions: Map<Text, Size>, tickets: [Ticket]) -> Bool {
+  (every at, ticket in tickets { positions.get(ticket.id) == at })
+    and every id, at in positions { at < tickets.size and tickets[at].id == id }
 }
+
+spec fn Groups.index(self, tickets: [Ticket]) -> Bool { are_positions_of(@positions, tickets) }
 
 spec fn Groups.leader_at(self, position: Size) -> Size {
   var merged = @merged
