@@ -1,5 +1,6 @@
 // The findings that correct a timeline, in the owner's worked cases and then in drawn ones.
 import ./example_case { example_with, merged }
+import ./findings { Finding }
 import ./outcomes { Outcome, outcome, refusal }
 import ./review { Case, Statement, recalculate }
 import ./samples {
@@ -7,7 +8,6 @@ import ./samples {
   vendor_time,
 }
 import ./tickets { Cause, Event, EventType, Ticket }
-import ./findings { Finding }
 
 fn Case.followed_by(self, findings: [Finding]) -> Case {
   Case { ..self, findings: @findings + findings }

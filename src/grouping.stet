@@ -8,7 +8,7 @@ import ./findings {
   Classification, Finding, Merge, are_merged, check_named_once, classified, is_as_found,
   is_disregarded, is_in_vendor_time, name_no_ticket_twice,
 }
-import ./incidents { Incident, ids_of, is_from, is_running, times_listed }
+import ./incidents { Incident, ids_of, is_running, times_listed }
 import ./minute_tree { MinuteTree }
 import ./spans { Minute, covers, minute_of }
 import ./tickets { Ticket, TicketError, Timeline, are_distinct }

@@ -2,7 +2,7 @@
 import ./corrections { FalseAnswers }
 import ./findings { Classification, Finding, is_disregarded, is_in_vendor_time, runs }
 import ./minute_tree { MinuteTree }
-import ./spans { Minute, MinuteSet, Span, Tally, covers, minute_of }
+import ./spans { Minute, MinuteSet, Span, Tally, covers }
 import ./tickets { Ticket, Timeline, are_distinct }
 
 // "With the vendor" is always as the tickets were recorded, and "running" is always as corrected.
@@ -138,7 +138,7 @@ pub spec fn is_running(timeline: Timeline, findings: [Finding], minute: Int) -> 
   runs(findings, timeline.ticket, minute, covers(timeline.with_vendor, minute))
 }
 
-pub spec fn is_from(timeline: Timeline, tickets: [Ticket], as_of: Moment) -> Bool {
+spec fn is_from(timeline: Timeline, tickets: [Ticket], as_of: Moment) -> Bool {
   tickets.any(ticket => ticket.id == timeline.ticket) and every ticket in tickets {
     if ticket.id == timeline.ticket { timeline.is_true_to(ticket, as_of) }
   }

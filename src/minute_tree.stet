@@ -1,6 +1,6 @@
 // A set of minutes that's cheap to change. A MinuteSet would be rebuilt for each merge and each
 // correction, which is too slow when a large incident has thousands of them.
-import ./spans { Minute, MinuteSet, Span, covers }
+import ./spans { MinuteSet, Span, covers }
 
 // Spans wait in `added` until something is removed, so most sets never grow a tree.
 pub type MinuteTree { root: Node, added: List<Span> }
