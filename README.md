@@ -81,9 +81,9 @@ These are proved of every statement that `recalculate` returns:
 - **No ticket is lost or counted twice.** Before and after the review, each is in exactly one incident, on
   one statement. Tickets share an incident just when the findings merge them, and it has the contract,
   severity and cause that they give it. No merge lists the same id twice.
-- **Each incident is timed as [The clocks](#the-clocks) says,** before and after the review. So a wait on
-  the customer isn't held against the vendor. Closing other tickets never stops the response clock while a
-  ticket that the incident began with has yet to be resolved for the first time.
+- **Each incident is timed as [The clocks](#the-clocks) says,** before and after the review. So its clocks
+  stop whenever the findings leave it waiting on the customer. Closing other tickets never stops the response
+  clock while a ticket that the incident began with has yet to be resolved for the first time.
 - **Each month is judged as [The months](#the-months) says.** So a minute of outage counts once, and the
   customer is told of a right to leave just when a condition for it is met.
 - **The customer gets what a month is due, once.** They end up with no more than the cap, unless more was
@@ -93,11 +93,12 @@ These are proved of every statement that `recalculate` returns:
   is 0, so long as each month is still due the same.
 - **A statement names the tickets of just the incidents that changed,** once each. If any of a month's
   figures differ before and after the review, it names at least one.
-- **A month has an unexplained overpayment just when it's overpaid both before and after the review.** The
-  amount is all that's taken back or kept, beyond what the review took off the amount due.
-- **One more correction keeps to its own period and incident,** wherever it goes among the findings. A
-  `vendor_time` only adds running minutes, and a `customer_time` only removes them. The incident doesn't run
-  in a `customer_time`, unless a later `vendor_time` covers the minute, or another ticket is merged in later.
+- **A month's `unexplained_cents()` is above 0 just when it's overpaid both before and after the review.**
+  It's all that's taken back or kept, beyond what the review took off the amount due.
+- **One more [correction](#findings) changes only its own incident's running minutes, within its own
+  period,** wherever it goes among the findings. A `vendor_time` only adds minutes, and a `customer_time`
+  only removes them. The incident doesn't run in a `customer_time`, unless a later `vendor_time` covers the
+  minute, or another ticket is merged in later.
 - **No correction stops the response clock at an earlier time.** A `customer_time` doesn't change when that
   clock stops, though it can take minutes off it.
 
@@ -208,7 +209,7 @@ either. It runs whenever one of its tickets does, unless a `vendor_time` or a `c
 The repair clock counts, once, each minute in which the incident runs, from its start to the review. If its
 severity keeps business hours, it counts only those. The response clock counts the same minutes, up to the
 first response or resolution that counts, on any of the incident's tickets:
-- A `responded` event counts unless it's disregarded, even in a corrected period.
+- A `responded` event counts, even in a corrected period, unless it's disregarded.
 - A resolution counts unless another of the incident's tickets is open at the end of that minute, or the
   minute is in any `vendor_time` of the incident, even one that was found before a merge, or was overridden.
   So closing a duplicate isn't a response while the main ticket is open.
